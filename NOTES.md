@@ -1,0 +1,17 @@
+# Notes
+
+## Open questions
+- Does "scanning every frame" include the frames of an old paused stack that nothing refers to any
+  more? We say yes. A young collection can't know that an old object is dead, so what such a stack
+  holds survives until the next full collection, as it would for any other old object.
+- Has a frame "run" if control came back to it, but it wrote nothing? We say yes, so it's scanned.
+  For the same reason, the running frame is scanned by every collection.
+
+## Rules that must always hold
+1. The survivors of a collection are exactly those that scanning every frame would find.
+2. A frame is skipped only if it holds no young reference and hasn't run since it was checked.
+3. Every such frame is skipped by a young collection, so depth and idle generators cost it nothing.
+4. Unwinding many frames at once moves the watermark just as single returns would.
+5. A collection never changes what my program reads from a slot or a field.
+6. A paused stack that nothing refers to dies, along with whatever only it held.
+7. Frames scanned and frames skipped add up to the frames of the stacks that survive.
