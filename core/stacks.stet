@@ -2,6 +2,10 @@
 //
 // A frame is its slots followed by one word that counts them, and lies within one segment. Only the
 // top frame can be written, so all the segments beneath the top one are frozen.
+//
+// The watermark counts the frames at the bottom that hold no young reference, and haven't run since
+// a scan saw that. Only `scan` raises it. It's lowered when control reaches a frame beneath it, so
+// writing to a slot needs no barrier.
 
 import hint
 import ./words { Word, nil }
@@ -14,6 +18,10 @@ pub type Stack {
   // Where the top frame starts in it.
   base: Size = 0,
   pub readonly depth: Size = 0,
+  pub readonly watermark: Size = 0,
+  // The return barrier: a return to this depth or less takes the slow path. It's the higher of the
+  // watermark and the bottom of the top segment, so that one comparison watches both.
+  barrier: Size = 0,
   frozen: List<FrozenSegment> = [],
   frozen_frames: Size = 0,
   frozen_words: Size = 0,
@@ -21,6 +29,7 @@ pub type Stack {
   // would allocate on each of them.
   spare: List<Word> = [],
 }
+  claim @watermark <= @barrier
 
 pub fn Stack.new() -> Stack { Stack {} }
 
@@ -28,6 +37,8 @@ pub fn Stack.size_in_words(self) -> Int { @frozen_words + @top.size }
 
 // Pushes a frame of nils. A frame that's larger than a segment gets one to itself.
 pub fn Stack.push(edit self, slots: Size, segment_words: Int) {
+  claim @depth == old @depth + 1 and @watermark == old @watermark
+
   if @top.size + slots >= segment_words and not @top.is_empty() { @freeze() }
   @base = @top.size
   @top.grow_by(slots, nil)
@@ -37,11 +48,20 @@ pub fn Stack.push(edit self, slots: Size, segment_words: Int) {
 
 pub fn Stack.pop(edit self) {
   require @depth > 0
+  claim @depth == old @depth - 1 and @watermark == watermark_at(@depth, old @watermark)
 
   @top.truncate(@base)
   @depth -= 1
-  if @depth == @frozen_frames and @depth > 0 { @thaw() }
+  if @depth <= @barrier { @cross_barrier() }
   @base = frame_start(@top, @top.size)
+}
+
+// Moves the watermark beneath the top frame, so that the frame may run.
+pub fn Stack.activate(edit self) {
+  claim @depth == old @depth and @watermark == watermark_at(@depth, old @watermark)
+
+  @watermark = min(@watermark, max(@depth - 1, 0))
+  @barrier = max(@watermark, @frozen_frames)
 }
 
 pub fn Stack.has_slot(self, slot: Int) -> Bool { 0 <= slot < @top.size - 1 - @base }
@@ -53,14 +73,55 @@ pub fn Stack.get(self, slot: Int) -> Word {
 }
 
 pub fn Stack.set(edit self, slot: Int, word: Word) {
-  require @has_slot(slot)
+  require @has_slot(slot), @watermark < @depth
 
   @top[@base + slot] = word
+}
+
+// Replaces each slot above the watermark with what `forward` makes of it, and raises the watermark
+// to the lowest frame that still holds a young reference. Returns the number of frames scanned.
+pub fn Stack.scan(edit self, forward: fn(Word) -> Word) -> Int {
+  claim result == @depth - old @watermark and @depth == old @depth
+
+  scanned = @depth - @watermark
+  var cursor = Cursor { depth: @depth, clean_frames: @depth }
+  scan_segment(edit @top, edit cursor, @watermark, forward)
+  for edit segment in reverse @frozen {
+    if cursor.depth == @watermark { break }
+    scan_segment(edit segment.words, edit cursor, @watermark, forward)
+  }
+
+  @watermark = cursor.clean_frames
+  @barrier = max(@watermark, @frozen_frames)
+  scanned
+}
+
+// How far down a scan has come, and where the watermark goes if no lower frame holds it back.
+type Cursor { depth: Size, clean_frames: Size }
+
+fn scan_segment(edit segment: [Word], edit cursor: Cursor, floor: Size, forward: fn(Word) -> Word) {
+  var end = segment.size
+  while end > 0 and cursor.depth > floor {
+    cursor.depth -= 1
+    start = frame_start(segment, end)
+    for edit slot in segment[start..end - 1] {
+      slot = forward(slot)
+      if slot.is_young() { cursor.clean_frames = cursor.depth }
+    }
+
+    end = start
+  }
 }
 
 // Copies the slots of every frame, outermost first.
 pub fn Stack.frames(self) -> List<List<Word>> {
   @frozen.flat_map(segment => frames_in(segment.words)) + frames_in(@top)
+}
+
+fn Stack.cross_barrier(edit self) {
+  hint.no_inline()
+  if @depth == @frozen_frames and @depth > 0 { @thaw() }
+  @activate()
 }
 
 // Freezes the top segment, and starts an empty one above it.
@@ -70,6 +131,7 @@ fn Stack.freeze(edit self) {
   @frozen_words += words.size
   @frozen.push(FrozenSegment { words, frames_beneath: @frozen_frames })
   @frozen_frames = @depth
+  @barrier = max(@watermark, @frozen_frames)
 }
 
 // Discards the top segment, and puts the one beneath in its place.
@@ -96,4 +158,9 @@ fn frames_in(segment: [Word]) -> List<List<Word>> {
 
   frames.reverse()
   frames
+}
+
+// Where a watermark belongs once control is in the top frame of a stack of this depth.
+spec fn watermark_at(depth: Int, watermark: Int) -> Int {
+  if watermark < depth { watermark } else if depth > 0 { depth - 1 } else { 0 }
 }

@@ -39,3 +39,37 @@ test "a full segment is frozen, and thaws when a return reaches it" {
   stack.pop()
   expect stack.frozen.size == 1 and stack.get(0).number() == 5
 }
+
+// Scans the stack, and returns the numbers that the scan was shown.
+fn numbers_scanned(edit stack: Stack) -> List<Int> {
+  var seen = List<Int>()
+  _ = stack.scan(word => {
+    if word.is_number() { seen.push(word.number()) }
+    word
+  })
+
+  seen
+}
+
+test "a scan sees only the frames that have run since the last one" {
+  segment_words = each(1, 4, 6, 100)
+  var stack = numbered_stack(6, segment_words)
+  expect numbers_scanned(edit stack) == [5, 4, 3, 2, 1, 0]
+  expect numbers_scanned(edit stack) == []
+  stack.activate()
+  expect numbers_scanned(edit stack) == [5]
+
+  stack.pop()
+  stack.pop()
+  stack.push(1, segment_words)
+  stack.set(0, Word.of_number(9))
+  expect stack.watermark == 3 and numbers_scanned(edit stack) == [9, 3]
+}
+
+test "the watermark stops at the lowest young reference, until that is promoted" {
+  var stack = numbered_stack(8, each(1, 4, 6, 100))
+  expect stack.scan(word => if word.number() is 2 | 5 { Word.young_at(0) } else { word }) == 8
+  expect stack.watermark == 2
+  expect stack.scan(word => if word.is_young() { Word.old_at(1) } else { word }) == 6
+  expect stack.watermark == 8 and stack.frames()[2] == [Word.old_at(1)]
+}
