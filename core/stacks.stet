@@ -56,6 +56,30 @@ pub fn Stack.pop(edit self) {
   @base = frame_start(@top, @top.size)
 }
 
+// Pops `count` frames. Whole segments are dropped without a look at the frames in them.
+pub fn Stack.unwind(edit self, count: Size) {
+  require count <= @depth
+  claim @depth == old @depth - count
+  claim @watermark == if count == 0 { old @watermark } else { watermark_at(@depth, old @watermark) }
+
+  // The frame that gets control is never left where a scan would skip it.
+  claim if count > 0 and @depth > 0 { @watermark < @depth }
+
+  if count == 0 { return }
+  target = @depth - count
+  while @frozen_frames >= max(target, 1) {
+    @depth = @frozen_frames
+    @thaw()
+  }
+
+  var end = @top.size
+  for _ in target..@depth { end = frame_start(@top, end) }
+  @top.truncate(end)
+  @base = frame_start(@top, end)
+  @depth = target
+  @activate()
+}
+
 // Moves the watermark beneath the top frame, so that the frame may run.
 pub fn Stack.activate(edit self) {
   claim @depth == old @depth and @watermark == watermark_at(@depth, old @watermark)
@@ -161,6 +185,6 @@ fn frames_in(segment: [Word]) -> List<List<Word>> {
 }
 
 // Where a watermark belongs once control is in the top frame of a stack of this depth.
-spec fn watermark_at(depth: Int, watermark: Int) -> Int {
+pub spec fn watermark_at(depth: Int, watermark: Int) -> Int {
   if watermark < depth { watermark } else if depth > 0 { depth - 1 } else { 0 }
 }

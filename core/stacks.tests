@@ -73,3 +73,22 @@ test "the watermark stops at the lowest young reference, until that is promoted"
   expect stack.scan(word => if word.is_young() { Word.old_at(1) } else { word }) == 6
   expect stack.watermark == 8 and stack.frames()[2] == [Word.old_at(1)]
 }
+
+test "unwinding leaves the stack as single returns do" (
+  scanned: List<Small>,
+  fresh: List<Small>,
+  segment_words: Small,
+) {
+  var stack = Stack.new()
+  for size in scanned { stack.push(size, segment_words) }
+  _ = stack.scan(_ => Word.of_number(1))
+  for size in fresh { stack.push(size, segment_words) }
+
+  var returned = copy stack
+  for count in 0..=stack.depth {
+    if count > 0 { returned.pop() }
+    var unwound = copy stack
+    unwound.unwind(count)
+    expect unwound == returned
+  }
+}

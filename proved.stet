@@ -1,0 +1,22 @@
+// Laws that take several calls to state. This file is only here for its proofs.
+
+import ./core/stacks { Stack, watermark_at }
+
+// Unwinding many frames at once moves the watermark just as single returns would.
+pub fn unwind_beside_returns(edit unwound: Stack, edit returned: Stack, count: Size) {
+  require unwound.depth == returned.depth, unwound.watermark == returned.watermark
+  require count <= unwound.depth
+  claim unwound.depth == returned.depth and unwound.watermark == returned.watermark
+
+  for done in 0..count {
+    invariant returned.depth == unwound.depth - done
+    invariant if done == 0 { returned.watermark == unwound.watermark }
+    invariant if done > 0 {
+      returned.watermark == watermark_at(returned.depth, unwound.watermark)
+    }
+
+    returned.pop()
+  }
+
+  unwound.unwind(count)
+}
