@@ -1,0 +1,91 @@
+// A heap of two generations. Each is a run of objects, and an object is a header and its fields.
+
+import ./words { Word, nil }
+
+// From the top, a header has the number of fields, five bits of age, two flags and a 1. The 1 tells
+// it from the forwarding reference that a collection leaves in its place.
+pub data Header { bits: Int }
+
+const remembered_flag = 2
+const age_shift = 3
+const fields_shift = 8
+pub const max_age = 31
+
+pub fn Header.field_count(self) -> Int { @bits >> fields_shift }
+
+pub fn Header.size_in_words(self) -> Int { 1 + @field_count() }
+
+// How many collections a young object has survived.
+pub fn Header.age(self) -> Int { (@bits >> age_shift) & max_age }
+
+// The header for a copy of the object, which isn't in the remembered set.
+pub fn Header.for_copy(self, age: Int) -> Word {
+  require 0 <= age <= max_age
+
+  Word { bits: (@bits & ~((max_age << age_shift) | remembered_flag)) | (age << age_shift) }
+}
+
+pub data Heap {
+  young_space: List<Word> = [],
+  // Address 0 is taken, so that no reference looks like nil.
+  old_space: List<Word> = [nil],
+  young_objects: Int = 0,
+  old_objects: Int = 0,
+  // The old objects that the next young collection has to look at. Each is here once.
+  remembered: List<Word> = [],
+}
+
+// Returns a young object whose fields are nil.
+pub fn Heap.allocate(edit self, fields: Size) -> Word {
+  object = Word.young_at(@young_space.size)
+  header = Header { bits: (fields << fields_shift) | 1 }
+  @young_space.push(Word { bits: header.bits })
+  @young_space.grow_by(header.size_in_words() - 1, nil)
+  @young_objects += 1
+  object
+}
+
+// The word at an offset from an object's header. Writing through this skips the write barrier.
+pub fn Heap.word(self, object: Word, offset: Int) -> edit Word {
+  at = object.address() + offset
+  if object.is_young() { @young_space[at] } else { @old_space[at] }
+}
+
+pub fn Heap.header(self, object: Word) -> Header { Header { bits: @word(object, 0).bits } }
+
+pub fn Heap.load(self, object: Word, field: Int) -> Word { @word(object, 1 + field) }
+
+pub fn Heap.store(edit self, object: Word, field: Int, word: Word) {
+  @word(object, 1 + field) = word
+  if word.is_young() { @remember(object) }
+}
+
+// Adds an object to the remembered set, if it's old and isn't there yet.
+pub fn Heap.remember(edit self, object: Word) {
+  if not object.is_old() or (@header(object).bits & remembered_flag) != 0 { return }
+  @word(object, 0).bits |= remembered_flag
+  @remembered.push(object)
+}
+
+// Empties the remembered set, and returns what was in it.
+pub fn Heap.take_remembered(edit self) -> List<Word> {
+  objects = @remembered.take()
+  for object in objects { @word(object, 0).bits &= ~remembered_flag }
+  objects
+}
+
+// Lists every object, whether or not anything refers to it.
+pub fn Heap.objects(self) -> List<Word> {
+  addresses(@old_space, 1).map(at => Word.old_at(at))
+    + addresses(@young_space, 0).map(at => Word.young_at(at))
+}
+
+fn addresses(space: [Word], first: Size) -> List<Size> {
+  var found = List<Size>(), at = first
+  while at < space.size {
+    found.push(at)
+    at += Header { bits: space[at].bits }.size_in_words()
+  }
+
+  found
+}
