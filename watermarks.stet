@@ -7,6 +7,7 @@
 
 pub module
 
+import ./core/collector
 import ./core/heaps { Heap }
 import ./core/stacks { Stack }
 import ./core/words { Word }
@@ -23,11 +24,21 @@ pub type Ref { word: Word, collections: Int }
 
 pub Ref is Equal
 
+// What one collection did, and whether it was `:young` or `:full`.
+pub type Stats = collector.Stats
+pub type Kind = collector.Kind
+
+// From 1 to 32.
+pub type TenureAge = collector.TenureAge
+
 pub type WordCount = Int where it > 0
 
 pub data Options {
   // The size of a stack segment. A frame takes a word for each slot, and one more.
   segment_words: WordCount = 4096,
+  // An object becomes old when it has survived this many young collections. Until then, the
+  // watermark can't rise past a frame that refers to it.
+  tenure_age: TenureAge = 2,
 }
 
 pub type Runtime {
@@ -115,6 +126,22 @@ pub fn Runtime.set_global(edit self, value: Value) { @global_word = @encode(valu
 
 // Lists every object that hasn't been collected, in no particular order.
 pub fn Runtime.objects(self) -> List<Ref> { @heap.objects().map(object => @ref_to(object)) }
+
+// Collections
+
+// Frees the young objects that neither a root nor an old object leads to. It only scans the frames
+// above the watermarks.
+pub fn Runtime.collect_young(edit self) -> ignorable Stats { @collect(:young) }
+
+// Frees every object that no root leads to, and makes the rest old. It scans every live frame.
+pub fn Runtime.collect_full(edit self) -> ignorable Stats { @collect(:full) }
+
+fn Runtime.collect(edit self, kind: Kind) -> Stats {
+  stats = collector.collect(edit @heap, edit @stack, edit @global_word, kind, @options.tenure_age)
+  @stack.activate()
+  @collections += 1
+  stats
+}
 
 // Between the caller's values and the words inside
 

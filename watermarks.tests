@@ -29,3 +29,90 @@ test "objects refer to each other" {
   expect runtime.field(pair, 1) == :object(pair)
   expect runtime.objects() == [empty, pair] and runtime.field_count(pair) == 2
 }
+
+fn Runtime.boxed(edit self, number: Number) -> Value { :object(@allocate(1, [:number(number)])) }
+
+fn Runtime.unboxed(self, value: Value) -> Value { @field(object_in(value), 0) }
+
+fn object_in(value: Value) -> Ref {
+  :object(object) = value else panic("expected an object")
+  object
+}
+
+// Pushes frames whose one slot holds a new box, with 0 in the first, 1 in the next, and so on.
+fn Runtime.descend(edit self, frames: Size) {
+  for number in 0..frames {
+    box = @boxed(number)
+    @push_frame(1, [box])
+  }
+}
+
+fn scanned_and_skipped(stats: Stats) -> (Int, Int) { (stats.frames_scanned, stats.frames_skipped) }
+
+test "frames are scanned until their objects are old, and then only the running one is" {
+  tenure_age = each(1, 2, 32)
+  var runtime = Runtime.new(Options { segment_words: 16, tenure_age })
+  runtime.descend(100)
+  for _ in 0..tenure_age {
+    expect scanned_and_skipped(runtime.collect_young()) == (100, 0)
+  }
+
+  expect scanned_and_skipped(runtime.collect_young()) == (1, 99)
+  for number in reverse 0..100 {
+    expect runtime.watermark() == number and runtime.unboxed(runtime.slot(0)) == :number(number)
+    runtime.pop_frame()
+  }
+}
+
+test "a frame that was returned to is scanned, though it's buried again by then" {
+  var runtime = Runtime.new(Options { segment_words: 16, tenure_age: 1 })
+  runtime.descend(100)
+  runtime.collect_young()
+  if each(true, false) {
+    runtime.unwind(30)
+  } else {
+    for _ in 0..30 { runtime.pop_frame() }
+  }
+
+  box = runtime.boxed(-1)
+  runtime.set_slot(0, box)
+  runtime.descend(30)
+
+  expect scanned_and_skipped(runtime.collect_young()) == (31, 69)
+  runtime.unwind(30)
+  expect runtime.unboxed(runtime.slot(0)) == :number(-1)
+}
+
+test "a young object survives in an old one that only a skipped frame holds" {
+  var runtime = Runtime.new(Options { tenure_age: 3 })
+  runtime.descend(2)
+  runtime.collect_full()
+  box = runtime.boxed(42)
+  runtime.set_field(object_in(runtime.main_frames()[0][0]), 0, box)
+  for _ in 0..4 {
+    expect scanned_and_skipped(runtime.collect_young()) == (1, 1)
+  }
+
+  runtime.pop_frame()
+  expect runtime.unboxed(runtime.unboxed(runtime.slot(0))) == :number(42)
+  expect runtime.heap.remembered.is_empty()
+}
+
+test "young garbage goes at once, and old garbage waits for a full collection" {
+  var runtime = Runtime.new(Options { tenure_age: 1 })
+  runtime.descend(10)
+  runtime.unwind(3)
+  expect runtime.collect_young() == Stats {
+    kind: :young,
+    frames_scanned: 7,
+    objects_kept: 7,
+    objects_promoted: 7,
+    objects_freed: 3,
+  }
+
+  runtime.unwind(4)
+  expect runtime.collect_young().objects_freed == 0
+  expect runtime.collect_full()
+    == Stats { kind: :full, frames_scanned: 3, objects_kept: 3, objects_freed: 4 }
+  expect runtime.unboxed(runtime.slot(0)) == :number(2)
+}

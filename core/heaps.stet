@@ -19,7 +19,7 @@ pub fn Header.size_in_words(self) -> Int { 1 + @field_count() }
 pub fn Header.age(self) -> Int { (@bits >> age_shift) & max_age }
 
 // The header for a copy of the object, which isn't in the remembered set.
-pub fn Header.for_copy(self, age: Int) -> Word {
+fn Header.for_copy(self, age: Int) -> Word {
   require 0 <= age <= max_age
 
   Word { bits: (@bits & ~((max_age << age_shift) | remembered_flag)) | (age << age_shift) }
@@ -43,6 +43,21 @@ pub fn Heap.allocate(edit self, fields: Size) -> Word {
   @young_space.grow_by(header.size_in_words() - 1, nil)
   @young_objects += 1
   object
+}
+
+// Adds the copy of an object that has survived a collection, and returns it.
+pub fn Heap.add_copy(edit self, header: Header, body: [Word], stays_young: Bool) -> Word {
+  edit space = if stays_young { @young_space } else { @old_space }
+  at = space.size
+  space.push(header.for_copy(if stays_young { header.age() + 1 } else { 0 }))
+  space.extend(body)
+  if stays_young {
+    @young_objects += 1
+    Word.young_at(at)
+  } else {
+    @old_objects += 1
+    Word.old_at(at)
+  }
 }
 
 // The word at an offset from an object's header. Writing through this skips the write barrier.

@@ -88,6 +88,12 @@ pub fn Stack.activate(edit self) {
   @barrier = max(@watermark, @frozen_frames)
 }
 
+// Makes the next scan look at every frame.
+pub fn Stack.forget_watermark(edit self) {
+  @watermark = 0
+  @barrier = @frozen_frames
+}
+
 pub fn Stack.has_slot(self, slot: Int) -> Bool { 0 <= slot < @top.size - 1 - @base }
 
 pub fn Stack.get(self, slot: Int) -> Word {

@@ -1,0 +1,133 @@
+// A copying collector. A young collection empties the young space, and a full one empties both.
+
+import hint
+import ./heaps { Header, Heap, max_age }
+import ./stacks { Stack }
+import ./words { Word, nil }
+
+pub type Kind = young | full
+
+// The limit comes from the bits that a header has for an age.
+pub type TenureAge = Int where 1 <= it <= max_age + 1
+
+// What one collection did.
+pub data Stats {
+  kind: Kind,
+  // Each frame of a stack that survives is counted in one of these two.
+  frames_scanned: Int = 0,
+  frames_skipped: Int = 0,
+  // All that's left in the heap, young or old.
+  objects_kept: Int = 0,
+  objects_promoted: Int = 0,
+  objects_freed: Int = 0,
+}
+
+// A collection in progress. It copies what's alive out of the from-spaces, and back into the heap.
+type Collection {
+  heap: Heap,
+  from_young: List<Word>,
+  from_old: List<Word>,
+  tenure_age: TenureAge,
+  // The objects from these addresses on have been copied, but their fields aren't forwarded yet.
+  young_traced: Size,
+  old_traced: Size,
+  stats: Stats,
+}
+
+pub fn collect(
+  edit heap: Heap,
+  edit stack: Stack,
+  edit global: Word,
+  kind: Kind,
+  tenure_age: TenureAge,
+) -> Stats {
+  objects_before = heap.young_objects + heap.old_objects
+  var collection = Collection.start(replace(edit heap, Heap { old_space: [] }), kind, tenure_age)
+
+  global = collection.forward(global)
+  collection.scan(edit stack)
+  for object in collection.heap.take_remembered() { collection.trace(object) }
+  while collection.next_untraced() is some(object) { collection.trace(object) }
+
+  heap = take collection.heap
+  objects_kept = heap.young_objects + heap.old_objects
+  Stats {
+    ..collection.stats,
+    objects_kept,
+    objects_freed: objects_before - objects_kept,
+    frames_skipped: stack.depth - collection.stats.frames_scanned,
+  }
+}
+
+fn Collection.start(take heap: Heap, kind: Kind, tenure_age: TenureAge) -> Collection {
+  from_young = heap.young_space.take()
+  heap.young_objects = 0
+  var from_old = List<Word>()
+  if kind is :full {
+    from_old = replace(edit heap.old_space, [nil])
+    heap.old_objects = 0
+    heap.remembered.clear()
+  }
+
+  Collection {
+    young_traced: 0,
+    old_traced: heap.old_space.size,
+    heap,
+    from_young,
+    from_old,
+    // A full collection promotes all that it keeps, so that every watermark can rise to the top.
+    tenure_age: if kind is :full { 1 } else { tenure_age },
+    stats: Stats { kind },
+  }
+}
+
+// Returns what a word becomes in the new heap.
+fn Collection.forward(edit self, word: Word) -> Word {
+  if word.is_young() or (@stats.kind is :full and word.is_old()) { @evacuate(word) } else { word }
+}
+
+// Copies an object out of its from-space, unless that's been done, and returns the copy.
+fn Collection.evacuate(edit self, object: Word) -> Word {
+  hint.no_inline()
+  edit from = if object.is_young() { @from_young } else { @from_old }
+  at = object.address()
+  if not from[at].is_number() { return from[at] }
+
+  header = Header { bits: from[at].bits }
+  stays_young = object.is_young() and header.age() + 1 < @tenure_age
+  copied = @heap.add_copy(header, from[at + 1..at + header.size_in_words()], stays_young)
+  if object.is_young() and not stays_young { @stats.objects_promoted += 1 }
+  from[at] = copied
+  copied
+}
+
+fn Collection.next_untraced(edit self) -> Word? {
+  if @young_traced < @heap.young_space.size {
+    object = Word.young_at(@young_traced)
+    @young_traced += @heap.header(object).size_in_words()
+    object
+  } else if @old_traced < @heap.old_space.size {
+    object = Word.old_at(@old_traced)
+    @old_traced += @heap.header(object).size_in_words()
+    object
+  } else {
+    none
+  }
+}
+
+// Forwards all that a surviving object refers to. An old one is remembered if any of it stays
+// young.
+fn Collection.trace(edit self, object: Word) {
+  header = @heap.header(object)
+  for field in 0..header.size_in_words() - 1 {
+    word = @forward(@heap.load(object, field))
+    @heap.store(object, field, word)
+  }
+}
+
+fn Collection.scan(edit self, edit stack: Stack) {
+  // Old objects are about to move too, and a watermark says nothing about those.
+  if @stats.kind is :full { stack.forget_watermark() }
+  scanned = stack.scan(word => @forward(word))
+  @stats.frames_scanned += scanned
+}
