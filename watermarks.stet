@@ -8,6 +8,7 @@
 pub module
 
 import ./core/collector
+import ./core/generators { StackTable }
 import ./core/heaps { Heap }
 import ./core/stacks { Stack }
 import ./core/words { Word }
@@ -28,6 +29,22 @@ pub Ref is Equal
 pub type Stats = collector.Stats
 pub type Kind = collector.Kind
 
+// A generator is `:paused`, `:finished`, or `:active`, which means that it's running or is waiting
+// for one that it resumed.
+pub type GeneratorState = generators.State
+
+pub type ResumeError = not_a_generator | already_active | finished
+
+ResumeError is Shown {
+  fn text(self) -> Text {
+    match self {
+      :not_a_generator => "the object isn't a generator"
+      :already_active => "the generator is already active"
+      :finished => "the generator has finished"
+    }
+  }
+}
+
 // From 1 to 32.
 pub type TenureAge = collector.TenureAge
 
@@ -44,7 +61,7 @@ pub data Options {
 pub type Runtime {
   options: Options,
   heap: Heap,
-  stack: Stack,
+  stacks: StackTable,
   global_word: Word = words.nil,
   // How many collections there have been.
   pub readonly collections: Int = 0,
@@ -52,7 +69,7 @@ pub type Runtime {
 
 // Starts with no frames and no objects.
 pub fn Runtime.new(options: Options = Options {}) -> Runtime {
-  Runtime { options, heap: Heap {}, stack: Stack.new() }
+  Runtime { options, heap: Heap {}, stacks: StackTable.new() }
 }
 
 // Frames
@@ -61,36 +78,39 @@ pub fn Runtime.new(options: Options = Options {}) -> Runtime {
 pub fn Runtime.push_frame(edit self, slots: Size, arguments: [Value] = []) {
   require arguments.size <= slots
 
-  @stack.push(slots, @options.segment_words)
+  @stacks.running().push(slots, @options.segment_words)
   for slot, argument in arguments { @set_slot(slot, argument) }
 }
 
-// Returns from the running frame.
-pub fn Runtime.pop_frame(edit self) { @stack.pop() }
+// Returns from the running frame. A generator finishes when its last frame returns, and control
+// goes back to whoever resumed it.
+pub fn Runtime.pop_frame(edit self) { @stacks.pop(edit @heap) }
 
 // Does the same as `count` calls of `pop_frame`, but drops whole segments at a time.
 pub fn Runtime.unwind(edit self, count: Size) {
   require count <= @depth()
 
-  @stack.unwind(count)
+  @stacks.unwind(edit @heap, count)
 }
 
-// The number of frames that could be popped.
-pub fn Runtime.depth(self) -> Int { @stack.depth }
+// The number of frames that could be popped: the running stack's, and those of its resumers.
+pub fn Runtime.depth(self) -> Int { @stacks.active_frames() }
 
 // How many frames at the bottom of the running stack a young collection would skip.
-pub fn Runtime.watermark(self) -> Int { @stack.watermark }
+pub fn Runtime.watermark(self) -> Int { @stacks.running().watermark }
 
 // Reads a slot of the running frame. It panics if there's no such slot.
-pub fn Runtime.slot(self, slot: Int) -> Value { @decode(@stack.get(slot)) }
+pub fn Runtime.slot(self, slot: Int) -> Value { @decode(@stacks.running().get(slot)) }
 
 pub fn Runtime.set_slot(edit self, slot: Int, value: Value) {
   word = @encode(value)
-  @stack.set(slot, word)
+  @stacks.running().set(slot, word)
 }
 
 // Copies the slots of the main stack's frames, outermost first. Looking doesn't count as running.
-pub fn Runtime.main_frames(self) -> List<List<Value>> { @decode_frames(@stack) }
+pub fn Runtime.main_frames(self) -> List<List<Value>> {
+  @decode_frames(@stacks.get(generators.main_id))
+}
 
 // Objects
 
@@ -127,6 +147,55 @@ pub fn Runtime.set_global(edit self, value: Value) { @global_word = @encode(valu
 // Lists every object that hasn't been collected, in no particular order.
 pub fn Runtime.objects(self) -> List<Ref> { @heap.objects().map(object => @ref_to(object)) }
 
+// Generators
+
+// Makes a paused generator, whose stack has one frame. It's an object like any other, with `fields`
+// fields for your own use, and its stack is freed when it dies or finishes.
+pub fn Runtime.spawn(edit self, slots: Size, arguments: [Value] = [], fields: Size = 0) -> Ref {
+  require arguments.size <= slots
+
+  var stack = Stack.new()
+  stack.push(slots, @options.segment_words)
+  for slot, argument in arguments { stack.set(slot, @encode(argument)) }
+  @ref_to(@stacks.spawn(edit @heap, stack, fields))
+}
+
+// Makes a paused generator's top frame the running one. If it fails, nothing has changed.
+pub fn Runtime.resume(edit self, generator: Ref) fails ResumeError {
+  state = @generator_state(generator) else fail :not_a_generator
+  match state {
+    :paused => @stacks.resume(edit @heap, @resolve(generator))
+    :active => fail :already_active
+    :finished => fail :finished
+  }
+}
+
+// Pauses the running generator, however deep it is, and goes back to whoever resumed it.
+pub fn Runtime.pause(edit self) {
+  require @running_generator() is not none
+
+  @stacks.pause(edit @heap)
+}
+
+// Returns none while the main stack is running.
+pub fn Runtime.running_generator(self) -> Ref? {
+  if @stacks.is_in_generator() { @ref_to(@stacks.running_owner) } else { none }
+}
+
+// Returns none for an object that isn't a generator.
+pub fn Runtime.generator_state(self, object: Ref) -> GeneratorState? {
+  word = @resolve(object)
+  if @heap.header(word).is_generator() { generators.state(@heap, word) } else { none }
+}
+
+// Like `main_frames`, for a generator. One that has finished has no frames.
+pub fn Runtime.generator_frames(self, generator: Ref) -> List<List<Value>> {
+  require @generator_state(generator) is not none
+
+  id = generators.stack_id(@heap, @resolve(generator)) else return []
+  @decode_frames(@stacks.get(id))
+}
+
 // Collections
 
 // Frees the young objects that neither a root nor an old object leads to. It only scans the frames
@@ -137,10 +206,8 @@ pub fn Runtime.collect_young(edit self) -> ignorable Stats { @collect(:young) }
 pub fn Runtime.collect_full(edit self) -> ignorable Stats { @collect(:full) }
 
 fn Runtime.collect(edit self, kind: Kind) -> Stats {
-  stats = collector.collect(edit @heap, edit @stack, edit @global_word, kind, @options.tenure_age)
-  @stack.activate()
   @collections += 1
-  stats
+  collector.collect(edit @heap, edit @stacks, edit @global_word, kind, @options.tenure_age)
 }
 
 // Between the caller's values and the words inside

@@ -116,3 +116,80 @@ test "young garbage goes at once, and old garbage waits for a full collection" {
     == Stats { kind: :full, frames_scanned: 3, objects_kept: 3, objects_freed: 4 }
   expect runtime.unboxed(runtime.slot(0)) == :number(2)
 }
+
+// Makes a generator that's paused with a box in each frame above its first.
+fn Runtime.deep_generator(edit self, depth: Size) -> Value {
+  generator = @spawn(0)
+  @resume(generator)
+  @descend(depth - 1)
+  @pause()
+  :object(generator)
+}
+
+test "a generator keeps its frames while it's paused, and finishes with its last return" {
+  var runtime = Runtime.new()
+  runtime.push_frame(1, [:number(1)])
+  generator = runtime.spawn(1, [:number(2)])
+  runtime.resume(generator)
+  runtime.push_frame(1, [:number(3)])
+  expect runtime.depth() == 3 and runtime.running_generator() == generator
+  expect runtime.resume(generator) fails :already_active
+
+  runtime.pause()
+  expect runtime.depth() == 1 and runtime.slot(0) == :number(1)
+  expect runtime.generator_frames(generator) == [[:number(2)], [:number(3)]]
+
+  runtime.resume(generator)
+  runtime.pop_frame()
+  runtime.pop_frame()
+  expect runtime.running_generator() is none and runtime.slot(0) == :number(1)
+  expect runtime.resume(generator) fails :finished
+  plain = runtime.allocate(2)
+  expect runtime.resume(plain) fails :not_a_generator
+}
+
+test "an idle generator is skipped, and one that was resumed costs its top frame" {
+  var runtime = Runtime.new(Options { segment_words: 16, tenure_age: 1 })
+  generator = runtime.deep_generator(50)
+  runtime.set_global(generator)
+  expect scanned_and_skipped(runtime.collect_young()) == (50, 0)
+  expect scanned_and_skipped(runtime.collect_young()) == (0, 50)
+
+  runtime.resume(object_in(runtime.global()))
+  box = runtime.boxed(-1)
+  runtime.set_slot(0, box)
+  runtime.pause()
+  expect scanned_and_skipped(runtime.collect_young()) == (1, 49)
+  expect runtime.heap.remembered.is_empty()
+  runtime.resume(object_in(runtime.global()))
+  expect runtime.unboxed(runtime.slot(0)) == :number(-1)
+}
+
+test "a paused stack that only refers to itself dies unscanned, with all that it holds" {
+  var runtime = Runtime.new()
+  generator = runtime.deep_generator(10)
+  runtime.resume(object_in(generator))
+  runtime.push_frame(1, [generator])
+  is_old = each(false, true)
+  if is_old { expect runtime.collect_full().objects_freed == 0 }
+  runtime.pause()
+
+  stats = if is_old { runtime.collect_full() } else { runtime.collect_young() }
+  expect stats == Stats { kind: stats.kind, stacks_freed: 1, frames_freed: 11, objects_freed: 10 }
+}
+
+test "unwinding goes on through generators into their resumers" {
+  var runtime = Runtime.new()
+  runtime.descend(5)
+  for _ in 0..3 {
+    generator = runtime.deep_generator(4)
+    runtime.resume(object_in(generator))
+  }
+
+  runtime.collect_full()
+  expect scanned_and_skipped(runtime.collect_young()) == (1, 16)
+  innermost = try runtime.running_generator()
+  runtime.unwind(14)
+  expect runtime.generator_state(innermost) == :finished and runtime.running_generator() is none
+  expect runtime.depth() == 3 and runtime.watermark() == 2
+}

@@ -3,6 +3,7 @@
 import hint
 import ./heaps { Header, Heap, max_age }
 import ./stacks { Stack }
+import ./generators { StackTable }
 import ./words { Word, nil }
 
 pub type Kind = young | full
@@ -16,6 +17,9 @@ pub data Stats {
   // Each frame of a stack that survives is counted in one of these two.
   frames_scanned: Int = 0,
   frames_skipped: Int = 0,
+  // The paused generators that died, and the frames that they had.
+  stacks_freed: Int = 0,
+  frames_freed: Int = 0,
   // All that's left in the heap, young or old.
   objects_kept: Int = 0,
   objects_promoted: Int = 0,
@@ -36,7 +40,7 @@ type Collection {
 
 pub fn collect(
   edit heap: Heap,
-  edit stack: Stack,
+  edit stacks: StackTable,
   edit global: Word,
   kind: Kind,
   tenure_age: TenureAge,
@@ -45,18 +49,23 @@ pub fn collect(
   var collection = Collection.start(replace(edit heap, Heap { old_space: [] }), kind, tenure_age)
 
   global = collection.forward(global)
-  collection.scan(edit stack)
-  for object in collection.heap.take_remembered() { collection.trace(object) }
-  while collection.next_untraced() is some(object) { collection.trace(object) }
+  stacks.running_owner = collection.forward(stacks.running_owner)
+  collection.scan(edit stacks.get(generators.main_id))
+  for object in collection.heap.take_remembered() { collection.trace(object, edit stacks) }
+  while collection.next_untraced() is some(object) { collection.trace(object, edit stacks) }
+
+  // The old owners go first, since sweeping the young ones adds to them.
+  if kind is :full { collection.sweep(stacks.old_owners.take(), edit stacks) }
+  collection.sweep(stacks.young_owners.take(), edit stacks)
 
   heap = take collection.heap
-  objects_kept = heap.young_objects + heap.old_objects
-  Stats {
-    ..collection.stats,
-    objects_kept,
-    objects_freed: objects_before - objects_kept,
-    frames_skipped: stack.depth - collection.stats.frames_scanned,
-  }
+  stacks.activate(edit heap)
+
+  var stats = collection.stats
+  stats.frames_skipped = stacks.total_frames() - stats.frames_scanned
+  stats.objects_kept = heap.young_objects + heap.old_objects
+  stats.objects_freed = objects_before - stats.objects_kept
+  stats
 }
 
 fn Collection.start(take heap: Heap, kind: Kind, tenure_age: TenureAge) -> Collection {
@@ -90,9 +99,9 @@ fn Collection.forward(edit self, word: Word) -> Word {
 fn Collection.evacuate(edit self, object: Word) -> Word {
   hint.no_inline()
   edit from = if object.is_young() { @from_young } else { @from_old }
-  at = object.address()
-  if not from[at].is_number() { return from[at] }
+  if forwarded(from, object) is some(moved) { return moved }
 
+  at = object.address()
   header = Header { bits: from[at].bits }
   stays_young = object.is_young() and header.age() + 1 < @tenure_age
   copied = @heap.add_copy(header, from[at + 1..at + header.size_in_words()], stays_young)
@@ -117,11 +126,17 @@ fn Collection.next_untraced(edit self) -> Word? {
 
 // Forwards all that a surviving object refers to. An old one is remembered if any of it stays
 // young.
-fn Collection.trace(edit self, object: Word) {
+fn Collection.trace(edit self, object: Word, edit stacks: StackTable) {
   header = @heap.header(object)
   for field in 0..header.size_in_words() - 1 {
     word = @forward(@heap.load(object, field))
     @heap.store(object, field, word)
+  }
+
+  if header.is_generator() and generators.stack_id(@heap, object) is some(id) {
+    edit stack = stacks.get(id)
+    @scan(edit stack)
+    if stack.watermark < stack.depth { @heap.remember(object) }
   }
 }
 
@@ -130,4 +145,24 @@ fn Collection.scan(edit self, edit stack: Stack) {
   if @stats.kind is :full { stack.forget_watermark() }
   scanned = stack.scan(word => @forward(word))
   @stats.frames_scanned += scanned
+}
+
+// Frees the stacks of the generators that weren't copied, and lists the rest where they are now.
+fn Collection.sweep(edit self, owners: [Word], edit stacks: StackTable) {
+  for owner in owners {
+    from = if owner.is_young() { @from_young[..] } else { @from_old[..] }
+    if forwarded(from, owner) is some(moved) {
+      if moved.is_young() { stacks.young_owners.push(moved) } else { stacks.old_owners.push(moved) }
+    } else if generators.abandoned_stack_id(from, owner) is some(id) {
+      @stats.stacks_freed += 1
+      @stats.frames_freed += stacks.get(id).depth
+      stacks.free(id)
+    }
+  }
+}
+
+// Returns the copy of an object in a from-space, if one has been made.
+fn forwarded(from: [Word], object: Word) -> Word? {
+  first = from[object.address()]
+  if first.is_number() { none } else { first }
 }

@@ -1,4 +1,5 @@
 // A heap of two generations. Each is a run of objects, and an object is a header and its fields.
+// A generator has two hidden words after those, which are traced as fields are.
 
 import ./words { Word, nil }
 
@@ -7,13 +8,20 @@ import ./words { Word, nil }
 pub data Header { bits: Int }
 
 const remembered_flag = 2
+const generator_flag = 4
 const age_shift = 3
 const fields_shift = 8
 pub const max_age = 31
 
+const hidden_words = 2
+
 pub fn Header.field_count(self) -> Int { @bits >> fields_shift }
 
-pub fn Header.size_in_words(self) -> Int { 1 + @field_count() }
+pub fn Header.is_generator(self) -> Bool { (@bits & generator_flag) != 0 }
+
+pub fn Header.size_in_words(self) -> Int {
+  1 + @field_count() + hidden_words * Int(@is_generator())
+}
 
 // How many collections a young object has survived.
 pub fn Header.age(self) -> Int { (@bits >> age_shift) & max_age }
@@ -36,9 +44,9 @@ pub data Heap {
 }
 
 // Returns a young object whose fields are nil.
-pub fn Heap.allocate(edit self, fields: Size) -> Word {
+pub fn Heap.allocate(edit self, fields: Size, is_generator: Bool = false) -> Word {
   object = Word.young_at(@young_space.size)
-  header = Header { bits: (fields << fields_shift) | 1 }
+  header = Header { bits: (fields << fields_shift) | (generator_flag * Int(is_generator)) | 1 }
   @young_space.push(Word { bits: header.bits })
   @young_space.grow_by(header.size_in_words() - 1, nil)
   @young_objects += 1
@@ -73,6 +81,14 @@ pub fn Heap.load(self, object: Word, field: Int) -> Word { @word(object, 1 + fie
 pub fn Heap.store(edit self, object: Word, field: Int, word: Word) {
   @word(object, 1 + field) = word
   if word.is_young() { @remember(object) }
+}
+
+pub fn Heap.load_hidden(self, generator: Word, hidden: Int) -> Word {
+  @load(generator, @header(generator).field_count() + hidden)
+}
+
+pub fn Heap.store_hidden(edit self, generator: Word, hidden: Int, word: Word) {
+  @store(generator, @header(generator).field_count() + hidden, word)
 }
 
 // Adds an object to the remembered set, if it's old and isn't there yet.
