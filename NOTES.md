@@ -10,7 +10,8 @@
 ## Rules that must always hold
 1. The survivors of a collection are exactly those that scanning every frame would find.
 2. A frame is skipped only if it holds no young reference and hasn't run since it was checked.
-3. Every such frame is skipped by a young collection, so depth and idle generators cost it nothing.
+3. A young collection skips all the frames beneath a stack's lowest one that has to be scanned, so
+   depth and idle generators cost it nothing.
 4. Unwinding many frames at once moves the watermark just as single returns would.
 5. A collection never changes what my program reads from a slot or a field.
 6. A paused stack that nothing refers to dies, along with whatever only it held.

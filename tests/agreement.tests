@@ -1,0 +1,244 @@
+// Runs the same steps on the package and on the plain model, and compares all that can be seen.
+
+import random
+import watermarks { GeneratorState, Options, Ref, Runtime, Stats, Value }
+import ./model { Cell, Counts, Frame, Model, Object }
+
+// Each u8 is a pick among whatever there is to choose from at that point.
+type Step =
+  | push(u8, u8)
+  | pop
+  | unwind(u8)
+  | put(Source, Target)
+  | resume(u8)
+  | pause
+  | collect_young
+  | collect_full
+
+type Source = nil | number(i32) | existing(u8) | new_object(u8) | new_generator(u8)
+type Target = slot(u8) | field(u8, u8) | global | nowhere
+
+// Field 0 of each object holds its id in the model, and is never overwritten.
+type Pair { runtime: Runtime, model: Model }
+
+fn Pair.new(options: Options) -> Pair {
+  Pair { runtime: Runtime.new(options), model: Model { tenure_age: options.tenure_age } }
+}
+
+fn Pair.step(edit self, step: Step) {
+  match step {
+    :push(size, pick) => {
+      slots = List.filled(size % 4, @existing(pick))
+      @runtime.push_frame(slots.size, @values(slots))
+      @model.running().push(Frame { slots })
+    }
+    :pop => if @model.depth() > 0 {
+      @runtime.pop_frame()
+      @model.pop_frame()
+    }
+    :unwind(pick) => {
+      count = Int(pick) % (@model.depth() + 1)
+      @runtime.unwind(count)
+      for _ in 0..count { @model.pop_frame() }
+    }
+    :put(source, target) => {
+      cell = @make(source)
+      @put(cell, target)
+    }
+    :resume(pick) => @resume(pick)
+    :pause => if not @model.active.is_empty() {
+      @runtime.pause()
+      @model.pause()
+    }
+    :collect_young | :collect_full => {
+      is_full = step is :collect_full
+      stats = if is_full { @runtime.collect_full() } else { @runtime.collect_young() }
+      expect counts(stats) == @model.collect(is_full)
+      @compare_contents()
+    }
+  }
+
+  expect @runtime.depth() == @model.depth()
+  expect @runtime.watermark() == @model.skippable(@model.running())
+  expect @runtime.running_generator().map(generator => @id(generator)) == @model.active.last()
+}
+
+fn Pair.make(edit self, source: Source) -> Cell {
+  id: Cell = :number(i32(@model.next_id))
+  match source {
+    :nil => :nil
+    :number(number) => :number(number)
+    :existing(pick) => @existing(pick)
+    :new_object(pick) => {
+      fields = [id] + List.filled(pick % 3, @existing(pick))
+      _ = @runtime.allocate(fields.size, @values(fields))
+      :object(@model.add(Object { fields }))
+    }
+    :new_generator(pick) => {
+      slots = List.filled(pick % 3, @existing(pick))
+      generator = @runtime.spawn(slots.size, @values(slots), fields: 2)
+      @runtime.set_field(generator, 0, @value(id))
+      object = Object { fields: [id, :nil], is_generator: true, frames: [Frame { slots }] }
+      :object(@model.add(object))
+    }
+  }
+}
+
+fn Pair.put(edit self, cell: Cell, target: Target) {
+  value = @value(cell)
+  match target {
+    :slot(pick) => {
+      edit frames = @model.running()
+      if frames.is_empty() { return }
+      edit slots = frames[frames.size - 1].slots
+      if slots.is_empty() { return }
+      @runtime.set_slot(Int(pick) % slots.size, value)
+      slots[Int(pick) % slots.size] = cell
+    }
+    :field(pick, field_pick) => {
+      id = picked(@model.objects.keys(), pick) else return
+      object = @ref(id)
+      edit fields = @model.object(id).fields
+      if fields.size == 1 { return }
+      field = 1 + Int(field_pick) % (fields.size - 1)
+      @runtime.set_field(object, field, value)
+      fields[field] = cell
+    }
+    :global => {
+      @runtime.set_global(value)
+      @model.global = cell
+    }
+    :nowhere => {}
+  }
+}
+
+fn Pair.resume(edit self, pick: u8) {
+  ids = @model.objects.keys().filter(id => @model.object(id).is_generator)
+  id = picked(ids, pick) else return
+  generator = @ref(id)
+  match @state(id) else panic("it's a generator") {
+    :paused => {
+      @runtime.resume(generator)
+      @model.resume(id)
+    }
+    :active => expect @runtime.resume(generator) fails :already_active
+    :finished => expect @runtime.resume(generator) fails :finished
+  }
+}
+
+fn Pair.compare_contents(self) {
+  expect @runtime.objects().map(object => @id(object)).sorted() == @model.objects.keys()
+  expect @cell(@runtime.global()) == @model.global
+  expect @cells(@runtime.main_frames()) == @model.main.map(frame => frame.slots)
+  for object in @runtime.objects() {
+    expected = @model.object(@id(object))
+    fields = List.filled_by(@runtime.field_count(object), at => @cell(@runtime.field(object, at)))
+    expect fields == expected.fields and @runtime.generator_state(object) == @state(@id(object))
+    if expected.is_generator {
+      expect @cells(@runtime.generator_frames(object)) == expected.frames.map(frame => frame.slots)
+    }
+  }
+}
+
+fn Pair.state(self, id: Int) -> GeneratorState? {
+  if not @model.object(id).is_generator { return none }
+  if @model.active.has(id) { return :active }
+  if @model.object(id).frames.is_empty() { :finished } else { :paused }
+}
+
+fn picked(ids: [Int], pick: u8) -> Int? {
+  if ids.is_empty() { none } else { ids[Int(pick) % ids.size] }
+}
+
+fn Pair.existing(self, pick: u8) -> Cell {
+  if picked(@model.objects.keys(), pick) is some(id) { :object(id) } else { :nil }
+}
+
+fn Pair.id(self, object: Ref) -> Int {
+  :number(id) = @runtime.field(object, 0) else panic("an object has lost its id")
+  id
+}
+
+fn Pair.ref(self, id: Int) -> Ref {
+  @runtime.objects().first_where(object => @id(object) == id) else panic("an object is missing")
+}
+
+fn Pair.value(self, cell: Cell) -> Value {
+  match cell {
+    :nil => :nil
+    :number(number) => :number(number)
+    :object(id) => :object(@ref(id))
+  }
+}
+
+fn Pair.values(self, cells: [Cell]) -> List<Value> { cells.map(cell => @value(cell)) }
+
+fn Pair.cell(self, value: Value) -> Cell {
+  match value {
+    :nil => :nil
+    :number(number) => :number(i32(number))
+    :object(object) => :object(@id(object))
+  }
+}
+
+fn Pair.cells(self, frames: [List<Value>]) -> List<List<Cell>> {
+  frames.map(frame => frame.map(value => @cell(value)))
+}
+
+fn counts(stats: Stats) -> Counts {
+  Counts {
+    frames_scanned: stats.frames_scanned,
+    frames_skipped: stats.frames_skipped,
+    stacks_freed: stats.stacks_freed,
+    frames_freed: stats.frames_freed,
+    objects_kept: stats.objects_kept,
+    objects_promoted: stats.objects_promoted,
+    objects_freed: stats.objects_freed,
+  }
+}
+
+type SegmentWords = Int where 1 <= it <= 12
+type Age = Int where 1 <= it <= 3
+
+test "any steps agree with scanning every frame" (
+  steps: List<Step>,
+  segment_words: SegmentWords,
+  tenure_age: Age,
+) {
+  var pair = Pair.new(Options { segment_words, tenure_age })
+  for step in steps + [:collect_young, :collect_full] { pair.step(step) }
+}
+
+// Generated lists are short and even-handed. These steps lean toward deep stacks and old
+// generators.
+fn likely_step(edit rng: random.Rng) -> Step {
+  a = u8(rng.below(256))
+  b = u8(rng.below(256))
+  target: Target = match rng.below(10) {
+    0..=5 => :slot(b)
+    6..=8 => :field(b, a)
+    else => :global
+  }
+
+  match rng.below(100) {
+    0..=23 => :push(a, b)
+    24..=33 => :pop
+    34..=36 => :unwind(if a < 16 { b } else { b % 6 })
+    37..=52 => :put(:new_object(a), target)
+    53..=58 => :put(:new_generator(a), target)
+    59..=63 => :put(:existing(a), target)
+    64..=66 => :put(:number(i32(a) - 128), target)
+    67..=76 => :resume(a)
+    77..=84 => :pause
+    85..=98 => :collect_young
+    else => :collect_full
+  }
+}
+
+test "long runs agree with scanning every frame" {
+  seed = each(0..12)
+  var rng = random.new(seed)
+  var pair =
+    Pair.new(Options { segment_words: [1, 5, 16, 4096][seed % 4], tenure_age: 1 + seed % 3 })
+  for _ in 0..2000 { pair.step(likely_step(edit rng)) }
+}

@@ -1,0 +1,133 @@
+// A plain runtime, written from SPEC.md. It has no segments, watermarks or barriers, its objects
+// never move, and each collection scans every frame. It uses nothing of the package's.
+
+pub type Cell = nil | number(i32) | object(Int)
+
+pub data Frame { slots: List<Cell>, has_run: Bool = true }
+
+pub data Object {
+  fields: List<Cell>,
+  is_generator: Bool = false,
+  frames: List<Frame> = [],
+  age: Int = 0,
+  is_old: Bool = false,
+}
+
+pub data Counts {
+  frames_scanned: Int = 0,
+  frames_skipped: Int = 0,
+  stacks_freed: Int = 0,
+  frames_freed: Int = 0,
+  objects_kept: Int = 0,
+  objects_promoted: Int = 0,
+  objects_freed: Int = 0,
+}
+
+pub data Model {
+  tenure_age: Int,
+  objects: Map<Int, Object> = Map(),
+  next_id: Int = 0,
+  global: Cell = :nil,
+  main: List<Frame> = [],
+  // The active generators, ending with the one that's running.
+  active: List<Int> = [],
+}
+
+pub fn Model.object(self, id: Int) -> edit Object { @objects.get(id) else panic("a dangling id") }
+
+pub fn Model.running(self) -> edit List<Frame> {
+  if @active.last() is some(id) { @object(id).frames } else { @main }
+}
+
+pub fn Model.depth(self) -> Int { @main.size + @active.sum(id => @object(id).frames.size) }
+
+pub fn Model.add(edit self, take object: Object) -> Int {
+  @objects[@next_id] = object
+  @next_id += 1
+  @next_id - 1
+}
+
+pub fn Model.pop_frame(edit self) {
+  @running().pop()
+  if @running().is_empty() { @active.pop() }
+  @run()
+}
+
+pub fn Model.resume(edit self, id: Int) {
+  @active.push(id)
+  @run()
+}
+
+pub fn Model.pause(edit self) {
+  @active.pop()
+  @run()
+}
+
+fn Model.run(edit self) {
+  edit frames = @running()
+  if not frames.is_empty() { frames[frames.size - 1].has_run = true }
+}
+
+// The frames at the bottom that hold no young reference, and haven't run since they were checked.
+pub fn Model.skippable(self, frames: [Frame]) -> Int {
+  frames.find_where(frame => frame.has_run or frame.slots.any(cell => @is_young(cell)))
+    else frames.size
+}
+
+fn Model.is_young(self, cell: Cell) -> Bool { cell is :object(id) and not @object(id).is_old }
+
+pub fn Model.collect(edit self, is_full: Bool) -> Counts {
+  survivors = @survivors(is_full)
+  var counts = Counts { objects_kept: survivors.size }
+  @count_frames(@main, is_full, edit counts)
+  for id, object in @objects {
+    if survivors.has(id) {
+      @count_frames(object.frames, is_full, edit counts)
+    } else {
+      counts.objects_freed += 1
+      counts.frames_freed += object.frames.size
+      if not object.frames.is_empty() { counts.stacks_freed += 1 }
+    }
+  }
+
+  @objects.retain((id, _) => survivors.has(id))
+  tenure_age = @tenure_age
+  for id in survivors {
+    edit object = @object(id)
+    for edit frame in object.frames { frame.has_run = false }
+    object.age += 1
+    if not object.is_old and (is_full or object.age == tenure_age) {
+      object.is_old = true
+      counts.objects_promoted += 1
+    }
+  }
+
+  for edit frame in @main { frame.has_run = false }
+  @run()
+  counts
+}
+
+fn Model.count_frames(self, frames: [Frame], is_full: Bool, edit counts: Counts) {
+  skipped = if is_full { 0 } else { @skippable(frames) }
+  counts.frames_skipped += skipped
+  counts.frames_scanned += frames.size - skipped
+}
+
+fn Model.survivors(self, is_full: Bool) -> Set<Int> {
+  var pending: List<Cell> = [@global], found = Set<Int>()
+  for frame in @main { pending.extend(frame.slots) }
+  for id in @active { pending.push(:object(id)) }
+  for id, object in @objects {
+    if object.is_old and not is_full { pending.push(:object(id)) }
+  }
+
+  while pending.pop() is some(cell) {
+    if cell is :object(id) and not found.has(id) {
+      found.add(id)
+      pending.extend(@object(id).fields)
+      for frame in @object(id).frames { pending.extend(frame.slots) }
+    }
+  }
+
+  found
+}
