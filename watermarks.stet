@@ -10,6 +10,7 @@ pub module
 import ./core/collector
 import ./core/generators { StackTable }
 import ./core/heaps { Heap }
+import ./core/pacing { Pacer, Usage }
 import ./core/stacks { Stack }
 import ./core/words { Word }
 
@@ -56,12 +57,15 @@ pub data Options {
   // An object becomes old when it has survived this many young collections. Until then, the
   // watermark can't rise past a frame that refers to it.
   tenure_age: TenureAge = 2,
+  // `collect_if_due` collects when objects and stacks have grown by this many words.
+  nursery_words: WordCount = 1 << 16,
 }
 
 pub type Runtime {
   options: Options,
   heap: Heap,
   stacks: StackTable,
+  pacer: Pacer,
   global_word: Word = words.nil,
   // How many collections there have been.
   pub readonly collections: Int = 0,
@@ -69,7 +73,12 @@ pub type Runtime {
 
 // Starts with no frames and no objects.
 pub fn Runtime.new(options: Options = Options {}) -> Runtime {
-  Runtime { options, heap: Heap {}, stacks: StackTable.new() }
+  Runtime {
+    options,
+    heap: Heap {},
+    stacks: StackTable.new(),
+    pacer: Pacer.new(options.nursery_words),
+  }
 }
 
 // Frames
@@ -205,9 +214,26 @@ pub fn Runtime.collect_young(edit self) -> ignorable Stats { @collect(:young) }
 // Frees every object that no root leads to, and makes the rest old. It scans every live frame.
 pub fn Runtime.collect_full(edit self) -> ignorable Stats { @collect(:full) }
 
+// Collects if enough has been allocated, and chooses which kind. It's cheap when nothing is due, so
+// call it wherever you hold no Ref, such as before each call or on each pass of a loop.
+pub fn Runtime.collect_if_due(edit self) -> ignorable Stats? {
+  kind = try @pacer.due(@usage())
+  @collect(kind)
+}
+
 fn Runtime.collect(edit self, kind: Kind) -> Stats {
   @collections += 1
-  collector.collect(edit @heap, edit @stacks, edit @global_word, kind, @options.tenure_age)
+  stats = collector.collect(edit @heap, edit @stacks, edit @global_word, kind, @options.tenure_age)
+  @pacer.record(kind, @usage())
+  stats
+}
+
+fn Runtime.usage(self) -> Usage {
+  Usage {
+    young_space: @heap.young_space.size,
+    old_space: @heap.old_space.size,
+    stacks: @stacks.total_words(),
+  }
 }
 
 // Between the caller's values and the words inside

@@ -193,3 +193,37 @@ test "unwinding goes on through generators into their resumers" {
   expect runtime.generator_state(innermost) == :finished and runtime.running_generator() is none
   expect runtime.depth() == 3 and runtime.watermark() == 2
 }
+
+test "a collection is due after each nursery's worth of allocation" {
+  var runtime = Runtime.new(Options { nursery_words: 100 })
+  for count in 1..=200 {
+    _ = runtime.allocate(9)
+    expect (runtime.collect_if_due() is not none) == (count % 10 == 0)
+  }
+}
+
+test "abandoned stacks don't pile up, though they allocate almost no objects" {
+  depth = each(10, 300)
+  var runtime = Runtime.new(Options { nursery_words: 200 })
+  for _ in 0..300 {
+    generator = runtime.spawn(0)
+    runtime.resume(generator)
+    for _ in 0..depth {
+      runtime.push_frame(1)
+      runtime.collect_if_due()
+    }
+
+    runtime.pause()
+    expect runtime.usage().stacks < 2500 and runtime.stacks.total_frames() < 1250
+  }
+}
+
+test "a long descent scans each frame a few times, however many collections it sees" {
+  var runtime = Runtime.new(Options { nursery_words: 64 }), scanned = 0
+  for _ in 0..20_000 {
+    runtime.descend(1)
+    if runtime.collect_if_due() is some(stats) { scanned += stats.frames_scanned }
+  }
+
+  expect runtime.collections == 1250 and scanned < 5 * 20_000
+}

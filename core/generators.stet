@@ -24,6 +24,7 @@ pub type StackTable {
   vacant_ids: List<Size> = [],
   running_id: Size = main_id,
   // Totals for all the stacks but the running one, so that calls and returns needn't keep them.
+  parked_words: Int = 0,
   parked_frames: Int = 0,
   // Of those frames, the ones in stacks that are waiting for the running one.
   waiting_frames: Int = 0,
@@ -47,11 +48,13 @@ pub fn StackTable.active_frames(self) -> Int { @waiting_frames + @running().dept
 
 pub fn StackTable.total_frames(self) -> Int { @parked_frames + @running().depth }
 
+pub fn StackTable.total_words(self) -> Int { @parked_words + @running().size_in_words() }
+
 // Makes a paused generator that owns a stack.
 pub fn StackTable.spawn(edit self, edit heap: Heap, take stack: Stack, fields: Size) -> Word {
-  @parked_frames += stack.depth
   id = @vacant_ids.pop() else @stacks.size
   if id == @stacks.size { @stacks.push(stack) } else { @stacks[id] = stack }
+  @park(id)
   generator = heap.allocate(fields, is_generator: true)
   heap.store_hidden(generator, stack_word, Word.of_number(id))
   @young_owners.push(generator)
@@ -95,8 +98,8 @@ pub fn StackTable.activate(edit self, edit heap: Heap) {
 
 // Frees a stack that isn't running.
 pub fn StackTable.free(edit self, id: Size) {
-  stack = replace(edit @stacks[id], Stack.new())
-  @parked_frames -= stack.depth
+  @unpark(id)
+  @stacks[id] = Stack.new()
   @vacant_ids.push(id)
 }
 
@@ -109,11 +112,21 @@ fn StackTable.finish(edit self, edit heap: Heap) {
 }
 
 fn StackTable.switch_to(edit self, edit heap: Heap, owner: Word) {
-  @parked_frames += @running().depth
+  @park(@running_id)
   @running_owner = owner
   @running_id = stack_id(heap, owner) else panic("a finished generator never gets control")
-  @parked_frames -= @running().depth
+  @unpark(@running_id)
   @activate(edit heap)
+}
+
+fn StackTable.park(edit self, id: Size) {
+  @parked_words += @stacks[id].size_in_words()
+  @parked_frames += @stacks[id].depth
+}
+
+fn StackTable.unpark(edit self, id: Size) {
+  @parked_words -= @stacks[id].size_in_words()
+  @parked_frames -= @stacks[id].depth
 }
 
 // Returns none for a generator that has finished.
