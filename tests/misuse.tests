@@ -1,0 +1,46 @@
+// A caller's mistake has to stop the call, since going on would read or write another object.
+
+import sim
+import tasks
+import watermarks { Runtime }
+
+type Mistake =
+  | read_stale_ref
+  | store_stale_ref
+  | slot_past_frame
+  | slot_of_caller
+  | hidden_field
+  | header_as_field
+  | too_many_values
+  | pop_too_many
+  | unwind_too_many
+  | pause_main_stack
+
+fn commit(mistake: Mistake?) {
+  var runtime = Runtime.new()
+  stale = runtime.allocate(1)
+  runtime.push_frame(1, [:object(stale)])
+  runtime.push_frame(1)
+  runtime.collect_young()
+  generator = runtime.spawn(0, fields: 1)
+  chosen = mistake else return
+  match chosen {
+    :read_stale_ref => _ = runtime.field(stale, 0)
+    :store_stale_ref => runtime.set_slot(0, :object(stale))
+    :slot_past_frame => runtime.set_slot(1, :nil)
+    :slot_of_caller => runtime.set_slot(-2, :nil)
+    :hidden_field => runtime.set_field(generator, 1, :nil)
+    :header_as_field => runtime.set_field(generator, runtime.depth() - 3, :nil)
+    :too_many_values => _ = runtime.allocate(runtime.depth(), [:nil, :nil, :nil])
+    :pop_too_many => for _ in 0..3 { runtime.pop_frame() }
+    :unwind_too_many => runtime.unwind(3)
+    :pause_main_stack => runtime.pause()
+  }
+}
+
+test "each mistake panics" {
+  commit(none)
+  mistake = each(Mistake.all)
+  sim.allow_panics(1)
+  expect tasks.isolated(() => commit(mistake)) fails tasks.StopReport { .. }
+}
