@@ -221,6 +221,10 @@ pub fn Runtime.collect_if_due(edit self) -> ignorable Stats? {
   @collect(kind)
 }
 
+// Makes the next collection scan every frame, as a collector without watermarks would. The same
+// objects survive, so this is only for measuring what the watermarks save.
+pub fn Runtime.forget_watermarks(edit self) { @stacks.forget_watermarks(edit @heap) }
+
 fn Runtime.collect(edit self, kind: Kind) -> Stats {
   @collections += 1
   stats = collector.collect(edit @heap, edit @stacks, edit @global_word, kind, @options.tenure_age)

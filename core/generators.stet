@@ -96,6 +96,11 @@ pub fn StackTable.activate(edit self, edit heap: Heap) {
   heap.remember(@running_owner)
 }
 
+pub fn StackTable.forget_watermarks(edit self, edit heap: Heap) {
+  for edit stack in @stacks { stack.forget_watermark() }
+  for owner in @old_owners { heap.remember(owner) }
+}
+
 // Frees a stack that isn't running.
 pub fn StackTable.free(edit self, id: Size) {
   @unpark(id)

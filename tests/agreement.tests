@@ -12,6 +12,7 @@ type Step =
   | put(Source, Target)
   | resume(u8)
   | pause
+  | forget_watermarks
   | collect_young
   | collect_full
 
@@ -49,6 +50,10 @@ fn Pair.step(edit self, step: Step) {
     :pause => if not @model.active.is_empty() {
       @runtime.pause()
       @model.pause()
+    }
+    :forget_watermarks => {
+      @runtime.forget_watermarks()
+      @model.forget_checks()
     }
     :collect_young | :collect_full => {
       is_full = step is :collect_full
@@ -230,7 +235,8 @@ fn likely_step(edit rng: random.Rng) -> Step {
     64..=66 => :put(:number(i32(a) - 128), target)
     67..=76 => :resume(a)
     77..=84 => :pause
-    85..=98 => :collect_young
+    85..=97 => :collect_young
+    98 => :forget_watermarks
     else => :collect_full
   }
 }

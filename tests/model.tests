@@ -68,6 +68,13 @@ fn Model.run(edit self) {
   if not frames.is_empty() { frames[frames.size - 1].has_run = true }
 }
 
+pub fn Model.forget_checks(edit self) {
+  for edit frame in @main { frame.has_run = true }
+  for id in @objects.keys() {
+    for edit frame in @object(id).frames { frame.has_run = true }
+  }
+}
+
 // The frames at the bottom that hold no young reference, and haven't run since they were checked.
 pub fn Model.skippable(self, frames: [Frame]) -> Int {
   frames.find_where(frame => frame.has_run or frame.slots.any(cell => @is_young(cell)))
