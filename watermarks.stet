@@ -84,7 +84,7 @@ pub fn Runtime.new(options: Options = Options {}) -> Runtime {
 // Frames
 
 // Pushes a frame, which becomes the running one. Its slots start with the arguments, and then nils.
-pub fn Runtime.push_frame(edit self, slots: Size, arguments: [Value] = []) {
+pub inline fn Runtime.push_frame(edit self, slots: Size, arguments: [Value] = []) {
   require arguments.size <= slots
 
   @stacks.running().push(slots, @options.segment_words)
@@ -124,7 +124,7 @@ pub fn Runtime.main_frames(self) -> List<List<Value>> {
 // Objects
 
 // Makes an object whose fields start with `values`, and then nils. It never collects.
-pub fn Runtime.allocate(edit self, fields: Size, values: [Value] = []) -> Ref {
+pub inline fn Runtime.allocate(edit self, fields: Size, values: [Value] = []) -> Ref {
   require values.size <= fields
 
   object = @heap.allocate(fields)

@@ -1,7 +1,7 @@
 // A heap of two generations. Each is a run of objects, and an object is a header and its fields.
 // A generator has two hidden words after those, which are traced as fields are.
 
-import ./words { Word, nil }
+import ./words { Word, nil, push_nils }
 
 // From the top, a header has the number of fields, five bits of age, two flags and a 1. The 1 tells
 // it from the forwarding reference that a collection leaves in its place.
@@ -44,11 +44,11 @@ pub data Heap {
 }
 
 // Returns a young object whose fields are nil.
-pub fn Heap.allocate(edit self, fields: Size, is_generator: Bool = false) -> Word {
+pub inline fn Heap.allocate(edit self, fields: Size, is_generator: Bool = false) -> Word {
   object = Word.young_at(@young_space.size)
   header = Header { bits: (fields << fields_shift) | (generator_flag * Int(is_generator)) | 1 }
   @young_space.push(Word { bits: header.bits })
-  @young_space.grow_by(header.size_in_words() - 1, nil)
+  push_nils(edit @young_space, header.size_in_words() - 1)
   @young_objects += 1
   object
 }

@@ -8,7 +8,7 @@
 // writing to a slot needs no barrier.
 
 import hint
-import ./words { Word, nil }
+import ./words { Word, push_nils }
 
 type FrozenSegment { words: List<Word>, frames_beneath: Size }
 
@@ -36,12 +36,12 @@ pub fn Stack.new() -> Stack { Stack {} }
 pub fn Stack.size_in_words(self) -> Int { @frozen_words + @top.size }
 
 // Pushes a frame of nils. A frame that's larger than a segment gets one to itself.
-pub fn Stack.push(edit self, slots: Size, segment_words: Int) {
+pub inline fn Stack.push(edit self, slots: Size, segment_words: Int) {
   claim @depth == old @depth + 1 and @watermark == old @watermark
 
   if @top.size + slots >= segment_words and not @top.is_empty() { @freeze() }
   @base = @top.size
-  @top.grow_by(slots, nil)
+  push_nils(edit @top, slots)
   @top.push(Word.of_number(slots))
   @depth += 1
 }

@@ -1,3 +1,5 @@
+import ./words { nil }
+
 type Small = Int where 0 <= it <= 12
 
 // Frame n has one slot, which holds n.
