@@ -117,6 +117,8 @@ fn StackTable.finish(edit self, edit heap: Heap) {
 }
 
 fn StackTable.switch_to(edit self, edit heap: Heap, owner: Word) {
+  // Collections are paced by the words in use, so empty room in dead stacks would pile up unseen.
+  @running().trim()
   @park(@running_id)
   @running_owner = owner
   @running_id = stack_id(heap, owner) else panic("a finished generator never gets control")

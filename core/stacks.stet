@@ -10,6 +10,9 @@
 import hint
 import ./words { Word, push_nils }
 
+// A stack isn't trimmed to save fewer words than this.
+const min_trim_words = 64
+
 type FrozenSegment { words: List<Word>, frames_beneath: Size }
 
 pub type Stack {
@@ -28,6 +31,9 @@ pub type Stack {
   // The segment that was emptied last. Without it, a loop that makes calls at the edge of a segment
   // would allocate on each of them.
   spare: List<Word> = [],
+  // The most that `top` or `spare` has held since the last trim, and so about the room that they
+  // have.
+  peak_words: Size = 0,
 }
   claim @watermark <= @barrier
 
@@ -43,6 +49,7 @@ pub inline fn Stack.push(edit self, slots: Size, segment_words: Int) {
   @base = @top.size
   push_nils(edit @top, slots)
   @top.push(Word.of_number(slots))
+  @peak_words = max(@peak_words, @top.size)
   @depth += 1
 }
 
@@ -92,6 +99,14 @@ pub fn Stack.activate(edit self) {
 pub fn Stack.forget_watermark(edit self) {
   @watermark = 0
   @barrier = @frozen_frames
+}
+
+// Gives back the room that deeper calls left behind, if most of it is empty.
+pub fn Stack.trim(edit self) {
+  if @peak_words <= 2 * @top.size + min_trim_words { return }
+  @top.shrink_to_fit()
+  @spare.shrink_to_fit()
+  @peak_words = @top.size
 }
 
 pub fn Stack.has_slot(self, slot: Int) -> Bool { 0 <= slot < @top.size - 1 - @base }
@@ -169,6 +184,7 @@ fn Stack.thaw(edit self) {
   FrozenSegment { words, frames_beneath } = @frozen.pop() else panic("a frozen frame has a segment")
   @frozen_frames = frames_beneath
   @frozen_words -= words.size
+  @peak_words = max(@peak_words, words.size)
   @spare = replace(edit @top, words)
   @spare.clear()
 }

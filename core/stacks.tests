@@ -94,3 +94,12 @@ test "unwinding leaves the stack as single returns do" (
     expect unwound == returned
   }
 }
+
+test "trimming gives back the room of calls that have returned, and keeps the frames" {
+  var stack = numbered_stack(300, 200)
+  stack.trim()
+  expect stack.peak_words == 200
+  stack.unwind(298)
+  stack.trim()
+  expect stack == numbered_stack(2, 200)
+}
