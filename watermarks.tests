@@ -227,3 +227,18 @@ test "a long descent scans each frame a few times, however many collections it s
 
   expect runtime.collections == 1250 and scanned < 5 * 20_000
 }
+
+test "a young resumer survives when only an old, waiting generator leads to it" {
+  var runtime = Runtime.new(Options { tenure_age: 3 })
+  middle = runtime.deep_generator(1)
+  runtime.set_global(middle)
+  runtime.collect_full()
+
+  outer = runtime.spawn(1, [:number(7)])
+  inner = runtime.spawn(0)
+  for generator in [outer, object_in(runtime.global()), inner] { runtime.resume(generator) }
+  for _ in 0..4 { expect runtime.collect_young().objects_kept == 3 }
+  runtime.pause()
+  runtime.pause()
+  expect runtime.slot(0) == :number(7)
+}

@@ -242,7 +242,8 @@ fn likely_step(edit rng: random.Rng) -> Step {
 }
 
 test "long runs agree with scanning every frame" {
-  seed = each(0..12)
+  set_time_limit(120s)
+  seed = each(0..120)
   var rng = random.new(seed)
   var pair =
     Pair.new(Options { segment_words: [1, 5, 16, 4096][seed % 4], tenure_age: 1 + seed % 3 })
