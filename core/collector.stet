@@ -1,6 +1,5 @@
 // A copying collector. A young collection empties the young space, and a full one empties both.
 
-import hint
 import ./heaps { Header, Heap, max_age }
 import ./stacks { Stack }
 import ./generators { StackTable }
@@ -97,7 +96,6 @@ fn Collection.forward(edit self, word: Word) -> Word {
 
 // Copies an object out of its from-space, unless that's been done, and returns the copy.
 fn Collection.evacuate(edit self, object: Word) -> Word {
-  hint.no_inline()
   edit from = if object.is_young() { @from_young } else { @from_old }
   if forwarded(from, object) is some(moved) { return moved }
 

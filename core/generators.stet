@@ -4,7 +4,6 @@
 // finished. The other is whoever resumed it, or nil if it isn't active. So the stacks that wait for
 // the running one are reached through the heap, and a young collection needn't visit the old ones.
 
-import hint
 import ./heaps { Header, Heap }
 import ./stacks { Stack }
 import ./words { Word, nil }
@@ -109,7 +108,6 @@ pub fn StackTable.free(edit self, id: Size) {
 }
 
 fn StackTable.finish(edit self, edit heap: Heap) {
-  hint.no_inline()
   (generator, id) = (@running_owner, @running_id)
   @pause(edit heap)
   heap.store_hidden(generator, stack_word, nil)

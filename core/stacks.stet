@@ -7,7 +7,6 @@
 // a scan saw that. Only `scan` raises it. It's lowered when control reaches a frame beneath it, so
 // writing to a slot needs no barrier.
 
-import hint
 import ./words { Word, push_nils }
 
 // A stack isn't trimmed to save fewer words than this.
@@ -164,14 +163,12 @@ pub fn Stack.frames(self) -> List<List<Word>> {
 }
 
 fn Stack.cross_barrier(edit self) {
-  hint.no_inline()
   if @depth == @frozen_frames and @depth > 0 { @thaw() }
   @activate()
 }
 
 // Freezes the top segment, and starts an empty one above it.
 fn Stack.freeze(edit self) {
-  hint.no_inline()
   words = replace(edit @top, @spare.take())
   @frozen_words += words.size
   @frozen.push(FrozenSegment { words, frames_beneath: @frozen_frames })
