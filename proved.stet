@@ -6,6 +6,7 @@ import ./core/stacks { Stack, watermark_at }
 pub fn unwind_beside_returns(edit unwound: Stack, edit returned: Stack, count: Size) {
   require unwound.depth == returned.depth, unwound.watermark == returned.watermark
   require count <= unwound.depth
+  claim unwound.depth == (old unwound).depth - count
   claim unwound.depth == returned.depth and unwound.watermark == returned.watermark
 
   for done in 0..count {
