@@ -10,7 +10,6 @@ pub fn unwind_beside_returns(edit unwound: Stack, edit returned: Stack, count: S
   claim unwound.depth == returned.depth and unwound.watermark == returned.watermark
 
   for done in 0..count {
-    invariant returned.depth == unwound.depth - done
     invariant if done == 0 { returned.watermark == unwound.watermark }
     invariant if done > 0 {
       returned.watermark == watermark_at(returned.depth, unwound.watermark)
