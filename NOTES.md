@@ -16,3 +16,13 @@
 5. A collection never changes what my program reads from a slot or a field.
 6. A paused stack that nothing refers to dies, along with whatever only it held.
 7. Frames scanned and frames skipped add up to the frames of the stacks that survive.
+
+## Other rules
+- A generator finishes when its last frame is popped. Its stack is freed then, and isn't counted in
+  any collection's `stacks_freed`.
+- Unwinding past a generator's last frame finishes it, and goes on in whoever resumed it.
+- Resuming a generator that's active or finished, or a plain object, fails and changes nothing.
+- An object becomes old after `tenure_age` young collections, or in any full one.
+- A full collection skips no frames, since old objects move in it.
+- `collect_if_due` counts the growth of stacks as well as new objects. It chooses a full collection
+  once old objects and stacks take twice what the last full one kept, plus four nurseries.
