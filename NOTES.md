@@ -26,3 +26,5 @@
 - A full collection skips no frames, since old objects move in it.
 - `collect_if_due` counts the growth of stacks as well as new objects. It chooses a full collection
   once old objects and stacks take twice what the last full one kept, plus four nurseries.
+- For that, a frame or an object counts a word for each slot or field and one more, and a generator
+  two more again. The old generation starts at one word.

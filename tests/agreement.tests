@@ -15,21 +15,31 @@ type Step =
   | forget_watermarks
   | collect_young
   | collect_full
+  | collect_if_due
 
 type Source = nil | number(i32) | existing(u8) | new_object(u8) | new_generator(u8)
 type Target = slot(u8) | field(u8, u8) | global | nowhere
 
 // Field 0 of each object holds its id in the model, and is never overwritten.
-type Pair { runtime: Runtime, model: Model }
+type Pair { runtime: Runtime, model: Model, nursery_words: Int }
 
 fn Pair.new(options: Options) -> Pair {
-  Pair { runtime: Runtime.new(options), model: Model { tenure_age: options.tenure_age } }
+  Pair {
+    runtime: Runtime.new(options),
+    model: Model { tenure_age: options.tenure_age },
+    nursery_words: options.nursery_words,
+  }
+}
+
+// Most frames and objects are below `usual` in size, and one in sixteen is anything up to 76.
+fn size_from(pick: u8, usual: Int) -> Size {
+  if pick >= 240 { 1 + 5 * (Int(pick) - 240) } else { Int(pick) % usual }
 }
 
 fn Pair.step(edit self, step: Step) {
   match step {
     :push(size, pick) => {
-      slots = List.filled(size % 4, @existing(pick))
+      slots = List.filled(size_from(size, 4), @existing(pick))
       @runtime.push_frame(slots.size, @values(slots))
       @model.running().push(Frame { slots })
     }
@@ -61,6 +71,18 @@ fn Pair.step(edit self, step: Step) {
       expect counts(stats) == @model.collect(is_full)
       @compare_contents()
     }
+    :collect_if_due => {
+      stats = @runtime.collect_if_due()
+      expect stats.map(done => done.kind is :full) == @model.due(@nursery_words)
+      if stats is some(done) {
+        expect counts(done) == @model.collect(done.kind is :full)
+        @compare_contents()
+      }
+    }
+  }
+
+  if @model.running().last() is some(frame) {
+    expect List.filled_by(frame.slots.size, slot => @cell(@runtime.slot(slot))) == frame.slots
   }
 
   expect @runtime.depth() == @model.depth()
@@ -75,12 +97,12 @@ fn Pair.make(edit self, source: Source) -> Cell {
     :number(number) => :number(number)
     :existing(pick) => @existing(pick)
     :new_object(pick) => {
-      fields = [id] + List.filled(pick % 3, @existing(pick))
+      fields = [id] + List.filled(size_from(pick, 3), @existing(pick))
       _ = @runtime.allocate(fields.size, @values(fields))
       :object(@model.add(Object { fields }))
     }
     :new_generator(pick) => {
-      slots = List.filled(pick % 3, @existing(pick))
+      slots = List.filled(size_from(pick, 3), @existing(pick))
       generator = @runtime.spawn(slots.size, @values(slots), fields: 2)
       @runtime.set_field(generator, 0, @value(id))
       object = Object { fields: [id, :nil], is_generator: true, frames: [Frame { slots }] }
@@ -204,14 +226,19 @@ fn counts(stats: Stats) -> Counts {
 
 type SegmentWords = Int where 1 <= it <= 12
 type Age = Int where 1 <= it <= 3
+type NurseryWords = Int where 1 <= it <= 20
 
 test "any steps agree with scanning every frame" (
   steps: List<Step>,
   segment_words: SegmentWords,
   tenure_age: Age,
+  nursery_words: NurseryWords,
 ) {
-  var pair = Pair.new(Options { segment_words, tenure_age })
-  for step in steps + [:collect_young, :collect_full] { pair.step(step) }
+  var pair = Pair.new(Options { segment_words, tenure_age, nursery_words })
+  for step in steps { pair.step(step) }
+  pair.compare_contents()
+  pair.step(:collect_young)
+  pair.step(:collect_full)
 }
 
 // Generated lists are short and even-handed. These steps lean toward deep stacks and old
@@ -248,4 +275,22 @@ test "long runs agree with scanning every frame" {
   var pair =
     Pair.new(Options { segment_words: [1, 5, 16, 4096][seed % 4], tenure_age: 1 + seed % 3 })
   for _ in 0..2000 { pair.step(likely_step(edit rng)) }
+}
+
+// Here collections are rarer, so generators are resumed, nested and finished between two of them.
+test "long runs agree on when a collection is due" {
+  set_time_limit(120s)
+  seed = each(0..60)
+  var rng = random.new(1000 + seed)
+  var pair = Pair.new(Options {
+    segment_words: [1, 5, 16, 4096][seed % 4],
+    tenure_age: 1 + seed % 3,
+    nursery_words: [1, 10, 40, 150, 600][seed % 5],
+  })
+
+  for _ in 0..2000 {
+    step = likely_step(edit rng)
+    if step is :collect_young { pair.compare_contents() } else { pair.step(step) }
+    pair.step(:collect_if_due)
+  }
 }

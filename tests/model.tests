@@ -31,7 +31,12 @@ pub data Model {
   main: List<Frame> = [],
   // The active generators, ending with the one that's running.
   active: List<Int> = [],
+  // The words that were in use after the last collection, and after the last full one.
+  after_any: Usage = Usage {},
+  after_full: Usage = Usage {},
 }
+
+pub data Usage { young: Int = 0, tenured: Int = 0, stacks: Int = 0 }
 
 pub fn Model.object(self, id: Int) -> edit Object { @objects.get(id) else panic("a dangling id") }
 
@@ -111,7 +116,29 @@ pub fn Model.collect(edit self, is_full: Bool) -> Counts {
 
   for edit frame in @main { frame.has_run = false }
   @run()
+  @after_any = @usage()
+  if is_full { @after_full = @usage() }
   counts
+}
+
+// Returns whether the collection that's due is a full one, or none if none is.
+pub fn Model.due(self, nursery_words: Int) -> Bool? {
+  now = @usage()
+  growth = now.young - @after_any.young + max(now.stacks - @after_any.stacks, 0)
+  if growth < nursery_words { return none }
+  now.tenured + now.stacks >= 2 * (@after_full.tenured + @after_full.stacks) + 4 * nursery_words
+}
+
+// The sizes are those in NOTES.md.
+fn Model.usage(self) -> Usage {
+  var usage = Usage { tenured: 1, stacks: @main.sum(frame => frame.slots.size + 1) }
+  for _, object in @objects {
+    words = object.fields.size + (if object.is_generator { 3 } else { 1 })
+    if object.is_old { usage.tenured += words } else { usage.young += words }
+    usage.stacks += object.frames.sum(frame => frame.slots.size + 1)
+  }
+
+  usage
 }
 
 fn Model.count_frames(self, frames: [Frame], is_full: Bool, edit counts: Counts) {
