@@ -95,7 +95,22 @@ test "a young object survives in an old one that only a skipped frame holds" {
 
   runtime.pop_frame()
   expect runtime.unboxed(runtime.unboxed(runtime.slot(0))) == :number(42)
-  expect runtime.heap.remembered.is_empty()
+  expect runtime.heap.remembered_fields.is_empty()
+}
+
+test "a field of an old object is remembered by itself, and once however often it's written" {
+  var runtime = Runtime.new(Options { tenure_age: 3 })
+  large = runtime.allocate(1000)
+  runtime.set_global(:object(large))
+  runtime.collect_full()
+  box = runtime.boxed(42)
+  for value in [box, :nil, box, box] { runtime.set_field(object_in(runtime.global()), 700, value) }
+  for _ in 0..3 {
+    expect runtime.heap.remembered_fields.size == 1 and runtime.collect_young().objects_kept == 2
+  }
+
+  expect runtime.heap.remembered_fields.is_empty()
+  expect runtime.unboxed(runtime.field(object_in(runtime.global()), 700)) == :number(42)
 }
 
 test "young garbage goes at once, and old garbage waits for a full collection" {
@@ -160,7 +175,7 @@ test "an idle generator is skipped, and one that was resumed costs its top frame
   runtime.set_slot(0, box)
   runtime.pause()
   expect scanned_and_skipped(runtime.collect_young()) == (1, 49)
-  expect runtime.heap.remembered.is_empty()
+  expect runtime.heap.remembered_generators.is_empty()
   runtime.resume(object_in(runtime.global()))
   expect runtime.unboxed(runtime.slot(0)) == :number(-1)
 }

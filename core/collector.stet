@@ -50,7 +50,11 @@ pub fn collect(
   global = collection.forward(global)
   stacks.running_owner = collection.forward(stacks.running_owner)
   collection.scan(edit stacks.get(generators.main_id))
-  for object in collection.heap.take_remembered() { collection.trace(object, edit stacks) }
+  for at in collection.heap.take_remembered_fields() { collection.forward_old_field(at) }
+  for generator in collection.heap.take_remembered_generators() {
+    collection.scan_generator(generator, edit stacks)
+  }
+
   while collection.next_untraced() is some(object) { collection.trace(object, edit stacks) }
 
   // The old owners go first, since sweeping the young ones adds to them.
@@ -72,9 +76,10 @@ fn Collection.start(take heap: Heap, kind: Kind, tenure_age: TenureAge) -> Colle
   heap.young_objects = 0
   var from_old = List<Word>()
   if kind is :full {
+    _ = heap.take_remembered_fields()
+    heap.remembered_generators.clear()
     from_old = replace(edit heap.old_space, [nil])
     heap.old_objects = 0
-    heap.remembered.clear()
   }
 
   Collection {
@@ -122,20 +127,32 @@ fn Collection.next_untraced(edit self) -> Word? {
   }
 }
 
-// Forwards all that a surviving object refers to. An old one is remembered if any of it stays
-// young.
+fn Collection.forward_old_field(edit self, at: Size) {
+  word = @forward(@heap.old_space[at])
+  @heap.old_space[at] = word
+  if word.is_young() { @heap.remember_field(at) }
+}
+
+// Forwards all that a surviving object refers to.
 fn Collection.trace(edit self, object: Word, edit stacks: StackTable) {
   header = @heap.header(object)
   for field in 0..header.size_in_words() - 1 {
-    word = @forward(@heap.load(object, field))
-    @heap.store(object, field, word)
+    if object.is_young() {
+      word = @forward(@heap.load(object, field))
+      @heap.store(object, field, word)
+    } else {
+      @forward_old_field(object.address() + 1 + field)
+    }
   }
 
-  if header.is_generator() and generators.stack_id(@heap, object) is some(id) {
-    edit stack = stacks.get(id)
-    @scan(edit stack)
-    if stack.watermark < stack.depth { @heap.remember(object) }
-  }
+  if header.is_generator() { @scan_generator(object, edit stacks) }
+}
+
+fn Collection.scan_generator(edit self, generator: Word, edit stacks: StackTable) {
+  id = generators.stack_id(@heap, generator) else return
+  edit stack = stacks.get(id)
+  @scan(edit stack)
+  if stack.watermark < stack.depth { @heap.remember_generator(generator) }
 }
 
 fn Collection.scan(edit self, edit stack: Stack) {

@@ -92,12 +92,12 @@ pub fn StackTable.unwind(edit self, edit heap: Heap, count: Size) {
 // the next collection has to find the stack even if its generator is old.
 pub fn StackTable.activate(edit self, edit heap: Heap) {
   @running().activate()
-  heap.remember(@running_owner)
+  heap.remember_generator(@running_owner)
 }
 
 pub fn StackTable.forget_watermarks(edit self, edit heap: Heap) {
   for edit stack in @stacks { stack.forget_watermark() }
-  for owner in @old_owners { heap.remember(owner) }
+  for owner in @old_owners { heap.remember_generator(owner) }
 }
 
 // Frees a stack that isn't running.

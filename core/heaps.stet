@@ -1,6 +1,7 @@
 // A heap of two generations. Each is a run of objects, and an object is a header and its fields.
 // A generator has two hidden words after those, which are traced as fields are.
 
+import bitset { BitSet }
 import ./words { Word, nil, push_nils }
 
 // From the top, a header has the number of fields, five bits of age, two flags and a 1. The 1 tells
@@ -39,8 +40,12 @@ pub data Heap {
   old_space: List<Word> = [nil],
   young_objects: Int = 0,
   old_objects: Int = 0,
-  // The old objects that the next young collection has to look at. Each is here once.
-  remembered: List<Word> = [],
+  // The addresses of the old fields that may hold a young reference. The set keeps each from being
+  // listed twice.
+  remembered_fields: List<Size> = [],
+  remembered_set: BitSet = BitSet(),
+  // The old generators that have frames to scan. A flag in the header does the same for these.
+  remembered_generators: List<Word> = [],
 }
 
 // Returns a young object whose fields are nil.
@@ -79,8 +84,24 @@ pub fn Heap.header(self, object: Word) -> Header { Header { bits: @word(object, 
 pub fn Heap.load(self, object: Word, field: Int) -> Word { @word(object, 1 + field) }
 
 pub fn Heap.store(edit self, object: Word, field: Int, word: Word) {
-  @word(object, 1 + field) = word
-  if word.is_young() { @remember(object) }
+  at = object.address() + 1 + field
+  if object.is_young() {
+    @young_space[at] = word
+  } else {
+    // A field that already holds a young reference is already remembered.
+    if word.is_young() and not @old_space[at].is_young() { @remember_field(at) }
+    @old_space[at] = word
+  }
+}
+
+pub fn Heap.remember_field(edit self, at: Size) {
+  if @remembered_set.add(at) { @remembered_fields.push(at) }
+}
+
+// Forgets the remembered fields, and returns them.
+pub fn Heap.take_remembered_fields(edit self) -> List<Size> {
+  for at in @remembered_fields { @remembered_set.remove(at) }
+  @remembered_fields.take()
 }
 
 pub fn Heap.load_hidden(self, generator: Word, hidden: Int) -> Word {
@@ -91,16 +112,16 @@ pub fn Heap.store_hidden(edit self, generator: Word, hidden: Int, word: Word) {
   @store(generator, @header(generator).field_count() + hidden, word)
 }
 
-// Adds an object to the remembered set, if it's old and isn't there yet.
-pub fn Heap.remember(edit self, object: Word) {
+// Has the next young collection scan a generator's stack, even if the generator is old.
+pub fn Heap.remember_generator(edit self, object: Word) {
   if not object.is_old() or (@header(object).bits & remembered_flag) != 0 { return }
   @word(object, 0).bits |= remembered_flag
-  @remembered.push(object)
+  @remembered_generators.push(object)
 }
 
-// Empties the remembered set, and returns what was in it.
-pub fn Heap.take_remembered(edit self) -> List<Word> {
-  objects = @remembered.take()
+// Forgets the remembered generators, and returns them.
+pub fn Heap.take_remembered_generators(edit self) -> List<Word> {
+  objects = @remembered_generators.take()
   for object in objects { @word(object, 0).bits &= ~remembered_flag }
   objects
 }
