@@ -1,9 +1,15 @@
 // Laws that take several calls to state. This file is only here for its proofs.
 
+import ./core/segments { SegmentPool }
 import ./core/stacks { Stack, watermark_at }
 
 // Unwinding many frames at once moves the watermark just as single returns would.
-pub fn unwind_beside_returns(edit unwound: Stack, edit returned: Stack, count: Size) {
+pub fn unwind_beside_returns(
+  edit unwound: Stack,
+  edit returned: Stack,
+  count: Size,
+  edit pool: SegmentPool,
+) {
   require unwound.depth == returned.depth, unwound.watermark == returned.watermark
   require count <= unwound.depth
   claim unwound.depth == (old unwound).depth - count
@@ -15,8 +21,8 @@ pub fn unwind_beside_returns(edit unwound: Stack, edit returned: Stack, count: S
       returned.watermark == watermark_at(returned.depth, unwound.watermark)
     }
 
-    returned.pop()
+    returned.pop(edit pool)
   }
 
-  unwound.unwind(count)
+  unwound.unwind(count, edit pool)
 }

@@ -76,7 +76,7 @@ pub fn Runtime.new(options: Options = Options {}) -> Runtime {
   Runtime {
     options,
     heap: Heap {},
-    stacks: StackTable.new(),
+    stacks: StackTable.new(options.segment_words),
     pacer: Pacer.new(options.nursery_words),
   }
 }
@@ -87,13 +87,12 @@ pub fn Runtime.new(options: Options = Options {}) -> Runtime {
 pub inline fn Runtime.push_frame(edit self, slots: Size, arguments: [Value] = []) {
   require arguments.size <= slots
 
-  @stacks.running().push(slots, @options.segment_words)
-  for slot, argument in arguments { @set_slot(slot, argument) }
+  @stacks.running.push(slots, edit @stacks.pool, slot => word_at(arguments, slot, @collections))
 }
 
 // Returns from the running frame. A generator finishes when its last frame returns, and control
 // goes back to whoever resumed it.
-pub fn Runtime.pop_frame(edit self) { @stacks.pop(edit @heap) }
+pub inline fn Runtime.pop_frame(edit self) { @stacks.pop(edit @heap) }
 
 // Does the same as `count` calls of `pop_frame`, but drops whole segments at a time.
 pub fn Runtime.unwind(edit self, count: Size) {
@@ -106,14 +105,14 @@ pub fn Runtime.unwind(edit self, count: Size) {
 pub fn Runtime.depth(self) -> Int { @stacks.active_frames() }
 
 // How many frames at the bottom of the running stack a young collection would skip.
-pub fn Runtime.watermark(self) -> Int { @stacks.running().watermark }
+pub fn Runtime.watermark(self) -> Int { @stacks.running.watermark }
 
 // Reads a slot of the running frame. It panics if there's no such slot.
-pub fn Runtime.slot(self, slot: Int) -> Value { @decode(@stacks.running().get(slot)) }
+pub inline fn Runtime.slot(self, slot: Int) -> Value { @decode(@stacks.running.get(slot)) }
 
-pub fn Runtime.set_slot(edit self, slot: Int, value: Value) {
+pub inline fn Runtime.set_slot(edit self, slot: Int, value: Value) {
   word = @encode(value)
-  @stacks.running().set(slot, word)
+  @stacks.running.set(slot, word)
 }
 
 // Copies the slots of the main stack's frames, outermost first. Looking doesn't count as running.
@@ -164,8 +163,7 @@ pub fn Runtime.spawn(edit self, slots: Size, arguments: [Value] = [], fields: Si
   require arguments.size <= slots
 
   var stack = Stack.new()
-  stack.push(slots, @options.segment_words)
-  for slot, argument in arguments { stack.set(slot, @encode(argument)) }
+  stack.push(slots, edit @stacks.pool, slot => word_at(arguments, slot, @collections))
   @ref_to(@stacks.spawn(edit @heap, stack, fields))
 }
 
@@ -216,19 +214,22 @@ pub fn Runtime.collect_full(edit self) -> ignorable Stats { @collect(:full) }
 
 // Collects if enough has been allocated, and chooses which kind. It's cheap when nothing is due, so
 // call it wherever you hold no Ref, such as before each call or on each pass of a loop.
-pub fn Runtime.collect_if_due(edit self) -> ignorable Stats? {
-  kind = try @pacer.due(@usage())
-  @collect(kind)
+pub inline fn Runtime.collect_if_due(edit self) -> ignorable Stats? {
+  if not @pacer.is_due(@heap.young_space.size, @stacks.total_words()) { return none }
+  @collect_due()
 }
 
 // Makes the next collection scan every frame, as a collector without watermarks would. The same
 // objects survive, so this is only for measuring what the watermarks save.
 pub fn Runtime.forget_watermarks(edit self) { @stacks.forget_watermarks(edit @heap) }
 
+fn Runtime.collect_due(edit self) -> Stats { @collect(@pacer.next_kind(@usage())) }
+
 fn Runtime.collect(edit self, kind: Kind) -> Stats {
   @collections += 1
   stats = collector.collect(edit @heap, edit @stacks, edit @global_word, kind, @options.tenure_age)
   @pacer.record(kind, @usage())
+  if kind is :full { @stacks.pool.release(@stacks.total_words()) }
   stats
 }
 
@@ -244,17 +245,22 @@ fn Runtime.usage(self) -> Usage {
 
 fn Runtime.ref_to(self, word: Word) -> Ref { Ref { word, collections: @collections } }
 
-fn Runtime.resolve(self, object: Ref) -> Word {
-  if object.collections != @collections { panic("this Ref is from before the last collection") }
-  object.word
-}
+inline fn Runtime.resolve(self, object: Ref) -> Word { word_of(:object(object), @collections) }
 
-fn Runtime.encode(self, value: Value) -> Word {
+inline fn Runtime.encode(self, value: Value) -> Word { word_of(value, @collections) }
+
+inline fn word_of(value: Value, collections: Int) -> Word {
   match value {
     :nil => words.nil
     :number(number) => Word.of_number(number)
-    :object(object) => @resolve(object)
+    :object(object) if object.collections == collections => object.word
+    :object(_) => panic("this Ref is from before the last collection")
   }
+}
+
+// A new frame or object starts with the caller's values, and then nils.
+inline fn word_at(values: [Value], index: Int, collections: Int) -> Word {
+  if index < values.size { word_of(values[index], collections) } else { words.nil }
 }
 
 fn Runtime.decode(self, word: Word) -> Value {

@@ -5,6 +5,7 @@
 // the running one are reached through the heap, and a young collection needn't visit the old ones.
 
 import ./heaps { Header, Heap }
+import ./segments { SegmentPool }
 import ./stacks { Stack }
 import ./words { Word, nil }
 
@@ -19,11 +20,15 @@ const main_owner = Word.of_number(0)
 pub const main_id = 0
 
 pub type StackTable {
+  // The running stack is kept here, where calls and returns reach it directly. Its place in
+  // `stacks` holds an empty one meanwhile.
+  pub running: Stack,
+  pub pool: SegmentPool,
   stacks: List<Stack>,
   vacant_ids: List<Size> = [],
   running_id: Size = main_id,
   // Totals for all the stacks but the running one, so that calls and returns needn't keep them.
-  parked_words: Int = 0,
+  parked_words: Size = 0,
   parked_frames: Int = 0,
   // Of those frames, the ones in stacks that are waiting for the running one.
   waiting_frames: Int = 0,
@@ -35,19 +40,21 @@ pub type StackTable {
   pub old_owners: List<Word> = [],
 }
 
-pub fn StackTable.new() -> StackTable { StackTable { stacks: [Stack.new()] } }
+pub fn StackTable.new(segment_words: Int) -> StackTable {
+  StackTable { running: Stack.new(), pool: SegmentPool.new(segment_words), stacks: [Stack.new()] }
+}
 
-pub fn StackTable.get(self, id: Size) -> edit Stack { @stacks[id] }
-
-pub fn StackTable.running(self) -> edit Stack { @stacks[@running_id] }
+pub fn StackTable.get(self, id: Size) -> edit Stack {
+  if id == @running_id { @running } else { @stacks[id] }
+}
 
 pub fn StackTable.is_in_generator(self) -> Bool { @running_id != main_id }
 
-pub fn StackTable.active_frames(self) -> Int { @waiting_frames + @running().depth }
+pub fn StackTable.active_frames(self) -> Int { @waiting_frames + @running.depth }
 
-pub fn StackTable.total_frames(self) -> Int { @parked_frames + @running().depth }
+pub fn StackTable.total_frames(self) -> Int { @parked_frames + @running.depth }
 
-pub fn StackTable.total_words(self) -> Int { @parked_words + @running().size_in_words() }
+pub fn StackTable.total_words(self) -> Int { @parked_words + @running.size_in_words() }
 
 // Makes a paused generator that owns a stack.
 pub fn StackTable.spawn(edit self, edit heap: Heap, take stack: Stack, fields: Size) -> Word {
@@ -62,7 +69,7 @@ pub fn StackTable.spawn(edit self, edit heap: Heap, take stack: Stack, fields: S
 
 pub fn StackTable.resume(edit self, edit heap: Heap, generator: Word) {
   heap.store_hidden(generator, resumer_word, @running_owner)
-  @waiting_frames += @running().depth
+  @waiting_frames += @running.depth
   @switch_to(edit heap, generator)
 }
 
@@ -70,32 +77,33 @@ pub fn StackTable.pause(edit self, edit heap: Heap) {
   resumer = heap.load_hidden(@running_owner, resumer_word)
   heap.store_hidden(@running_owner, resumer_word, nil)
   @switch_to(edit heap, resumer)
-  @waiting_frames -= @running().depth
+  @waiting_frames -= @running.depth
 }
 
-pub fn StackTable.pop(edit self, edit heap: Heap) {
-  @running().pop()
-  if @running().depth == 0 and @is_in_generator() { @finish(edit heap) }
+pub inline fn StackTable.pop(edit self, edit heap: Heap) {
+  @running.pop(edit @pool)
+  if @running.depth == 0 and @is_in_generator() { @finish(edit heap) }
 }
 
 pub fn StackTable.unwind(edit self, edit heap: Heap, count: Size) {
   var left = count
-  while @is_in_generator() and left >= @running().depth {
-    left -= @running().depth
+  while @is_in_generator() and left >= @running.depth {
+    left -= @running.depth
     @finish(edit heap)
   }
 
-  @running().unwind(left)
+  @running.unwind(left, edit @pool)
 }
 
 // Lets the running stack's top frame run. It may then store young references with no barrier, so
 // the next collection has to find the stack even if its generator is old.
 pub fn StackTable.activate(edit self, edit heap: Heap) {
-  @running().activate()
+  @running.activate()
   heap.remember_generator(@running_owner)
 }
 
 pub fn StackTable.forget_watermarks(edit self, edit heap: Heap) {
+  @running.forget_watermark()
   for edit stack in @stacks { stack.forget_watermark() }
   for owner in @old_owners { heap.remember_generator(owner) }
 }
@@ -116,11 +124,13 @@ fn StackTable.finish(edit self, edit heap: Heap) {
 
 fn StackTable.switch_to(edit self, edit heap: Heap, owner: Word) {
   // Collections are paced by the words in use, so empty room in dead stacks would pile up unseen.
-  @running().trim()
+  @running.trim(edit @pool)
+  swap(edit @running, edit @stacks[@running_id])
   @park(@running_id)
   @running_owner = owner
   @running_id = stack_id(heap, owner) else panic("a finished generator never gets control")
   @unpark(@running_id)
+  swap(edit @running, edit @stacks[@running_id])
   @activate(edit heap)
 }
 

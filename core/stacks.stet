@@ -1,4 +1,4 @@
-// A call stack that's kept in segments, so that growing it never copies the frames beneath.
+// A call stack that's kept in segments, so that growing it never copies more than one of them.
 //
 // A frame is its slots followed by one word that counts them, and lies within one segment. Only the
 // top frame can be written, so all the segments beneath the top one are frozen.
@@ -7,81 +7,77 @@
 // a scan saw that. Only `scan` raises it. It's lowered when control reaches a frame beneath it, so
 // writing to a slot needs no barrier.
 
-import ./words { Word, push_nils }
+import ./segments { SegmentPool }
+import ./words { Word, nil }
 
 // A stack isn't trimmed to save fewer words than this.
 const min_trim_words = 64
 
-type FrozenSegment { words: List<Word>, frames_beneath: Size }
+// The frames of a segment are in `words[..top]`. `total_frames` includes all that's beneath it.
+type FrozenSegment { words: List<Word>, top: Size, total_frames: Size }
 
 pub type Stack {
-  // The top segment, which is empty only if the stack is.
-  top: List<Word> = [],
-  // Where the top frame starts in it.
-  base: Size = 0,
-  pub readonly depth: Size = 0,
+  // The top segment. Its frames are in `words[..top]`, and there are none only if the stack has
+  // none. The first segment starts small, and grows to the usual size.
+  words: List<Word> = [],
+  pub readonly top: Size = 0,
+  pub readonly depth: Int = 0,
   pub readonly watermark: Size = 0,
   // The return barrier: a return to this depth or less takes the slow path. It's the higher of the
   // watermark and the bottom of the top segment, so that one comparison watches both.
   barrier: Size = 0,
   frozen: List<FrozenSegment> = [],
-  frozen_frames: Size = 0,
   frozen_words: Size = 0,
-  // The segment that was emptied last. Without it, a loop that makes calls at the edge of a segment
-  // would allocate on each of them.
-  spare: List<Word> = [],
-  // The most that `top` or `spare` has held since the last trim, and so about the room that they
-  // have.
-  peak_words: Size = 0,
 }
-  claim @watermark <= @barrier
+  claim @watermark <= @barrier and @depth >= 0
 
 pub fn Stack.new() -> Stack { Stack {} }
 
-pub fn Stack.size_in_words(self) -> Int { @frozen_words + @top.size }
+pub fn Stack.size_in_words(self) -> Int { @frozen_words + @top }
 
-// Pushes a frame of nils. A frame that's larger than a segment gets one to itself.
-pub inline fn Stack.push(edit self, slots: Size, segment_words: Int) {
-  claim @depth == old @depth + 1 and @watermark == old @watermark
+// Pushes a frame, whose slots are what `slot_at` gives. One that's larger than a segment gets a
+// segment to itself.
+pub inline fn Stack.push(edit self, slots: Size, edit pool: SegmentPool, slot_at: fn(Int) -> Word) {
+  tested claim @depth == old @depth + 1 and @watermark == old @watermark
 
-  if @top.size + slots >= segment_words and not @top.is_empty() { @freeze() }
-  @base = @top.size
-  push_nils(edit @top, slots)
-  @top.push(Word.of_number(slots))
-  @peak_words = max(@peak_words, @top.size)
+  if @top + slots >= @words.size { @make_room(slots + 1, edit pool) }
+  start = @top
+  @top = start + slots + 1
   @depth += 1
+  edit frame = @words[start..start + slots + 1]
+  for slot in 0..slots { frame[slot] = slot_at(slot) }
+  frame[slots] = Word.of_number(slots)
 }
 
-pub fn Stack.pop(edit self) {
+pub inline fn Stack.pop(edit self, edit pool: SegmentPool) {
   require @depth > 0
-  claim @depth == old @depth - 1 and @watermark == watermark_at(@depth, old @watermark)
+  tested claim @depth == old @depth - 1 and @watermark == watermark_at(@depth, old @watermark)
 
-  @top.truncate(@base)
+  @top = frame_start(@words, @top)
   @depth -= 1
-  if @depth <= @barrier { @cross_barrier() }
-  @base = frame_start(@top, @top.size)
+  if @depth <= @barrier { @cross_barrier(edit pool) }
 }
 
 // Pops `count` frames. Whole segments are dropped without a look at the frames in them.
-pub fn Stack.unwind(edit self, count: Size) {
+pub fn Stack.unwind(edit self, count: Size, edit pool: SegmentPool) {
   require count <= @depth
-  claim @depth == old @depth - count
-  claim @watermark == if count == 0 { old @watermark } else { watermark_at(@depth, old @watermark) }
+  tested claim @depth == old @depth - count
+  tested claim @watermark
+    == if count == 0 { old @watermark } else { watermark_at(@depth, old @watermark) }
 
   // The frame that gets control is never left where a scan would skip it.
-  claim if count > 0 and @depth > 0 { @watermark < @depth }
+  tested claim if count > 0 and @depth > 0 { @watermark < @depth }
 
   if count == 0 { return }
   target = @depth - count
-  while @frozen_frames >= max(target, 1) {
-    @depth = @frozen_frames
-    @thaw()
+  while @frozen_frames() >= max(target, 1) {
+    @depth = @frozen_frames()
+    @thaw(edit pool)
   }
 
-  var end = @top.size
-  for _ in target..@depth { end = frame_start(@top, end) }
-  @top.truncate(end)
-  @base = frame_start(@top, end)
+  var end = @top
+  for _ in target..@depth { end = frame_start(@words, end) }
+  @top = end
   @depth = target
   @activate()
 }
@@ -91,35 +87,36 @@ pub fn Stack.activate(edit self) {
   claim @depth == old @depth and @watermark == watermark_at(@depth, old @watermark)
 
   @watermark = min(@watermark, max(@depth - 1, 0))
-  @barrier = max(@watermark, @frozen_frames)
+  @barrier = max(@watermark, @frozen_frames())
 }
 
 // Makes the next scan look at every frame.
 pub fn Stack.forget_watermark(edit self) {
   @watermark = 0
-  @barrier = @frozen_frames
+  @barrier = @frozen_frames()
 }
 
 // Gives back the room that deeper calls left behind, if most of it is empty.
-pub fn Stack.trim(edit self) {
-  if @peak_words <= 2 * @top.size + min_trim_words { return }
-  @top.shrink_to_fit()
-  @spare.shrink_to_fit()
-  @peak_words = @top.size
+pub fn Stack.trim(edit self, edit pool: SegmentPool) {
+  if @words.size <= 2 * @top + min_trim_words { return }
+  frames = copy @words[..@top]
+  pool.give_back(replace(edit @words, frames))
 }
 
-pub fn Stack.has_slot(self, slot: Int) -> Bool { 0 <= slot < @top.size - 1 - @base }
+pub inline fn Stack.has_slot(self, slot: Int) -> Bool {
+  @top > 0 and 0 <= slot < @words[@top - 1].number()
+}
 
-pub fn Stack.get(self, slot: Int) -> Word {
+pub inline fn Stack.get(self, slot: Int) -> Word {
   require @has_slot(slot)
 
-  @top[@base + slot]
+  @words[frame_start(@words, @top) + slot]
 }
 
-pub fn Stack.set(edit self, slot: Int, word: Word) {
-  require @has_slot(slot), @watermark < @depth
+pub inline fn Stack.set(edit self, slot: Int, word: Word) {
+  require @has_slot(slot)
 
-  @top[@base + slot] = word
+  @words[frame_start(@words, @top) + slot] = word
 }
 
 // Replaces each slot above the watermark with what `forward` makes of it, and raises the watermark
@@ -129,14 +126,14 @@ pub fn Stack.scan(edit self, forward: fn(Word) -> Word) -> Int {
 
   scanned = @depth - @watermark
   var cursor = Cursor { depth: @depth, clean_frames: @depth }
-  scan_segment(edit @top, edit cursor, @watermark, forward)
+  scan_segment(edit @words[..@top], edit cursor, @watermark, forward)
   for edit segment in reverse @frozen {
     if cursor.depth == @watermark { break }
-    scan_segment(edit segment.words, edit cursor, @watermark, forward)
+    scan_segment(edit segment.words[..segment.top], edit cursor, @watermark, forward)
   }
 
   @watermark = cursor.clean_frames
-  @barrier = max(@watermark, @frozen_frames)
+  @barrier = max(@watermark, @frozen_frames())
   scanned
 }
 
@@ -159,37 +156,44 @@ fn scan_segment(edit segment: [Word], edit cursor: Cursor, floor: Size, forward:
 
 // Copies the slots of every frame, outermost first.
 pub fn Stack.frames(self) -> List<List<Word>> {
-  @frozen.flat_map(segment => frames_in(segment.words)) + frames_in(@top)
+  @frozen.flat_map(segment => frames_in(segment.words[..segment.top])) + frames_in(@words[..@top])
 }
 
-fn Stack.cross_barrier(edit self) {
-  if @depth == @frozen_frames and @depth > 0 { @thaw() }
+fn Stack.frozen_frames(self) -> Size { @frozen.last()?.total_frames else 0 }
+
+fn Stack.cross_barrier(edit self, edit pool: SegmentPool) {
+  if @top == 0 and @depth > 0 { @thaw(edit pool) }
   @activate()
 }
 
-// Freezes the top segment, and starts an empty one above it.
-fn Stack.freeze(edit self) {
-  words = replace(edit @top, @spare.take())
-  @frozen_words += words.size
-  @frozen.push(FrozenSegment { words, frames_beneath: @frozen_frames })
-  @frozen_frames = @depth
-  @barrier = max(@watermark, @frozen_frames)
+// Grows the top segment, or else freezes it and starts an empty one above it.
+fn Stack.make_room(edit self, needed: Size, edit pool: SegmentPool) {
+  claim @top + needed <= @words.size
+
+  if @top + needed <= pool.segment_words or @top == 0 {
+    size = max(@top + needed, min(2 * @words.size, pool.segment_words))
+    @words.reserve_exact(size - @words.size)
+    @words.grow_to(size, nil)
+    return
+  }
+
+  words = replace(edit @words, pool.get(needed))
+  @frozen_words += @top
+  @frozen.push(FrozenSegment { words, top: @top, total_frames: @depth })
+  @top = 0
+  @barrier = max(@watermark, @depth)
 }
 
 // Discards the top segment, and puts the one beneath in its place.
-fn Stack.thaw(edit self) {
-  FrozenSegment { words, frames_beneath } = @frozen.pop() else panic("a frozen frame has a segment")
-  @frozen_frames = frames_beneath
-  @frozen_words -= words.size
-  @peak_words = max(@peak_words, words.size)
-  @spare = replace(edit @top, words)
-  @spare.clear()
+fn Stack.thaw(edit self, edit pool: SegmentPool) {
+  FrozenSegment { words, top, .. } = @frozen.pop() else panic("a frozen frame has a segment")
+  @frozen_words -= top
+  @top = top
+  pool.give_back(replace(edit @words, words))
 }
 
-// Returns the start of the frame that ends at `end`, or 0 at the bottom of the segment.
-fn frame_start(segment: [Word], end: Size) -> Size {
-  if end == 0 { 0 } else { end - 1 - segment[end - 1].number() }
-}
+// Returns the start of the frame that ends at `end`.
+inline fn frame_start(segment: [Word], end: Int) -> Int { end - 1 - segment[end - 1].number() }
 
 fn frames_in(segment: [Word]) -> List<List<Word>> {
   var frames = List<List<Word>>(), end = segment.size

@@ -1,22 +1,16 @@
-import ./words { nil }
-
 type Small = Int where 0 <= it <= 12
 
 // Frame n has one slot, which holds n.
 fn numbered_stack(depth: Size, segment_words: Int) -> Stack {
-  var stack = Stack.new()
-  for number in 0..depth {
-    stack.push(1, segment_words)
-    stack.set(0, Word.of_number(number))
-  }
-
+  var stack = Stack.new(), pool = SegmentPool.new(segment_words)
+  for number in 0..depth { stack.push(1, edit pool, _ => Word.of_number(number)) }
   stack
 }
 
 test "frames of any size come back as they were left" (sizes: List<Small>, segment_words: Small) {
-  var stack = Stack.new(), expected = List<List<Word>>()
+  var stack = Stack.new(), pool = SegmentPool.new(segment_words), expected = List<List<Word>>()
   for number, size in sizes {
-    stack.push(size, segment_words)
+    stack.push(size, edit pool, _ => nil)
     for slot in 0..size {
       expect stack.get(slot) == nil
       stack.set(slot, Word.of_number(number))
@@ -29,16 +23,16 @@ test "frames of any size come back as they were left" (sizes: List<Small>, segme
   for frame in reverse expected {
     expect List.filled_by(frame.size, slot => stack.get(slot)) == frame
     expect not stack.has_slot(frame.size) and not stack.has_slot(-1)
-    stack.pop()
+    stack.pop(edit pool)
   }
 
   expect stack.depth == 0 and stack.size_in_words() == 0 and not stack.has_slot(0)
 }
 
 test "a full segment is frozen, and thaws when a return reaches it" {
-  var stack = numbered_stack(7, 6)
-  expect stack.frozen.map(segment => segment.words.size) == [6, 6]
-  stack.pop()
+  var stack = numbered_stack(7, 6), pool = SegmentPool.new(6)
+  expect stack.frozen.map(segment => segment.top) == [6, 6]
+  stack.pop(edit pool)
   expect stack.frozen.size == 1 and stack.get(0).number() == 5
 }
 
@@ -55,16 +49,15 @@ fn numbers_scanned(edit stack: Stack) -> List<Int> {
 
 test "a scan sees only the frames that have run since the last one" {
   segment_words = each(1, 4, 6, 100)
-  var stack = numbered_stack(6, segment_words)
+  var stack = numbered_stack(6, segment_words), pool = SegmentPool.new(segment_words)
   expect numbers_scanned(edit stack) == [5, 4, 3, 2, 1, 0]
   expect numbers_scanned(edit stack) == []
   stack.activate()
   expect numbers_scanned(edit stack) == [5]
 
-  stack.pop()
-  stack.pop()
-  stack.push(1, segment_words)
-  stack.set(0, Word.of_number(9))
+  stack.pop(edit pool)
+  stack.pop(edit pool)
+  stack.push(1, edit pool, _ => Word.of_number(9))
   expect stack.watermark == 3 and numbers_scanned(edit stack) == [9, 3]
 }
 
@@ -81,25 +74,25 @@ test "unwinding leaves the stack as single returns do" (
   fresh: List<Small>,
   segment_words: Small,
 ) {
-  var stack = Stack.new()
-  for size in scanned { stack.push(size, segment_words) }
+  var stack = Stack.new(), pool = SegmentPool.new(segment_words)
+  for size in scanned { stack.push(size, edit pool, _ => nil) }
   _ = stack.scan(_ => Word.of_number(1))
-  for size in fresh { stack.push(size, segment_words) }
+  for size in fresh { stack.push(size, edit pool, _ => nil) }
 
   var returned = copy stack
   for count in 0..=stack.depth {
-    if count > 0 { returned.pop() }
+    if count > 0 { returned.pop(edit pool) }
     var unwound = copy stack
-    unwound.unwind(count)
+    unwound.unwind(count, edit pool)
     expect unwound == returned
   }
 }
 
 test "trimming gives back the room of calls that have returned, and keeps the frames" {
-  var stack = numbered_stack(300, 200)
-  stack.trim()
-  expect stack.peak_words == 200
-  stack.unwind(298)
-  stack.trim()
+  var stack = numbered_stack(300, 200), pool = SegmentPool.new(200)
+  stack.trim(edit pool)
+  expect stack.words.size == 200
+  stack.unwind(298, edit pool)
+  stack.trim(edit pool)
   expect stack == numbered_stack(2, 200)
 }
