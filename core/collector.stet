@@ -1,9 +1,11 @@
-// A copying collector. A young collection empties the young space, and a full one empties both.
+// A young collection copies what's alive out of the young space. A full one does that too, making
+// all of it old, and then compacts the old space.
 
+import ./compactor
 import ./heaps { Header, Heap, max_age }
 import ./stacks { Stack }
 import ./generators { StackTable }
-import ./words { Word, nil }
+import ./words { Word }
 
 pub type Kind = young | full
 
@@ -25,11 +27,10 @@ pub data Stats {
   objects_freed: Int = 0,
 }
 
-// A collection in progress. It copies what's alive out of the from-spaces, and back into the heap.
+// A collection in progress. It copies what's alive out of the from-space, and back into the heap.
 type Collection {
   heap: Heap,
   from_young: List<Word>,
-  from_old: List<Word>,
   tenure_age: TenureAge,
   // The objects from these addresses on have been copied, but their fields aren't forwarded yet.
   young_traced: Size,
@@ -45,6 +46,7 @@ pub fn collect(
   tenure_age: TenureAge,
 ) -> Stats {
   objects_before = heap.young_objects + heap.old_objects
+  promoted_from = heap.old_space.size
   var collection = Collection.start(replace(edit heap, Heap { old_space: [] }), kind, tenure_age)
 
   global = collection.forward(global)
@@ -57,14 +59,15 @@ pub fn collect(
 
   while collection.next_untraced() is some(object) { collection.trace(object, edit stacks) }
 
-  // The old owners go first, since sweeping the young ones adds to them.
-  if kind is :full { collection.sweep(stacks.old_owners.take(), edit stacks) }
   collection.sweep(stacks.young_owners.take(), edit stacks)
 
   heap = take collection.heap
-  stacks.activate(edit heap)
-
   var stats = collection.stats
+  if kind is :full {
+    compactor.compact(edit heap, edit stacks, edit global, promoted_from, edit stats)
+  }
+
+  stacks.activate(edit heap)
   stats.frames_skipped = stacks.total_frames() - stats.frames_scanned
   stats.objects_kept = heap.young_objects + heap.old_objects
   stats.objects_freed = objects_before - stats.objects_kept
@@ -74,20 +77,11 @@ pub fn collect(
 fn Collection.start(take heap: Heap, kind: Kind, tenure_age: TenureAge) -> Collection {
   from_young = heap.young_space.take()
   heap.young_objects = 0
-  var from_old = List<Word>()
-  if kind is :full {
-    _ = heap.take_remembered_fields()
-    heap.remembered_generators.clear()
-    from_old = replace(edit heap.old_space, [nil])
-    heap.old_objects = 0
-  }
-
   Collection {
     young_traced: 0,
     old_traced: heap.old_space.size,
     heap,
     from_young,
-    from_old,
     // A full collection promotes all that it keeps, so that every watermark can rise to the top.
     tenure_age: if kind is :full { 1 } else { tenure_age },
     stats: Stats { kind },
@@ -96,19 +90,19 @@ fn Collection.start(take heap: Heap, kind: Kind, tenure_age: TenureAge) -> Colle
 
 // Returns what a word becomes in the new heap.
 fn Collection.forward(edit self, word: Word) -> Word {
-  if word.is_young() or (@stats.kind is :full and word.is_old()) { @evacuate(word) } else { word }
+  if word.is_young() { @evacuate(word) } else { word }
 }
 
 // Copies an object out of its from-space, unless that's been done, and returns the copy.
 fn Collection.evacuate(edit self, object: Word) -> Word {
-  edit from = if object.is_young() { @from_young } else { @from_old }
+  edit from = @from_young
   if forwarded(from, object) is some(moved) { return moved }
 
   at = object.address()
   header = Header { bits: from[at].bits }
-  stays_young = object.is_young() and header.age() + 1 < @tenure_age
+  stays_young = header.age() + 1 < @tenure_age
   copied = @heap.add_copy(header, from[at + 1..at + header.size_in_words()], stays_young)
-  if object.is_young() and not stays_young { @stats.objects_promoted += 1 }
+  if not stays_young { @stats.objects_promoted += 1 }
   from[at] = copied
   copied
 }
@@ -156,8 +150,6 @@ fn Collection.scan_generator(edit self, generator: Word, edit stacks: StackTable
 }
 
 fn Collection.scan(edit self, edit stack: Stack) {
-  // Old objects are about to move too, and a watermark says nothing about those.
-  if @stats.kind is :full { stack.forget_watermark() }
   scanned = stack.scan(word => @forward(word))
   @stats.frames_scanned += scanned
 }
@@ -165,10 +157,9 @@ fn Collection.scan(edit self, edit stack: Stack) {
 // Frees the stacks of the generators that weren't copied, and lists the rest where they are now.
 fn Collection.sweep(edit self, owners: [Word], edit stacks: StackTable) {
   for owner in owners {
-    from = if owner.is_young() { @from_young[..] } else { @from_old[..] }
-    if forwarded(from, owner) is some(moved) {
+    if forwarded(@from_young, owner) is some(moved) {
       if moved.is_young() { stacks.young_owners.push(moved) } else { stacks.old_owners.push(moved) }
-    } else if generators.abandoned_stack_id(from, owner) is some(id) {
+    } else if generators.abandoned_stack_id(@from_young, owner) is some(id) {
       @stats.stacks_freed += 1
       @stats.frames_freed += stacks.get(id).depth
       stacks.free(id)

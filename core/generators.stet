@@ -108,6 +108,11 @@ pub fn StackTable.forget_watermarks(edit self, edit heap: Heap) {
   for owner in @old_owners { heap.remember_generator(owner) }
 }
 
+pub fn StackTable.edit_every_segment(edit self, update: fn(edit [Word])) {
+  @running.edit_segments(update)
+  for edit stack in @stacks { stack.edit_segments(update) }
+}
+
 // Frees a stack that isn't running.
 pub fn StackTable.free(edit self, id: Size) {
   @unpark(id)

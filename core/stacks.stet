@@ -154,6 +154,18 @@ fn scan_segment(edit segment: [Word], edit cursor: Cursor, floor: Size, forward:
   }
 }
 
+// Shows all the frames a segment at a time. The words that count slots look like numbers.
+pub fn Stack.each_segment(self, visit: fn([Word])) {
+  for segment in @frozen { visit(segment.words[..segment.top]) }
+  visit(@words[..@top])
+}
+
+// Like `each_segment`. `update` has to leave numbers as they are.
+pub fn Stack.edit_segments(edit self, update: fn(edit [Word])) {
+  for edit segment in @frozen { update(edit segment.words[..segment.top]) }
+  update(edit @words[..@top])
+}
+
 // Copies the slots of every frame, outermost first.
 pub fn Stack.frames(self) -> List<List<Word>> {
   @frozen.flat_map(segment => frames_in(segment.words[..segment.top])) + frames_in(@words[..@top])

@@ -1,0 +1,116 @@
+// The second half of a full collection, which starts once every object is old. It marks what the
+// roots lead to and slides that down in place, so it needs no second copy of the heap.
+
+import ./collector { Stats }
+import ./generators { StackTable }
+import ./heaps { Header, Heap }
+import ./marks { Marks }
+import ./words { Word }
+
+// A large object's fields are marked from this many at a time, which keeps the queue short.
+const chunk_words = 1024
+
+// How many objects ahead of the one being marked to ask memory for.
+const prefetch_distance = 16
+
+// The objects from `promoted_from` on are the ones that were young.
+pub fn compact(
+  edit heap: Heap,
+  edit stacks: StackTable,
+  edit global: Word,
+  promoted_from: Size,
+  edit stats: Stats,
+) {
+  var marker = Marker { marks: Marks.new(heap.old_space.size), promoted_from }
+  marker.mark_all(heap, stacks, global)
+  heap.old_objects = marker.objects
+  stats.objects_promoted = marker.promoted
+
+  var survivors = List<Word>()
+  for owner in stacks.old_owners.take() {
+    if marker.marks.has(owner.address()) {
+      survivors.push(owner)
+    } else if generators.stack_id(heap, owner) is some(id) {
+      stats.stacks_freed += 1
+      stats.frames_freed += stacks.get(id).depth
+      stacks.free(id)
+    }
+  }
+
+  moves = (take marker.marks).into_moves()
+  moves.apply_to_all(edit survivors)
+  stacks.old_owners = survivors
+  global = moves.apply(global)
+  stacks.running_owner = moves.apply(stacks.running_owner)
+  stacks.edit_every_segment((edit words) => moves.apply_to_all(edit words))
+  live_words = moves.compact(edit heap.old_space)
+  heap.old_space.truncate(live_words)
+  stats.frames_scanned = stacks.total_frames()
+}
+
+data Span { start: Size, end: Size }
+
+type Marker {
+  marks: Marks,
+  promoted_from: Size,
+  // The objects that have been reached. Only their headers are marked so far.
+  reached: List<Size> = [],
+  // The ones that were reached before those, which are being marked now.
+  wave: List<Size> = [],
+  // The fields of large objects, and the stacks of generators, that are still to be looked at.
+  spans: List<Span> = [],
+  stack_ids: List<Size> = [],
+  objects: Int = 0,
+  promoted: Int = 0,
+}
+
+fn Marker.mark_all(edit self, heap: Heap, stacks: StackTable, global: Word) {
+  _ = @marks.add(0)
+  @stack_ids.push(generators.main_id)
+  @mark_from([global, stacks.running_owner], heap)
+  loop {
+    if @spans.pop() is some(span) {
+      @mark_from(heap.old_space[span.start..span.end], heap)
+    } else if @stack_ids.pop() is some(id) {
+      stacks.get(id).each_segment(words => @mark_from(words, heap))
+    } else {
+      return
+    }
+  }
+}
+
+// Marks breadth first, so that the addresses are known early enough to prefetch them.
+fn Marker.mark_from(edit self, roots: [Word], heap: Heap) {
+  space = heap.old_space[..]
+  for chunk in roots.chunks(chunk_words) {
+    reach(chunk, edit @marks, edit @reached)
+    while not @reached.is_empty() {
+      swap(edit @wave, edit @reached)
+      @objects += @wave.size
+      for index, at in @wave {
+        if @wave.get(index + prefetch_distance) is some(later) { space.prefetch(later) }
+        header = Header { bits: space[at].bits }
+        size = header.size_in_words()
+        @marks.add_run(at, size)
+        @promoted += Int(at >= @promoted_from)
+        if size <= chunk_words {
+          reach(space[at + 1..at + size], edit @marks, edit @reached)
+        } else {
+          @spans.push(Span { start: at + 1, end: at + size })
+        }
+
+        if header.is_generator() and generators.stack_id(heap, Word.old_at(at)) is some(id) {
+          @stack_ids.push(id)
+        }
+      }
+
+      @wave.clear()
+    }
+  }
+}
+
+inline fn reach(words: [Word], edit marks: Marks, edit reached: List<Size>) {
+  for word in words {
+    if word.is_old() and marks.add(word.address()) { reached.push(word.address()) }
+  }
+}

@@ -1,0 +1,24 @@
+type Run { gap: u8, count: u8 }
+
+test "marked runs slide down in order, and references follow them" (runs: List<Run>) {
+  // Address 0 is nil's. Every other word refers to itself.
+  size = 1 + runs.sum(run => Int(run.gap) + run.count)
+  var space = List.filled_by(size, at => Word.old_at(at))
+  var marks = Marks.new(size), live: List<Int> = [0], start = 1
+  expect marks.add(0) and not marks.add(0)
+  for run in runs {
+    start += run.gap
+    marks.add_run(start, run.count)
+    for at in start..start + run.count { live.push(at) }
+    start += run.count
+  }
+
+  expect List.filled_by(size, at => at).filter(at => marks.has(at)) == live
+  moves = marks.into_moves()
+  expect moves.compact(edit space) == live.size
+  for to, from in live {
+    expect space[to] == Word.old_at(to) and moves.apply(Word.old_at(from)) == Word.old_at(to)
+  }
+
+  expect moves.apply(Word.of_number(size)) == Word.of_number(size)
+}
