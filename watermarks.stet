@@ -126,9 +126,7 @@ pub fn Runtime.main_frames(self) -> List<List<Value>> {
 pub inline fn Runtime.allocate(edit self, fields: Size, values: [Value] = []) -> Ref {
   require values.size <= fields
 
-  object = @heap.allocate(fields)
-  for field, value in values { @heap.store(object, field, @encode(value)) }
-  @ref_to(object)
+  @ref_to(@heap.allocate(fields, false, field => word_at(values, field, @collections)))
 }
 
 pub fn Runtime.field_count(self, object: Ref) -> Int {
@@ -215,7 +213,7 @@ pub fn Runtime.collect_full(edit self) -> ignorable Stats { @collect(:full) }
 // Collects if enough has been allocated, and chooses which kind. It's cheap when nothing is due, so
 // call it wherever you hold no Ref, such as before each call or on each pass of a loop.
 pub inline fn Runtime.collect_if_due(edit self) -> ignorable Stats? {
-  if not @pacer.is_due(@heap.young_space.size, @stacks.total_words()) { return none }
+  if not @pacer.is_due(@heap.young.top, @stacks.total_words()) { return none }
   @collect_due()
 }
 
@@ -235,8 +233,8 @@ fn Runtime.collect(edit self, kind: Kind) -> Stats {
 
 fn Runtime.usage(self) -> Usage {
   Usage {
-    young_space: @heap.young_space.size,
-    old_space: @heap.old_space.size,
+    young_space: @heap.young.top,
+    old_space: @heap.tenured.top,
     stacks: @stacks.total_words(),
   }
 }

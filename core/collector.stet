@@ -27,17 +27,6 @@ pub data Stats {
   objects_freed: Int = 0,
 }
 
-// A collection in progress. It copies what's alive out of the from-space, and back into the heap.
-type Collection {
-  heap: Heap,
-  from_young: List<Word>,
-  tenure_age: TenureAge,
-  // The objects from these addresses on have been copied, but their fields aren't forwarded yet.
-  young_traced: Size,
-  old_traced: Size,
-  stats: Stats,
-}
-
 pub fn collect(
   edit heap: Heap,
   edit stacks: StackTable,
@@ -45,130 +34,178 @@ pub fn collect(
   kind: Kind,
   tenure_age: TenureAge,
 ) -> Stats {
-  objects_before = heap.young_objects + heap.old_objects
-  promoted_from = heap.old_space.size
-  var collection = Collection.start(replace(edit heap, Heap { old_space: [] }), kind, tenure_age)
+  (objects_before, old_before) = (heap.object_count(), heap.tenured.objects)
+  (young_words, promoted_from) = (heap.young.top, heap.tenured.top)
+  var stats = Stats { kind }
 
-  global = collection.forward(global)
-  stacks.running_owner = collection.forward(stacks.running_owner)
-  collection.scan(edit stacks.get(generators.main_id))
-  for at in collection.heap.take_remembered_fields() { collection.forward_old_field(at) }
-  for generator in collection.heap.take_remembered_generators() {
-    collection.scan_generator(generator, edit stacks)
-  }
+  // A full collection promotes all that it keeps, so that every watermark can rise to the top.
+  oldest = if kind is :full { 0 } else { tenure_age - 1 }
+  stats.frames_scanned = copy_survivors(edit heap, edit stacks, edit global, oldest)
+  sweep_generators(heap, edit stacks, edit stats)
+  heap.young.refill_from(edit heap.survivors)
+  heap.young.trim(young_words)
+  heap.survivors.trim(young_words)
+  stats.objects_promoted = heap.tenured.objects - old_before
 
-  while collection.next_untraced() is some(object) { collection.trace(object, edit stacks) }
-
-  collection.sweep(stacks.young_owners.take(), edit stacks)
-
-  heap = take collection.heap
-  var stats = collection.stats
   if kind is :full {
     compactor.compact(edit heap, edit stacks, edit global, promoted_from, edit stats)
   }
 
   stacks.activate(edit heap)
   stats.frames_skipped = stacks.total_frames() - stats.frames_scanned
-  stats.objects_kept = heap.young_objects + heap.old_objects
+  stats.objects_kept = heap.object_count()
   stats.objects_freed = objects_before - stats.objects_kept
   stats
 }
 
-fn Collection.start(take heap: Heap, kind: Kind, tenure_age: TenureAge) -> Collection {
-  from_young = heap.young_space.take()
-  heap.young_objects = 0
-  Collection {
-    young_traced: 0,
-    old_traced: heap.old_space.size,
-    heap,
-    from_young,
-    // A full collection promotes all that it keeps, so that every watermark can rise to the top.
-    tenure_age: if kind is :full { 1 } else { tenure_age },
-    stats: Stats { kind },
+// Copies the young objects that the roots and the old objects lead to, and promotes those whose age
+// is `oldest` or more. Returns the number of frames scanned.
+fn copy_survivors(edit heap: Heap, edit stacks: StackTable, edit global: Word, oldest: Int) -> Int {
+  // The objects from these addresses on have been copied, but their fields aren't forwarded yet.
+  var young_traced = 0, old_traced: Int = heap.tenured.top
+
+  global = forward(edit heap, global, oldest)
+  stacks.running_owner = forward(edit heap, stacks.running_owner, oldest)
+  var scanned = scan_stack(edit heap, edit stacks.get(generators.main_id), oldest)
+  forward_remembered_fields(edit heap, oldest)
+  scanned += scan_remembered_generators(edit heap, edit stacks, oldest)
+
+  while young_traced < heap.survivors.top or old_traced < heap.tenured.top {
+    scanned += trace_young(edit heap, edit stacks, young_traced, oldest)
+    young_traced = heap.survivors.top
+    scanned += trace_old(edit heap, edit stacks, old_traced, oldest)
+    old_traced = heap.tenured.top
   }
+
+  scanned
 }
 
-// Returns what a word becomes in the new heap.
-fn Collection.forward(edit self, word: Word) -> Word {
-  if word.is_young() { @evacuate(word) } else { word }
+// Returns what a word becomes after the collection. No word may be forwarded twice, since a young
+// object's new address can't be told from the one that it had.
+inline fn forward(edit heap: Heap, word: Word, oldest: Int) -> Word {
+  if word.is_young() { evacuate(edit heap, word.address(), oldest) } else { word }
 }
 
-// Copies an object out of its from-space, unless that's been done, and returns the copy.
-fn Collection.evacuate(edit self, object: Word) -> Word {
-  edit from = @from_young
-  if forwarded(from, object) is some(moved) { return moved }
+// Copies an object out of the young space, unless that's been done, and returns the copy.
+inline fn evacuate(edit heap: Heap, at: Int, oldest: Int) -> Word {
+  edit from = heap.young.words[..]
+  first = from[at]
+  if not first.is_number() { return first }
 
-  at = object.address()
-  header = Header { bits: from[at].bits }
-  stays_young = header.age() + 1 < @tenure_age
-  copied = @heap.add_copy(header, from[at + 1..at + header.size_in_words()], stays_young)
-  if not stays_young { @stats.objects_promoted += 1 }
+  header = Header { bits: first.bits }
+  copied = if header.age() < oldest {
+    to = heap.survivors.add_copy(from, at, header.size_in_words())
+    heap.survivors.words[to] = header.aged()
+    Word.young_at(to)
+  } else {
+    Word.old_at(heap.tenured.add_copy(from, at, header.size_in_words()))
+  }
+
   from[at] = copied
   copied
 }
 
-fn Collection.next_untraced(edit self) -> Word? {
-  if @young_traced < @heap.young_space.size {
-    object = Word.young_at(@young_traced)
-    @young_traced += @heap.header(object).size_in_words()
-    object
-  } else if @old_traced < @heap.old_space.size {
-    object = Word.old_at(@old_traced)
-    @old_traced += @heap.header(object).size_in_words()
-    object
-  } else {
-    none
-  }
+fn scan_stack(edit heap: Heap, edit stack: Stack, oldest: Int) -> Int {
+  stack.scan(word => forward(edit heap, word, oldest))
 }
 
-fn Collection.forward_old_field(edit self, at: Size) {
-  word = @forward(@heap.old_space[at])
-  @heap.old_space[at] = word
-  if word.is_young() { @heap.remember_field(at) }
+// A field stays remembered for as long as it holds a young reference.
+fn forward_remembered_fields(edit heap: Heap, oldest: Int) {
+  var fields = heap.remembered_fields.take()
+  fields.retain(at => {
+    word = forward(edit heap, heap.tenured.words[at], oldest)
+    heap.tenured.words[at] = word
+    if not word.is_young() { heap.remembered_set.remove(at) }
+    word.is_young()
+  })
+
+  heap.remembered_fields = fields
 }
 
-// Forwards all that a surviving object refers to.
-fn Collection.trace(edit self, object: Word, edit stacks: StackTable) {
-  header = @heap.header(object)
-  for field in 0..header.size_in_words() - 1 {
-    if object.is_young() {
-      word = @forward(@heap.load(object, field))
-      @heap.store(object, field, word)
-    } else {
-      @forward_old_field(object.address() + 1 + field)
+// A generator stays remembered for as long as it has frames above its watermark.
+fn scan_remembered_generators(edit heap: Heap, edit stacks: StackTable, oldest: Int) -> Int {
+  var remembered = heap.remembered_generators.take(), scanned = 0
+  remembered.retain(generator => {
+    if generators.stack_id(heap, generator) is some(id) {
+      edit stack = stacks.get(id)
+      scanned += scan_stack(edit heap, edit stack, oldest)
+      if stack.watermark < stack.depth { return true }
     }
+
+    heap.word(generator, 0) = heap.header(generator).forgotten()
+    false
+  })
+
+  heap.remembered_generators = remembered
+  scanned
+}
+
+// Forwards what the survivors from an address on refer to, including those that this copies.
+// Returns the number of frames scanned.
+fn trace_young(edit heap: Heap, edit stacks: StackTable, start: Int, oldest: Int) -> Int {
+  var at = start, scanned = 0
+  while at < heap.survivors.top {
+    header = Header { bits: heap.survivors.words[at].bits }
+    end = at + header.size_in_words()
+    for field in at + 1..end {
+      word = heap.survivors.words[field]
+      if word.is_young() {
+        copied = evacuate(edit heap, word.address(), oldest)
+        heap.survivors.words[field] = copied
+      }
+    }
+
+    if header.is_generator() and generators.stack_id_at(heap.survivors.words, at) is some(id) {
+      scanned += scan_stack(edit heap, edit stacks.get(id), oldest)
+    }
+
+    at = end
   }
 
-  if header.is_generator() { @scan_generator(object, edit stacks) }
+  scanned
 }
 
-fn Collection.scan_generator(edit self, generator: Word, edit stacks: StackTable) {
-  id = generators.stack_id(@heap, generator) else return
-  edit stack = stacks.get(id)
-  @scan(edit stack)
-  if stack.watermark < stack.depth { @heap.remember_generator(generator) }
+// The same for the objects that were promoted, which have to be remembered where they lead to young
+// ones.
+fn trace_old(edit heap: Heap, edit stacks: StackTable, start: Int, oldest: Int) -> Int {
+  var at = start, scanned = 0
+  while at < heap.tenured.top {
+    header = Header { bits: heap.tenured.words[at].bits }
+    end = at + header.size_in_words()
+    for field in at + 1..end {
+      word = heap.tenured.words[field]
+      if word.is_young() {
+        copied = evacuate(edit heap, word.address(), oldest)
+        heap.tenured.words[field] = copied
+        if copied.is_young() { heap.remember_field(field) }
+      }
+    }
+
+    if header.is_generator() and generators.stack_id_at(heap.tenured.words, at) is some(id) {
+      edit stack = stacks.get(id)
+      scanned += scan_stack(edit heap, edit stack, oldest)
+      if stack.watermark < stack.depth { heap.remember_generator(Word.old_at(at)) }
+    }
+
+    at = end
+  }
+
+  scanned
 }
 
-fn Collection.scan(edit self, edit stack: Stack) {
-  scanned = stack.scan(word => @forward(word))
-  @stats.frames_scanned += scanned
-}
-
-// Frees the stacks of the generators that weren't copied, and lists the rest where they are now.
-fn Collection.sweep(edit self, owners: [Word], edit stacks: StackTable) {
-  for owner in owners {
-    if forwarded(@from_young, owner) is some(moved) {
-      if moved.is_young() { stacks.young_owners.push(moved) } else { stacks.old_owners.push(moved) }
-    } else if generators.abandoned_stack_id(@from_young, owner) is some(id) {
-      @stats.stacks_freed += 1
-      @stats.frames_freed += stacks.get(id).depth
+// Frees the stacks of the young generators that weren't copied, and lists the rest where they are
+// now.
+fn sweep_generators(heap: Heap, edit stacks: StackTable, edit stats: Stats) {
+  for owner in stacks.young_owners.take() {
+    moved = heap.young.words[owner.address()]
+    if moved.is_young() {
+      stacks.young_owners.push(moved)
+    } else if moved.is_old() {
+      stacks.old_owners.push(moved)
+    } else if generators.stack_id_at(heap.young.words, owner.address()) is some(id) {
+      stats.stacks_freed += 1
+      stats.frames_freed += stacks.get(id).depth
       stacks.free(id)
     }
   }
-}
-
-// Returns the copy of an object in a from-space, if one has been made.
-fn forwarded(from: [Word], object: Word) -> Word? {
-  first = from[object.address()]
-  if first.is_number() { none } else { first }
 }

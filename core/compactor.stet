@@ -21,9 +21,9 @@ pub fn compact(
   promoted_from: Size,
   edit stats: Stats,
 ) {
-  var marker = Marker { marks: Marks.new(heap.old_space.size), promoted_from }
+  var marker = Marker { marks: Marks.new(heap.tenured.top), promoted_from }
   marker.mark_all(heap, stacks, global)
-  heap.old_objects = marker.objects
+  heap.tenured.objects = marker.objects
   stats.objects_promoted = marker.promoted
 
   var survivors = List<Word>()
@@ -43,8 +43,8 @@ pub fn compact(
   global = moves.apply(global)
   stacks.running_owner = moves.apply(stacks.running_owner)
   stacks.edit_every_segment((edit words) => moves.apply_to_all(edit words))
-  live_words = moves.compact(edit heap.old_space)
-  heap.old_space.truncate(live_words)
+  heap.tenured.top = moves.compact(edit heap.tenured.words)
+  heap.tenured.trim(heap.tenured.top + stacks.total_words())
   stats.frames_scanned = stacks.total_frames()
 }
 
@@ -70,7 +70,7 @@ fn Marker.mark_all(edit self, heap: Heap, stacks: StackTable, global: Word) {
   @mark_from([global, stacks.running_owner], heap)
   loop {
     if @spans.pop() is some(span) {
-      @mark_from(heap.old_space[span.start..span.end], heap)
+      @mark_from(heap.tenured.words[span.start..span.end], heap)
     } else if @stack_ids.pop() is some(id) {
       stacks.get(id).each_segment(words => @mark_from(words, heap))
     } else {
@@ -81,7 +81,7 @@ fn Marker.mark_all(edit self, heap: Heap, stacks: StackTable, global: Word) {
 
 // Marks breadth first, so that the addresses are known early enough to prefetch them.
 fn Marker.mark_from(edit self, roots: [Word], heap: Heap) {
-  space = heap.old_space[..]
+  space = heap.tenured.words[..]
   for chunk in roots.chunks(chunk_words) {
     reach(chunk, edit @marks, edit @reached)
     while not @reached.is_empty() {

@@ -61,7 +61,7 @@ pub fn StackTable.spawn(edit self, edit heap: Heap, take stack: Stack, fields: S
   id = @vacant_ids.pop() else @stacks.size
   if id == @stacks.size { @stacks.push(stack) } else { @stacks[id] = stack }
   @park(id)
-  generator = heap.allocate(fields, is_generator: true)
+  generator = heap.allocate(fields, true, _ => nil)
   heap.store_hidden(generator, stack_word, Word.of_number(id))
   @young_owners.push(generator)
   generator
@@ -154,10 +154,9 @@ pub fn stack_id(heap: Heap, owner: Word) -> Size? {
   if owner == main_owner { main_id } else { id_in(heap.load_hidden(owner, stack_word)) }
 }
 
-// The same for a dead generator, which a collection has left behind in a from-space.
-pub fn abandoned_stack_id(from: [Word], generator: Word) -> Size? {
-  at = generator.address()
-  id_in(from[at + 1 + Header { bits: from[at].bits }.field_count() + stack_word])
+// The same for a generator at an address in any space, as a collection has to ask.
+pub fn stack_id_at(space: [Word], at: Int) -> Size? {
+  id_in(space[at + 1 + Header { bits: space[at].bits }.field_count() + stack_word])
 }
 
 fn id_in(word: Word) -> Size? {

@@ -2,7 +2,8 @@
 // A generator has two hidden words after those, which are traced as fields are.
 
 import bitset { BitSet }
-import ./words { Word, nil, push_nils }
+import ./spaces { Space }
+import ./words { Word, nil }
 
 // From the top, a header has the number of fields, five bits of age, two flags and a 1. The 1 tells
 // it from the forwarding reference that a collection leaves in its place.
@@ -20,26 +21,26 @@ pub fn Header.field_count(self) -> Int { @bits >> fields_shift }
 
 pub fn Header.is_generator(self) -> Bool { (@bits & generator_flag) != 0 }
 
-pub fn Header.size_in_words(self) -> Int {
+pub inline fn Header.size_in_words(self) -> Size {
   1 + @field_count() + hidden_words * Int(@is_generator())
 }
 
 // How many collections a young object has survived.
 pub fn Header.age(self) -> Int { (@bits >> age_shift) & max_age }
 
-// The header for a copy of the object, which isn't in the remembered set.
-fn Header.for_copy(self, age: Int) -> Word {
-  require 0 <= age <= max_age
+pub fn Header.aged(self) -> Word {
+  require @age() < max_age
 
-  Word { bits: (@bits & ~((max_age << age_shift) | remembered_flag)) | (age << age_shift) }
+  Word { bits: @bits + (1 << age_shift) }
 }
 
 pub data Heap {
-  young_space: List<Word> = [],
+  young: Space = Space {},
   // Address 0 is taken, so that no reference looks like nil.
-  old_space: List<Word> = [nil],
-  young_objects: Int = 0,
-  old_objects: Int = 0,
+  tenured: Space = Space { words: [nil], top: 1 },
+  // Where a collection puts the objects that stay young. It moves them back when it's done, so that
+  // new objects always go in the same memory, which stays in the cache.
+  survivors: Space = Space {},
   // The addresses of the old fields that may hold a young reference. The set keeps each from being
   // listed twice.
   remembered_fields: List<Size> = [],
@@ -48,35 +49,28 @@ pub data Heap {
   remembered_generators: List<Word> = [],
 }
 
-// Returns a young object whose fields are nil.
-pub inline fn Heap.allocate(edit self, fields: Size, is_generator: Bool = false) -> Word {
-  object = Word.young_at(@young_space.size)
-  header = Header { bits: (fields << fields_shift) | (generator_flag * Int(is_generator)) | 1 }
-  @young_space.push(Word { bits: header.bits })
-  push_nils(edit @young_space, header.size_in_words() - 1)
-  @young_objects += 1
-  object
-}
+pub fn Heap.object_count(self) -> Int { @young.objects + @tenured.objects }
 
-// Adds the copy of an object that has survived a collection, and returns it.
-pub fn Heap.add_copy(edit self, header: Header, body: [Word], stays_young: Bool) -> Word {
-  edit space = if stays_young { @young_space } else { @old_space }
-  at = space.size
-  space.push(header.for_copy(if stays_young { header.age() + 1 } else { 0 }))
-  space.extend(body)
-  if stays_young {
-    @young_objects += 1
-    Word.young_at(at)
-  } else {
-    @old_objects += 1
-    Word.old_at(at)
-  }
+// Returns a young object, whose fields and hidden words are what `word_at` gives.
+pub inline fn Heap.allocate(
+  edit self,
+  fields: Size,
+  is_generator: Bool,
+  word_at: fn(Int) -> Word,
+) -> Word {
+  header = Header { bits: (fields << fields_shift) | (generator_flag * Int(is_generator)) | 1 }
+  size = 1 + fields + hidden_words * Int(is_generator)
+  at = @young.add(size)
+  edit object = @young.words[at..at + size]
+  object[0] = Word { bits: header.bits }
+  for index in 1..size { object[index] = word_at(index - 1) }
+  Word.young_at(at)
 }
 
 // The word at an offset from an object's header. Writing through this skips the write barrier.
-pub fn Heap.word(self, object: Word, offset: Int) -> edit Word {
+pub inline fn Heap.word(self, object: Word, offset: Int) -> edit Word {
   at = object.address() + offset
-  if object.is_young() { @young_space[at] } else { @old_space[at] }
+  if object.is_young() { @young.words[at] } else { @tenured.words[at] }
 }
 
 pub fn Heap.header(self, object: Word) -> Header { Header { bits: @word(object, 0).bits } }
@@ -86,22 +80,16 @@ pub fn Heap.load(self, object: Word, field: Int) -> Word { @word(object, 1 + fie
 pub fn Heap.store(edit self, object: Word, field: Int, word: Word) {
   at = object.address() + 1 + field
   if object.is_young() {
-    @young_space[at] = word
+    @young.words[at] = word
   } else {
     // A field that already holds a young reference is already remembered.
-    if word.is_young() and not @old_space[at].is_young() { @remember_field(at) }
-    @old_space[at] = word
+    if word.is_young() and not @tenured.words[at].is_young() { @remember_field(at) }
+    @tenured.words[at] = word
   }
 }
 
 pub fn Heap.remember_field(edit self, at: Size) {
   if @remembered_set.add(at) { @remembered_fields.push(at) }
-}
-
-// Forgets the remembered fields, and returns them.
-pub fn Heap.take_remembered_fields(edit self) -> List<Size> {
-  for at in @remembered_fields { @remembered_set.remove(at) }
-  @remembered_fields.take()
 }
 
 pub fn Heap.load_hidden(self, generator: Word, hidden: Int) -> Word {
@@ -119,17 +107,12 @@ pub fn Heap.remember_generator(edit self, object: Word) {
   @remembered_generators.push(object)
 }
 
-// Forgets the remembered generators, and returns them.
-pub fn Heap.take_remembered_generators(edit self) -> List<Word> {
-  objects = @remembered_generators.take()
-  for object in objects { @word(object, 0).bits &= ~remembered_flag }
-  objects
-}
+pub fn Header.forgotten(self) -> Word { Word { bits: @bits & ~remembered_flag } }
 
 // Lists every object, whether or not anything refers to it.
 pub fn Heap.objects(self) -> List<Word> {
-  addresses(@old_space, 1).map(at => Word.old_at(at))
-    + addresses(@young_space, 0).map(at => Word.young_at(at))
+  addresses(@tenured.words[..@tenured.top], 1).map(at => Word.old_at(at))
+    + addresses(@young.words[..@young.top], 0).map(at => Word.young_at(at))
 }
 
 fn addresses(space: [Word], first: Size) -> List<Size> {

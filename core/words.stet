@@ -27,11 +27,6 @@ pub fn Word.number(self) -> Number { @bits >> 1 }
 
 pub fn Word.address(self) -> Int { @bits >> 2 }
 
-// Most frames and objects are a few words, for which this loop beats the call that `grow_by` makes.
-pub inline fn push_nils(edit words: List<Word>, count: Int) {
-  for _ in 0..count { words.push(nil) }
-}
-
 // A collector that took a number for a reference would change it.
 claim every number: Number {
   word = Word.of_number(number)
