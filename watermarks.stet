@@ -9,9 +9,9 @@ pub module
 
 import ./core/collector
 import ./core/generators { StackTable }
+import ./core/headers { Header, generator_flag }
 import ./core/heaps { Heap }
 import ./core/pacing { Pacer, Usage }
-import ./core/stacks { Stack }
 import ./core/words { Word }
 
 // A signed number of 63 bits.
@@ -117,7 +117,7 @@ pub inline fn Runtime.set_slot(edit self, slot: Int, value: Value) {
 
 // Copies the slots of the main stack's frames, outermost first. Looking doesn't count as running.
 pub fn Runtime.main_frames(self) -> List<List<Value>> {
-  @decode_frames(@stacks.get(generators.main_id))
+  @decode_frames(@stacks.get(generators.main_id).frames())
 }
 
 // Objects
@@ -126,7 +126,7 @@ pub fn Runtime.main_frames(self) -> List<List<Value>> {
 pub inline fn Runtime.allocate(edit self, fields: Size, values: [Value] = []) -> Ref {
   require values.size <= fields
 
-  @ref_to(@heap.allocate(fields, false, field => word_at(values, field, @collections)))
+  @ref_to(@heap.allocate(Header.for_object(fields), field => word_at(values, field, @collections)))
 }
 
 pub fn Runtime.field_count(self, object: Ref) -> Int {
@@ -160,9 +160,10 @@ pub fn Runtime.objects(self) -> List<Ref> { @heap.objects().map(object => @ref_t
 pub fn Runtime.spawn(edit self, slots: Size, arguments: [Value] = [], fields: Size = 0) -> Ref {
   require arguments.size <= slots
 
-  var stack = Stack.new()
-  stack.push(slots, edit @stacks.pool, slot => word_at(arguments, slot, @collections))
-  @ref_to(@stacks.spawn(edit @heap, stack, fields))
+  generator =
+    @stacks.spawn(edit @heap, fields, slots, slot => word_at(arguments, slot, @collections))
+  @pacer.leave_out(@heap.header(generator).packing_words())
+  @ref_to(generator)
 }
 
 // Makes a paused generator's top frame the running one. If it fails, nothing has changed.
@@ -190,15 +191,14 @@ pub fn Runtime.running_generator(self) -> Ref? {
 // Returns none for an object that isn't a generator.
 pub fn Runtime.generator_state(self, object: Ref) -> GeneratorState? {
   word = @resolve(object)
-  if @heap.header(word).is_generator() { generators.state(@heap, word) } else { none }
+  if @heap.header(word).has(generator_flag) { generators.state(@heap, word) } else { none }
 }
 
 // Like `main_frames`, for a generator. One that has finished has no frames.
 pub fn Runtime.generator_frames(self, generator: Ref) -> List<List<Value>> {
   require @generator_state(generator) is not none
 
-  id = generators.stack_id(@heap, @resolve(generator)) else return []
-  @decode_frames(@stacks.get(id))
+  @decode_frames(@stacks.frames(@heap, @resolve(generator)))
 }
 
 // Collections
@@ -234,7 +234,7 @@ fn Runtime.collect(edit self, kind: Kind) -> Stats {
 fn Runtime.usage(self) -> Usage {
   Usage {
     young_space: @heap.young.top,
-    old_space: @heap.tenured.top,
+    old_space: @heap.tenured.top - @stacks.old_packing_words,
     stacks: @stacks.total_words(),
   }
 }
@@ -266,6 +266,6 @@ fn Runtime.decode(self, word: Word) -> Value {
   if word == words.nil { :nil } else { :object(@ref_to(word)) }
 }
 
-fn Runtime.decode_frames(self, stack: Stack) -> List<List<Value>> {
-  stack.frames().map(frame => frame.map(word => @decode(word)))
+fn Runtime.decode_frames(self, frames: [List<Word>]) -> List<List<Value>> {
+  frames.map(frame => frame.map(word => @decode(word)))
 }

@@ -193,6 +193,28 @@ test "a paused stack that only refers to itself dies unscanned, with all that it
   expect stats == Stats { kind: stats.kind, stacks_freed: 1, frames_freed: 11, objects_freed: 10 }
 }
 
+test "a generator that's paused in its first frame is packed by the next collection, if it fits" {
+  slots = each(0, 1, 2, 31, 32)
+  var runtime = Runtime.new()
+  box = runtime.boxed(7)
+  generator = runtime.spawn(slots, List.filled(slots, box), fields: 1)
+  runtime.set_global(:object(generator))
+  runtime.resume(generator)
+  runtime.push_frame(1)
+  runtime.pause()
+  if each(false, true) { runtime.collect_full() }
+  runtime.resume(object_in(runtime.global()))
+  runtime.pop_frame()
+  runtime.pause()
+
+  expect scanned_and_skipped(runtime.collect_young()) == (1, 0)
+  moved = object_in(runtime.global())
+  expect runtime.heap.header(moved.word).has(headers.packed_flag) == (slots < 32)
+  expect runtime.field(moved, 0) == :nil and runtime.field_count(moved) == 1
+  runtime.resume(moved)
+  for slot in 0..slots { expect runtime.unboxed(runtime.slot(slot)) == :number(7) }
+}
+
 test "unwinding goes on through generators into their resumers" {
   var runtime = Runtime.new()
   runtime.descend(5)

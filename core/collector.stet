@@ -2,7 +2,8 @@
 // all of it old, and then compacts the old space.
 
 import ./compactor
-import ./heaps { Header, Heap, max_age }
+import ./headers { Header, dirty_flag, generator_flag, max_age, packed_flag }
+import ./heaps { Heap }
 import ./stacks { Stack }
 import ./generators { StackTable }
 import ./words { Word }
@@ -27,6 +28,12 @@ pub data Stats {
   objects_freed: Int = 0,
 }
 
+// Counts a generator that died, unless it had finished.
+pub fn count_death(edit stats: Stats, frames: Int) {
+  stats.stacks_freed += Int(frames > 0)
+  stats.frames_freed += frames
+}
+
 pub fn collect(
   edit heap: Heap,
   edit stacks: StackTable,
@@ -40,11 +47,15 @@ pub fn collect(
 
   // A full collection promotes all that it keeps, so that every watermark can rise to the top.
   oldest = if kind is :full { 0 } else { tenure_age - 1 }
+  swap(edit heap.young, edit heap.from_space)
   stats.frames_scanned = copy_survivors(edit heap, edit stacks, edit global, oldest)
   sweep_generators(heap, edit stacks, edit stats)
-  heap.young.refill_from(edit heap.survivors)
+
+  // The survivors move back, so that new objects always go in the same memory, which stays cached.
+  heap.from_space.refill_from(edit heap.young)
+  swap(edit heap.young, edit heap.from_space)
   heap.young.trim(young_words)
-  heap.survivors.trim(young_words)
+  heap.from_space.trim(young_words)
   stats.objects_promoted = heap.tenured.objects - old_before
 
   if kind is :full {
@@ -70,10 +81,10 @@ fn copy_survivors(edit heap: Heap, edit stacks: StackTable, edit global: Word, o
   forward_remembered_fields(edit heap, oldest)
   scanned += scan_remembered_generators(edit heap, edit stacks, oldest)
 
-  while young_traced < heap.survivors.top or old_traced < heap.tenured.top {
-    scanned += trace_young(edit heap, edit stacks, young_traced, oldest)
-    young_traced = heap.survivors.top
-    scanned += trace_old(edit heap, edit stacks, old_traced, oldest)
+  while young_traced < heap.young.top or old_traced < heap.tenured.top {
+    scanned += trace_copies(edit heap, edit stacks, true, young_traced, oldest)
+    young_traced = heap.young.top
+    scanned += trace_copies(edit heap, edit stacks, false, old_traced, oldest)
     old_traced = heap.tenured.top
   }
 
@@ -88,14 +99,14 @@ inline fn forward(edit heap: Heap, word: Word, oldest: Int) -> Word {
 
 // Copies an object out of the young space, unless that's been done, and returns the copy.
 inline fn evacuate(edit heap: Heap, at: Int, oldest: Int) -> Word {
-  edit from = heap.young.words[..]
+  edit from = heap.from_space.words[..]
   first = from[at]
   if not first.is_number() { return first }
 
-  header = Header { bits: first.bits }
+  header = Header.of(first)
   copied = if header.age() < oldest {
-    to = heap.survivors.add_copy(from, at, header.size_in_words())
-    heap.survivors.words[to] = header.aged()
+    to = heap.young.add_copy(from, at, header.size_in_words())
+    heap.young.words[to] = header.aged().word()
     Word.young_at(to)
   } else {
     Word.old_at(heap.tenured.add_copy(from, at, header.size_in_words()))
@@ -122,90 +133,125 @@ fn forward_remembered_fields(edit heap: Heap, oldest: Int) {
   heap.remembered_fields = fields
 }
 
-// A generator stays remembered for as long as it has frames above its watermark.
+// A generator stays remembered for as long as it's dirty.
 fn scan_remembered_generators(edit heap: Heap, edit stacks: StackTable, oldest: Int) -> Int {
   var remembered = heap.remembered_generators.take(), scanned = 0
   remembered.retain(generator => {
-    if generators.stack_id(heap, generator) is some(id) {
-      edit stack = stacks.get(id)
-      scanned += scan_stack(edit heap, edit stack, oldest)
-      if stack.watermark < stack.depth { return true }
-    }
-
-    heap.word(generator, 0) = heap.header(generator).forgotten()
-    false
+    scan_generator(edit heap, edit stacks, false, generator.address(), oldest, edit scanned)
   })
 
   heap.remembered_generators = remembered
   scanned
 }
 
-// Forwards what the survivors from an address on refer to, including those that this copies.
-// Returns the number of frames scanned.
-fn trace_young(edit heap: Heap, edit stacks: StackTable, start: Int, oldest: Int) -> Int {
+// Scans a generator's frames above its watermark, and returns whether it's still dirty.
+inline fn scan_generator(
+  edit heap: Heap,
+  edit stacks: StackTable,
+  is_young: Bool,
+  at: Int,
+  oldest: Int,
+  edit scanned: Int,
+) -> Bool {
+  header = Header.of(heap.words(is_young)[at])
+  if not header.has(packed_flag) {
+    generator = if is_young { Word.young_at(at) } else { Word.old_at(at) }
+    return scan_unpacked(edit heap, edit stacks, generator, oldest, edit scanned)
+  }
+
+  if not header.has(dirty_flag) { return false }
+  scanned += 1
+  var is_dirty = false
+  start = at + header.hidden_offset()
+  for slot in start..start + header.packed_slots() {
+    word = heap.words(is_young)[slot]
+    if word.is_young() {
+      copied = evacuate(edit heap, word.address(), oldest)
+      heap.words(is_young)[slot] = copied
+      if copied.is_young() { is_dirty = true }
+    }
+  }
+
+  if not is_dirty {
+    heap.words(is_young)[at] = header.removing(dirty_flag).word()
+  }
+
+  is_dirty
+}
+
+fn scan_unpacked(
+  edit heap: Heap,
+  edit stacks: StackTable,
+  generator: Word,
+  oldest: Int,
+  edit scanned: Int,
+) -> Bool {
+  var is_dirty = false
+  if generators.stack_id(heap, generator) is some(id) {
+    edit stack = stacks.get(id)
+    scanned += scan_stack(edit heap, edit stack, oldest)
+    is_dirty = stack.watermark < stack.depth
+    stacks.try_to_pack(edit heap, generator, id)
+  }
+
+  header = heap.header(generator)
+  flagged = if is_dirty { header.adding(dirty_flag) } else { header.removing(dirty_flag) }
+  heap.word(generator, 0) = flagged.word()
+  is_dirty
+}
+
+// Forwards what the copies in one generation refer to, from an address on, including the copies
+// that this makes. Returns the number of frames scanned.
+inline fn trace_copies(
+  edit heap: Heap,
+  edit stacks: StackTable,
+  is_young: Bool,
+  start: Int,
+  oldest: Int,
+) -> Int {
   var at = start, scanned = 0
-  while at < heap.survivors.top {
-    header = Header { bits: heap.survivors.words[at].bits }
-    end = at + header.size_in_words()
-    for field in at + 1..end {
-      word = heap.survivors.words[field]
+  while at < (if is_young { heap.young.top } else { heap.tenured.top }) {
+    header = Header.of(heap.words(is_young)[at])
+    size = header.size_in_words()
+    for field in at + 1
+        ..at + (if header.has(packed_flag) { header.hidden_offset() } else { size }) {
+      word = heap.words(is_young)[field]
       if word.is_young() {
         copied = evacuate(edit heap, word.address(), oldest)
-        heap.survivors.words[field] = copied
+        heap.words(is_young)[field] = copied
+        if not is_young and copied.is_young() { heap.remember_field(field) }
       }
     }
 
-    if header.is_generator() and generators.stack_id_at(heap.survivors.words, at) is some(id) {
-      scanned += scan_stack(edit heap, edit stacks.get(id), oldest)
+    if header.has(generator_flag) {
+      is_dirty = scan_generator(edit heap, edit stacks, is_young, at, oldest, edit scanned)
+      if is_dirty and not is_young { heap.remembered_generators.push(Word.old_at(at)) }
     }
 
-    at = end
+    at += size
   }
 
   scanned
 }
 
-// The same for the objects that were promoted, which have to be remembered where they lead to young
-// ones.
-fn trace_old(edit heap: Heap, edit stacks: StackTable, start: Int, oldest: Int) -> Int {
-  var at = start, scanned = 0
-  while at < heap.tenured.top {
-    header = Header { bits: heap.tenured.words[at].bits }
-    end = at + header.size_in_words()
-    for field in at + 1..end {
-      word = heap.tenured.words[field]
-      if word.is_young() {
-        copied = evacuate(edit heap, word.address(), oldest)
-        heap.tenured.words[field] = copied
-        if copied.is_young() { heap.remember_field(field) }
-      }
-    }
-
-    if header.is_generator() and generators.stack_id_at(heap.tenured.words, at) is some(id) {
-      edit stack = stacks.get(id)
-      scanned += scan_stack(edit heap, edit stack, oldest)
-      if stack.watermark < stack.depth { heap.remember_generator(Word.old_at(at)) }
-    }
-
-    at = end
-  }
-
-  scanned
-}
-
-// Frees the stacks of the young generators that weren't copied, and lists the rest where they are
+// Frees the frames of the young generators that weren't copied, and lists the rest where they are
 // now.
 fn sweep_generators(heap: Heap, edit stacks: StackTable, edit stats: Stats) {
-  for owner in stacks.young_owners.take() {
-    moved = heap.young.words[owner.address()]
+  var owners = stacks.young_owners.take(), kept = 0
+  for index in 0..owners.size {
+    at = owners[index].address()
+    moved = heap.from_space.words[at]
     if moved.is_young() {
-      stacks.young_owners.push(moved)
+      owners[kept] = moved
+      kept += 1
     } else if moved.is_old() {
-      stacks.old_owners.push(moved)
-    } else if generators.stack_id_at(heap.young.words, owner.address()) is some(id) {
-      stats.stacks_freed += 1
-      stats.frames_freed += stacks.get(id).depth
-      stacks.free(id)
+      stacks.old_owners.add(moved.address())
+      stacks.old_packing_words += heap.header(moved).packing_words()
+    } else {
+      count_death(edit stats, stacks.free_frames(heap.from_space.words, at))
     }
   }
+
+  owners.truncate(kept)
+  stacks.young_owners = owners
 }

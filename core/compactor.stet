@@ -1,10 +1,12 @@
 // The second half of a full collection, which starts once every object is old. It marks what the
 // roots lead to and slides that down in place, so it needs no second copy of the heap.
 
-import ./collector { Stats }
+import bitset { BitSet }
+import ./collector { Stats, count_death }
 import ./generators { StackTable }
-import ./heaps { Header, Heap }
-import ./marks { Marks }
+import ./headers { Header, generator_flag }
+import ./heaps { Heap }
+import ./marks { Marks, Moves }
 import ./words { Word }
 
 // A large object's fields are marked from this many at a time, which keeps the queue short.
@@ -26,26 +28,27 @@ pub fn compact(
   heap.tenured.objects = marker.objects
   stats.objects_promoted = marker.promoted
 
-  var survivors = List<Word>()
-  for owner in stacks.old_owners.take() {
-    if marker.marks.has(owner.address()) {
-      survivors.push(owner)
-    } else if generators.stack_id(heap, owner) is some(id) {
-      stats.stacks_freed += 1
-      stats.frames_freed += stacks.get(id).depth
-      stacks.free(id)
-    }
-  }
-
   moves = (take marker.marks).into_moves()
-  moves.apply_to_all(edit survivors)
-  stacks.old_owners = survivors
+  sweep_generators(heap, edit stacks, moves, edit stats)
   global = moves.apply(global)
   stacks.running_owner = moves.apply(stacks.running_owner)
   stacks.edit_every_segment((edit words) => moves.apply_to_all(edit words))
   heap.tenured.top = moves.compact(edit heap.tenured.words)
   heap.tenured.trim(heap.tenured.top + stacks.total_words())
   stats.frames_scanned = stacks.total_frames()
+}
+
+// Frees the frames of the generators that weren't marked, and lists the rest where they're going.
+simd fn sweep_generators(heap: Heap, edit stacks: StackTable, moves: Moves, edit stats: Stats) {
+  owners = replace(edit stacks.old_owners, BitSet())
+  for at in owners.iter() {
+    if moves.keeps(at) {
+      stacks.old_owners.add(moves.apply(Word.old_at(at)).address())
+    } else {
+      stacks.old_packing_words -= heap.header(Word.old_at(at)).packing_words()
+      count_death(edit stats, stacks.free_frames(heap.tenured.words, at))
+    }
+  }
 }
 
 data Span { start: Size, end: Size }
@@ -89,7 +92,7 @@ fn Marker.mark_from(edit self, roots: [Word], heap: Heap) {
       @objects += @wave.size
       for index, at in @wave {
         if @wave.get(index + prefetch_distance) is some(later) { space.prefetch(later) }
-        header = Header { bits: space[at].bits }
+        header = Header.of(space[at])
         size = header.size_in_words()
         @marks.add_run(at, size)
         @promoted += Int(at >= @promoted_from)
@@ -99,7 +102,7 @@ fn Marker.mark_from(edit self, roots: [Word], heap: Heap) {
           @spans.push(Span { start: at + 1, end: at + size })
         }
 
-        if header.is_generator() and generators.stack_id(heap, Word.old_at(at)) is some(id) {
+        if header.has(generator_flag) and generators.stack_id(heap, Word.old_at(at)) is some(id) {
           @stack_ids.push(id)
         }
       }

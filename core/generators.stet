@@ -1,10 +1,14 @@
-// All of a runtime's stacks: the main one, and one for each generator that hasn't finished.
+// All of a runtime's frames: those of the main stack, and of each generator that hasn't finished.
 //
-// A generator is a heap object with two hidden words. One is its stack's id, or nil once it has
-// finished. The other is whoever resumed it, or nil if it isn't active. So the stacks that wait for
-// the running one are reached through the heap, and a young collection needn't visit the old ones.
+// Most generators pause in their first frame, and that's *packed* in the generator's hidden words,
+// so that it takes no other memory. A generator that isn't packed uses two of those words instead.
+// One is its stack's id, or nil once it has finished. The other is whoever resumed it, or nil if it
+// isn't active. So the stacks that wait for the running one are reached through the heap, and a
+// young collection needn't visit the old ones.
 
-import ./heaps { Header, Heap }
+import bitset { BitSet }
+import ./headers { Header, max_packed_slots, packed_flag }
+import ./heaps { Heap }
 import ./segments { SegmentPool }
 import ./stacks { Stack }
 import ./words { Word, nil }
@@ -27,17 +31,19 @@ pub type StackTable {
   stacks: List<Stack>,
   vacant_ids: List<Size> = [],
   running_id: Size = main_id,
-  // Totals for all the stacks but the running one, so that calls and returns needn't keep them.
+  // Totals for all the frames but the running stack's, so that calls and returns needn't keep them.
   parked_words: Size = 0,
   parked_frames: Int = 0,
   // Of those frames, the ones in stacks that are waiting for the running one.
   waiting_frames: Int = 0,
   // The running generator, or `main_owner`. It's a root.
   pub running_owner: Word = main_owner,
-  // The generators of each generation. These aren't roots: a collection looks through them
-  // afterward, to free the stacks of those that died.
+  // The young generators, and the addresses of the old ones. These aren't roots: a collection looks
+  // through them afterward, to free the frames of those that died.
   pub young_owners: List<Word> = [],
-  pub old_owners: List<Word> = [],
+  pub old_owners: BitSet = BitSet(),
+  // The sum of the old ones' `packing_words`, which pacing leaves out.
+  pub old_packing_words: Int = 0,
 }
 
 pub fn StackTable.new(segment_words: Int) -> StackTable {
@@ -56,25 +62,99 @@ pub fn StackTable.total_frames(self) -> Int { @parked_frames + @running.depth }
 
 pub fn StackTable.total_words(self) -> Int { @parked_words + @running.size_in_words() }
 
-// Makes a paused generator that owns a stack.
-pub fn StackTable.spawn(edit self, edit heap: Heap, take stack: Stack, fields: Size) -> Word {
-  id = @vacant_ids.pop() else @stacks.size
-  if id == @stacks.size { @stacks.push(stack) } else { @stacks[id] = stack }
-  @park(id)
-  generator = heap.allocate(fields, true, _ => nil)
-  heap.store_hidden(generator, stack_word, Word.of_number(id))
+// Makes a paused generator with one frame, whose slots are what `slot_at` gives. That has to give
+// nil past the last of them.
+pub inline fn StackTable.spawn(
+  edit self,
+  edit heap: Heap,
+  fields: Size,
+  slots: Size,
+  slot_at: fn(Int) -> Word,
+) -> Word {
+  if slots > max_packed_slots {
+    var stack = Stack.new()
+    stack.push(slots, edit @pool, slot_at)
+    return @spawn_with_stack(edit heap, fields, stack)
+  }
+
+  header = Header.for_generator(fields, slots).adding(packed_flag)
+  generator =
+    heap.allocate(header, index => if index < fields { nil } else { slot_at(index - fields) })
+  @count_packed(header, 1)
   @young_owners.push(generator)
   generator
 }
 
+fn StackTable.spawn_with_stack(
+  edit self,
+  edit heap: Heap,
+  fields: Size,
+  take stack: Stack,
+) -> Word {
+  generator = heap.allocate(Header.for_generator(fields, 0), _ => nil)
+  @adopt(edit heap, generator, stack)
+  @young_owners.push(generator)
+  generator
+}
+
+// Adds a packed frame to the totals, or with a sign of -1 takes it out.
+inline fn StackTable.count_packed(edit self, header: Header, sign: Int) {
+  @parked_frames += sign
+  @parked_words += sign * (header.packed_slots() + 1)
+}
+
+// Gives a stack to a generator that has no frames.
+fn StackTable.adopt(edit self, edit heap: Heap, generator: Word, take stack: Stack) {
+  id = @vacant_ids.pop() else @stacks.size
+  if id == @stacks.size { @stacks.push(stack) } else { @stacks[id] = stack }
+  @park(id)
+  heap.hidden(generator)[stack_word] = Word.of_number(id)
+}
+
+// Moves a packed frame onto a stack of its own.
+fn StackTable.unpack(edit self, edit heap: Heap, generator: Word) {
+  var stack = Stack.new()
+  stack.push(
+    heap.header(generator).packed_slots(),
+    edit @pool,
+    slot => heap.hidden(generator)[slot],
+  )
+  @drop_packed(edit heap, generator)
+  @adopt(edit heap, generator, stack)
+}
+
+// Leaves a packed generator with no frames.
+fn StackTable.drop_packed(edit self, edit heap: Heap, generator: Word) {
+  header = heap.header(generator)
+  @count_packed(header, -1)
+  heap.hidden(generator).fill(nil)
+  heap.word(generator, 0) = header.removing(packed_flag).word()
+}
+
+// Packs a generator again, if it's paused in its first frame and has room for that. Only a
+// collection may do so, when it has scanned the frame and no hidden word is remembered as a field.
+pub fn StackTable.try_to_pack(edit self, edit heap: Heap, generator: Word, id: Size) {
+  header = heap.header(generator)
+  if @get(id).depth != 1 or state(heap, generator) is not :paused { return }
+  if @get(id).size_in_words() != header.packed_slots() + 1 { return }
+
+  edit hidden = heap.hidden(generator)
+  hidden.fill(nil)
+  for slot in 0..header.packed_slots() { hidden[slot] = @stacks[id].get(slot) }
+  heap.word(generator, 0) = header.adding(packed_flag).word()
+  @free(id)
+  @count_packed(header, 1)
+}
+
 pub fn StackTable.resume(edit self, edit heap: Heap, generator: Word) {
+  if heap.header(generator).has(packed_flag) { @unpack(edit heap, generator) }
   heap.store_hidden(generator, resumer_word, @running_owner)
   @waiting_frames += @running.depth
   @switch_to(edit heap, generator)
 }
 
 pub fn StackTable.pause(edit self, edit heap: Heap) {
-  resumer = heap.load_hidden(@running_owner, resumer_word)
+  resumer = heap.hidden(@running_owner)[resumer_word]
   heap.store_hidden(@running_owner, resumer_word, nil)
   @switch_to(edit heap, resumer)
   @waiting_frames -= @running.depth
@@ -99,13 +179,14 @@ pub fn StackTable.unwind(edit self, edit heap: Heap, count: Size) {
 // the next collection has to find the stack even if its generator is old.
 pub fn StackTable.activate(edit self, edit heap: Heap) {
   @running.activate()
-  heap.remember_generator(@running_owner)
+  if @is_in_generator() { heap.mark_dirty(@running_owner) }
 }
 
 pub fn StackTable.forget_watermarks(edit self, edit heap: Heap) {
   @running.forget_watermark()
   for edit stack in @stacks { stack.forget_watermark() }
-  for owner in @old_owners { heap.remember_generator(owner) }
+  for owner in @young_owners { heap.mark_dirty(owner) }
+  for at in @old_owners.iter() { heap.mark_dirty(Word.old_at(at)) }
 }
 
 pub fn StackTable.edit_every_segment(edit self, update: fn(edit [Word])) {
@@ -113,8 +194,22 @@ pub fn StackTable.edit_every_segment(edit self, update: fn(edit [Word])) {
   for edit stack in @stacks { stack.edit_segments(update) }
 }
 
+// Frees the frames of a dead generator at an address in `space`, and returns how many there were.
+pub fn StackTable.free_frames(edit self, space: [Word], at: Int) -> Int {
+  header = Header.of(space[at])
+  if header.has(packed_flag) {
+    @count_packed(header, -1)
+    return 1
+  }
+
+  id = id_in(space[at + header.hidden_offset() + stack_word]) else return 0
+  frames = @stacks[id].depth
+  @free(id)
+  frames
+}
+
 // Frees a stack that isn't running.
-pub fn StackTable.free(edit self, id: Size) {
+fn StackTable.free(edit self, id: Size) {
   @unpark(id)
   @stacks[id] = Stack.new()
   @vacant_ids.push(id)
@@ -149,14 +244,21 @@ fn StackTable.unpark(edit self, id: Size) {
   @parked_frames -= @stacks[id].depth
 }
 
-// Returns none for a generator that has finished.
-pub fn stack_id(heap: Heap, owner: Word) -> Size? {
-  if owner == main_owner { main_id } else { id_in(heap.load_hidden(owner, stack_word)) }
+// Copies the slots of a generator's frames, outermost first.
+pub fn StackTable.frames(self, heap: Heap, generator: Word) -> List<List<Word>> {
+  header = heap.header(generator)
+  if header.has(packed_flag) {
+    return [copy heap.hidden(generator)[..header.packed_slots()]]
+  }
+
+  id = stack_id(heap, generator) else return []
+  @get(id).frames()
 }
 
-// The same for a generator at an address in any space, as a collection has to ask.
-pub fn stack_id_at(space: [Word], at: Int) -> Size? {
-  id_in(space[at + 1 + Header { bits: space[at].bits }.field_count() + stack_word])
+// Returns none for a generator that's packed, or has finished.
+pub fn stack_id(heap: Heap, owner: Word) -> Size? {
+  if owner == main_owner { return main_id }
+  if heap.header(owner).has(packed_flag) { none } else { id_in(heap.hidden(owner)[stack_word]) }
 }
 
 fn id_in(word: Word) -> Size? {
@@ -164,6 +266,7 @@ fn id_in(word: Word) -> Size? {
 }
 
 pub fn state(heap: Heap, generator: Word) -> State {
+  if heap.header(generator).has(packed_flag) { return :paused }
   if stack_id(heap, generator) is none { return :finished }
-  if heap.load_hidden(generator, resumer_word) == nil { :paused } else { :active }
+  if heap.hidden(generator)[resumer_word] == nil { :paused } else { :active }
 }

@@ -13,8 +13,6 @@ pub fn Marks.new(words: Size) -> Marks {
   Marks { blocks: List.filled(words / block_words + 1, Block {}) }
 }
 
-pub inline fn Marks.has(self, at: Size) -> Bool { ((@blocks[at >> 6].live >> (at & 63)) & 1) != 0 }
-
 // Marks one word, and returns whether it was unmarked.
 pub inline fn Marks.add(edit self, at: Size) -> Bool {
   edit block = @blocks[at >> 6]
@@ -58,6 +56,10 @@ pub simd fn Marks.into_moves(take self) -> Moves {
 
   full_blocks = blocks.find_where(block => block.live != u64.max_value()) else blocks.size
   Moves { blocks, settled: full_blocks * block_words }
+}
+
+pub inline fn Moves.keeps(self, at: Size) -> Bool {
+  ((@blocks[at >> 6].live >> (at & 63)) & 1) != 0
 }
 
 // Returns what a word becomes, given that it isn't a reference to an unmarked object.

@@ -13,8 +13,8 @@ test "marked runs slide down in order, and references follow them" (runs: List<R
     start += run.count
   }
 
-  expect List.filled_by(size, at => at).filter(at => marks.has(at)) == live
   moves = marks.into_moves()
+  expect List.filled_by(size, at => at).filter(at => moves.keeps(at)) == live
   expect moves.compact(edit space) == live.size
   for to, from in live {
     expect space[to] == Word.old_at(to) and moves.apply(Word.old_at(from)) == Word.old_at(to)

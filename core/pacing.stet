@@ -32,6 +32,12 @@ pub fn Pacer.next_kind(self, now: Usage) -> Kind {
   if excess / slack_nurseries >= @nursery_words { :full } else { :young }
 }
 
+// Leaves out words that were just added to the young space, because they count as a stack's.
+pub inline fn Pacer.leave_out(edit self, words: Int) {
+  @young_limit = @young_limit.saturating_add(words)
+  @total_limit = @total_limit.saturating_add(words)
+}
+
 pub fn Pacer.record(edit self, kind: Kind, after: Usage) {
   // A nursery may be as large as an Int can be, and then its limit is never reached.
   @young_limit = @nursery_words.saturating_add(after.young_space)

@@ -1,0 +1,74 @@
+// The first word of every object. From the top, it has:
+//
+//     48 bits  the number of fields
+//      5 bits  the slots of a generator's first frame, if that can be packed in the object
+//      5 bits  the age
+//      5 bits  flags
+//      1 bit   a 1, which tells it from the forwarding reference that a collection leaves in its
+//              place, and lets it pass for a number
+
+import ./words { Word }
+
+pub data Header { bits: Int }
+
+pub const generator_flag = 2
+
+// The generator is at its first frame, and has no stack. The frame's slots are its hidden words.
+pub const packed_flag = 4
+
+// The generator has frames to scan. If it's old, this also says that it's remembered.
+pub const dirty_flag = 8
+
+const age_shift = 6
+const slots_shift = 11
+const fields_shift = 16
+
+pub const max_age = 31
+pub const max_packed_slots = 31
+
+// A generator that isn't packed needs this many hidden words.
+const min_hidden_words = 2
+
+pub type PackedSlots = Int where 0 <= it <= max_packed_slots
+
+pub inline fn Header.of(word: Word) -> Header { Header { bits: word.bits } }
+
+pub inline fn Header.word(self) -> Word { Word { bits: @bits } }
+
+pub inline fn Header.for_object(fields: Size) -> Header {
+  Header { bits: (fields << fields_shift) | 1 }
+}
+
+pub inline fn Header.for_generator(fields: Size, slots: PackedSlots) -> Header {
+  Header.for_object(fields).adding(generator_flag | dirty_flag | (slots << slots_shift))
+}
+
+pub inline fn Header.has(self, flag: Int) -> Bool { (@bits & flag) != 0 }
+
+pub inline fn Header.adding(self, flags: Int) -> Header { Header { bits: @bits | flags } }
+
+pub inline fn Header.removing(self, flags: Int) -> Header { Header { bits: @bits & ~flags } }
+
+pub inline fn Header.field_count(self) -> Int { @bits >> fields_shift }
+
+pub inline fn Header.packed_slots(self) -> PackedSlots { (@bits >> slots_shift) & max_packed_slots }
+
+// The hidden words that a generator only has so that its frame can be packed.
+pub inline fn Header.packing_words(self) -> Int { max(@packed_slots() - min_hidden_words, 0) }
+
+// Where a generator's hidden words start, counting from the header.
+pub inline fn Header.hidden_offset(self) -> Int { 1 + @field_count() }
+
+pub inline fn Header.size_in_words(self) -> Int {
+  if not @has(generator_flag) { return 1 + @field_count() }
+  @hidden_offset() + max(@packed_slots(), min_hidden_words)
+}
+
+// How many collections a young object has survived.
+pub inline fn Header.age(self) -> Int { (@bits >> age_shift) & max_age }
+
+pub inline fn Header.aged(self) -> Header {
+  require @age() < max_age
+
+  Header { bits: @bits + (1 << age_shift) }
+}
