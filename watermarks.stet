@@ -87,7 +87,7 @@ pub fn Runtime.new(options: Options = Options {}) -> Runtime {
 pub inline fn Runtime.push_frame(edit self, slots: Size, arguments: [Value] = []) {
   require arguments.size <= slots
 
-  @stacks.running.push(slots, edit @stacks.pool, slot => word_at(arguments, slot, @collections))
+  @stacks.push(edit @heap, slots, slot => word_at(arguments, slot, @collections))
 }
 
 // Returns from the running frame. A generator finishes when its last frame returns, and control
@@ -105,14 +105,14 @@ pub fn Runtime.unwind(edit self, count: Size) {
 pub fn Runtime.depth(self) -> Int { @stacks.active_frames() }
 
 // How many frames at the bottom of the running stack a young collection would skip.
-pub fn Runtime.watermark(self) -> Int { @stacks.running.watermark }
+pub fn Runtime.watermark(self) -> Int { @stacks.running_watermark() }
 
 // Reads a slot of the running frame. It panics if there's no such slot.
-pub inline fn Runtime.slot(self, slot: Int) -> Value { @decode(@stacks.running.get(slot)) }
+pub inline fn Runtime.slot(self, slot: Int) -> Value { @decode(@stacks.slot(@heap, slot)) }
 
 pub inline fn Runtime.set_slot(edit self, slot: Int, value: Value) {
   word = @encode(value)
-  @stacks.running.set(slot, word)
+  @stacks.set_slot(edit @heap, slot, word)
 }
 
 // Copies the slots of the main stack's frames, outermost first. Looking doesn't count as running.
@@ -167,7 +167,11 @@ pub fn Runtime.spawn(edit self, slots: Size, arguments: [Value] = [], fields: Si
 }
 
 // Makes a paused generator's top frame the running one. If it fails, nothing has changed.
-pub fn Runtime.resume(edit self, generator: Ref) fails ResumeError {
+pub inline fn Runtime.resume(edit self, generator: Ref) fails ResumeError {
+  if not @stacks.try_to_host(edit @heap, @resolve(generator)) { @resume_slowly(generator) }
+}
+
+fn Runtime.resume_slowly(edit self, generator: Ref) fails ResumeError {
   state = @generator_state(generator) else fail :not_a_generator
   match state {
     :paused => @stacks.resume(edit @heap, @resolve(generator))
@@ -177,16 +181,14 @@ pub fn Runtime.resume(edit self, generator: Ref) fails ResumeError {
 }
 
 // Pauses the running generator, however deep it is, and goes back to whoever resumed it.
-pub fn Runtime.pause(edit self) {
+pub inline fn Runtime.pause(edit self) {
   require @running_generator() is not none
 
   @stacks.pause(edit @heap)
 }
 
 // Returns none while the main stack is running.
-pub fn Runtime.running_generator(self) -> Ref? {
-  if @stacks.is_in_generator() { @ref_to(@stacks.running_owner) } else { none }
-}
+pub fn Runtime.running_generator(self) -> Ref? { @ref_to(try @stacks.running_generator()) }
 
 // Returns none for an object that isn't a generator.
 pub fn Runtime.generator_state(self, object: Ref) -> GeneratorState? {

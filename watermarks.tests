@@ -215,6 +215,40 @@ test "a generator that's paused in its first frame is packed by the next collect
   for slot in 0..slots { expect runtime.unboxed(runtime.slot(slot)) == :number(7) }
 }
 
+test "generators that resume each other keep their frames apart, wherever a segment ends" {
+  var runtime = Runtime.new(Options { segment_words: each(1..17) })
+  runtime.push_frame(1, [:number(0)])
+  outer = runtime.spawn(1, [:number(1)])
+  inner = runtime.spawn(1, [:number(3)])
+  runtime.resume(outer)
+  runtime.push_frame(1, [:number(2)])
+  runtime.resume(inner)
+  runtime.set_slot(0, :number(4))
+  runtime.push_frame(0)
+  expect runtime.depth() == 5 and runtime.main_frames() == [[:number(0)]]
+  expect runtime.generator_frames(outer) == [[:number(1)], [:number(2)]]
+  expect runtime.generator_frames(inner) == [[:number(4)], []]
+
+  runtime.pause()
+  expect runtime.running_generator() == outer and runtime.slot(0) == :number(2)
+  runtime.resume(inner)
+  runtime.unwind(3)
+  expect runtime.generator_state(inner) == :finished and runtime.slot(0) == :number(1)
+  runtime.pause()
+  expect runtime.depth() == 1 and runtime.generator_frames(outer) == [[:number(1)]]
+}
+
+test "a generator that pauses where it started stays packed, however deep its resumer is" {
+  var runtime = Runtime.new(Options { segment_words: 16 })
+  runtime.descend(each(0..20))
+  generator = runtime.spawn(4)
+  runtime.resume(generator)
+  runtime.descend(5)
+  runtime.unwind(5)
+  runtime.pause()
+  expect runtime.heap.header(generator.word).is_packed_and_paused()
+}
+
 test "unwinding goes on through generators into their resumers" {
   var runtime = Runtime.new()
   runtime.descend(5)

@@ -6,11 +6,13 @@
 // isn't active. So the stacks that wait for the running one are reached through the heap, and a
 // young collection needn't visit the old ones.
 
+part guests
+
 import bitset { BitSet }
-import ./headers { Header, max_packed_slots, packed_flag }
+import ./headers { Header, dirty_flag, guest_flag, max_packed_slots, packed_flag }
 import ./heaps { Heap }
 import ./segments { SegmentPool }
-import ./stacks { Stack }
+import ./stacks { Stack, stand_in_words }
 import ./words { Word, nil }
 
 // An active generator is running, or is waiting for one that it resumed.
@@ -32,11 +34,13 @@ pub type StackTable {
   vacant_ids: List<Size> = [],
   running_id: Size = main_id,
   // Totals for all the frames but the running stack's, so that calls and returns needn't keep them.
-  parked_words: Size = 0,
+  parked_words: Int = 0,
   parked_frames: Int = 0,
   // Of those frames, the ones in stacks that are waiting for the running one.
   waiting_frames: Int = 0,
-  // The running generator, or `main_owner`. It's a root.
+  // The innermost guest on the running stack, or nil.
+  guest: Word = nil,
+  // The generator that owns the running stack, or `main_owner`. It's a root.
   pub running_owner: Word = main_owner,
   // The young generators, and the addresses of the old ones. These aren't roots: a collection looks
   // through them afterward, to free the frames of those that died.
@@ -54,10 +58,19 @@ pub fn StackTable.get(self, id: Size) -> edit Stack {
   if id == @running_id { @running } else { @stacks[id] }
 }
 
-pub fn StackTable.is_in_generator(self) -> Bool { @running_id != main_id }
+fn StackTable.is_off_main_stack(self) -> Bool { @running_id != main_id }
+
+pub inline fn StackTable.running_generator(self) -> Word? {
+  if @has_guest() { @guest } else if @is_off_main_stack() { @running_owner } else { none }
+}
+
+pub fn StackTable.running_watermark(self) -> Int {
+  if @has_guest() { 0 } else { @running.watermark }
+}
 
 pub fn StackTable.active_frames(self) -> Int { @waiting_frames + @running.depth }
 
+// This counts a guest's first frame twice, so it's only for a collection.
 pub fn StackTable.total_frames(self) -> Int { @parked_frames + @running.depth }
 
 pub fn StackTable.total_words(self) -> Int { @parked_words + @running.size_in_words() }
@@ -72,9 +85,7 @@ pub inline fn StackTable.spawn(
   slot_at: fn(Int) -> Word,
 ) -> Word {
   if slots > max_packed_slots {
-    var stack = Stack.new()
-    stack.push(slots, edit @pool, slot_at)
-    return @spawn_with_stack(edit heap, fields, stack)
+    return @spawn_with_stack(edit heap, fields, Stack.of_frame(slots, slot_at))
   }
 
   header = Header.for_generator(fields, slots).adding(packed_flag)
@@ -113,12 +124,8 @@ fn StackTable.adopt(edit self, edit heap: Heap, generator: Word, take stack: Sta
 
 // Moves a packed frame onto a stack of its own.
 fn StackTable.unpack(edit self, edit heap: Heap, generator: Word) {
-  var stack = Stack.new()
-  stack.push(
-    heap.header(generator).packed_slots(),
-    edit @pool,
-    slot => heap.hidden(generator)[slot],
-  )
+  frame = packed_frame(heap, generator)
+  stack = Stack.of_frame(frame.size, slot => frame[slot])
   @drop_packed(edit heap, generator)
   @adopt(edit heap, generator, stack)
 }
@@ -146,30 +153,76 @@ pub fn StackTable.try_to_pack(edit self, edit heap: Heap, generator: Word, id: S
   @count_packed(header, 1)
 }
 
+// Resumes a paused generator that `try_to_host` didn't.
 pub fn StackTable.resume(edit self, edit heap: Heap, generator: Word) {
-  if heap.header(generator).has(packed_flag) { @unpack(edit heap, generator) }
-  heap.store_hidden(generator, resumer_word, @running_owner)
-  @waiting_frames += @running.depth
-  @switch_to(edit heap, generator)
+  is_packed = heap.header(generator).has(packed_flag)
+  if is_packed and @grow_for_guest(stand_in_words) and @try_to_host(edit heap, generator) { return }
+
+  @evict_guests(edit heap)
+  if is_packed { @unpack(edit heap, generator) }
+  @switch_in(edit heap, generator)
 }
 
-pub fn StackTable.pause(edit self, edit heap: Heap) {
-  resumer = heap.hidden(@running_owner)[resumer_word]
-  heap.store_hidden(@running_owner, resumer_word, nil)
-  @switch_to(edit heap, resumer)
-  @waiting_frames -= @running.depth
+pub inline fn StackTable.pause(edit self, edit heap: Heap) {
+  if @running.is_at_stand_in() { @dismiss_guest(edit heap) } else { @pause_with_stack(edit heap) }
+}
+
+fn StackTable.pause_with_stack(edit self, edit heap: Heap) {
+  if @has_guest() { @move_guest_out(edit heap) } else { @switch_out(edit heap) }
+}
+
+pub inline fn StackTable.push(edit self, edit heap: Heap, slots: Size, slot_at: fn(Int) -> Word) {
+  if not @running.has_room(slots + 1) { @make_room(edit heap, slots + 1) }
+  @running.push(slots, slot_at)
+}
+
+fn StackTable.make_room(edit self, edit heap: Heap, needed: Size) {
+  claim @running.has_room(needed)
+
+  if @has_guest() and @grow_for_guest(needed) { return }
+  @evict_guests(edit heap)
+  @running.make_room(needed, edit @pool)
+}
+
+pub inline fn StackTable.slot(self, heap: Heap, slot: Int) -> Word {
+  if @running.has_slot(slot) { return @running.get(slot) }
+  heap.word(@guest, @guest_slot_offset(heap, slot))
+}
+
+pub inline fn StackTable.set_slot(edit self, edit heap: Heap, slot: Int, word: Word) {
+  if @running.has_slot(slot) {
+    @running.set(slot, word)
+  } else {
+    heap.word(@guest, @guest_slot_offset(heap, slot)) = word
+  }
 }
 
 pub inline fn StackTable.pop(edit self, edit heap: Heap) {
-  @running.pop(edit @pool)
-  if @running.depth == 0 and @is_in_generator() { @finish(edit heap) }
+  if @running.can_pop_quickly() { @running.pop_quickly() } else { @pop_slowly(edit heap) }
+}
+
+fn StackTable.pop_slowly(edit self, edit heap: Heap) {
+  if @running.is_at_stand_in() {
+    generator = @guest
+    @dismiss_guest(edit heap)
+    @drop_packed(edit heap, generator)
+  } else {
+    @running.pop(edit @pool)
+    if @running.depth == 0 and @is_off_main_stack() { @finish_stack(edit heap) }
+  }
 }
 
 pub fn StackTable.unwind(edit self, edit heap: Heap, count: Size) {
   var left = count
-  while @is_in_generator() and left >= @running.depth {
+  while left > 0 and @has_guest() {
+    @pop(edit heap)
+    left -= 1
+  }
+
+  if left == 0 { return }
+  while @is_off_main_stack() and left >= @running.depth {
     left -= @running.depth
-    @finish(edit heap)
+    @finish_stack(edit heap)
   }
 
   @running.unwind(left, edit @pool)
@@ -179,7 +232,7 @@ pub fn StackTable.unwind(edit self, edit heap: Heap, count: Size) {
 // the next collection has to find the stack even if its generator is old.
 pub fn StackTable.activate(edit self, edit heap: Heap) {
   @running.activate()
-  if @is_in_generator() { heap.mark_dirty(@running_owner) }
+  if @is_off_main_stack() { heap.mark_dirty(@running_owner) }
 }
 
 pub fn StackTable.forget_watermarks(edit self, edit heap: Heap) {
@@ -215,11 +268,26 @@ fn StackTable.free(edit self, id: Size) {
   @vacant_ids.push(id)
 }
 
-fn StackTable.finish(edit self, edit heap: Heap) {
+fn StackTable.finish_stack(edit self, edit heap: Heap) {
   (generator, id) = (@running_owner, @running_id)
-  @pause(edit heap)
+  @switch_out(edit heap)
   heap.store_hidden(generator, stack_word, nil)
   @free(id)
+}
+
+// Resumes a generator that has a stack.
+fn StackTable.switch_in(edit self, edit heap: Heap, generator: Word) {
+  heap.store_hidden(generator, resumer_word, @running_owner)
+  @waiting_frames += @running.depth
+  @switch_to(edit heap, generator)
+}
+
+// Pauses the generator that owns the running stack.
+fn StackTable.switch_out(edit self, edit heap: Heap) {
+  resumer = heap.hidden(@running_owner)[resumer_word]
+  heap.store_hidden(@running_owner, resumer_word, nil)
+  @switch_to(edit heap, resumer)
+  @waiting_frames -= @running.depth
 }
 
 fn StackTable.switch_to(edit self, edit heap: Heap, owner: Word) {
@@ -248,11 +316,16 @@ fn StackTable.unpark(edit self, id: Size) {
 pub fn StackTable.frames(self, heap: Heap, generator: Word) -> List<List<Word>> {
   header = heap.header(generator)
   if header.has(packed_flag) {
-    return [copy heap.hidden(generator)[..header.packed_slots()]]
+    first: List<List<Word>> = [copy packed_frame(heap, generator)]
+    return if header.has(guest_flag) { first + @guest_calls(generator) } else { first }
   }
 
   id = stack_id(heap, generator) else return []
   @get(id).frames()
+}
+
+fn packed_frame(heap: Heap, generator: Word) -> [Word] {
+  heap.hidden(generator)[..heap.header(generator).packed_slots()]
 }
 
 // Returns none for a generator that's packed, or has finished.
@@ -266,7 +339,11 @@ fn id_in(word: Word) -> Size? {
 }
 
 pub fn state(heap: Heap, generator: Word) -> State {
-  if heap.header(generator).has(packed_flag) { return :paused }
+  header = heap.header(generator)
+  if header.has(packed_flag) {
+    return if header.has(guest_flag) { :active } else { :paused }
+  }
+
   if stack_id(heap, generator) is none { return :finished }
   if heap.hidden(generator)[resumer_word] == nil { :paused } else { :active }
 }

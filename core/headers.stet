@@ -13,11 +13,14 @@ pub data Header { bits: Int }
 
 pub const generator_flag = 2
 
-// The generator is at its first frame, and has no stack. The frame's slots are its hidden words.
+// The generator has no stack of its own, and its first frame's slots are its hidden words.
 pub const packed_flag = 4
 
 // The generator has frames to scan. If it's old, this also says that it's remembered.
 pub const dirty_flag = 8
+
+// The generator is packed, and is active on its resumer's stack.
+pub const guest_flag = 16
 
 const age_shift = 6
 const slots_shift = 11
@@ -44,6 +47,10 @@ pub inline fn Header.for_generator(fields: Size, slots: PackedSlots) -> Header {
 }
 
 pub inline fn Header.has(self, flag: Int) -> Bool { (@bits & flag) != 0 }
+
+pub inline fn Header.is_packed_and_paused(self) -> Bool {
+  (@bits & (packed_flag | guest_flag)) == packed_flag
+}
 
 pub inline fn Header.adding(self, flags: Int) -> Header { Header { bits: @bits | flags } }
 

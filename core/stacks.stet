@@ -6,12 +6,17 @@
 // The watermark counts the frames at the bottom that hold no young reference, and haven't run since
 // a scan saw that. Only `scan` raises it. It's lowered when control reaches a frame beneath it, so
 // writing to a slot needs no barrier.
+//
+// The top segment may also hold *stand-ins*, for frames that are kept elsewhere (guests.stet). One
+// is a link followed by nil, which reads as a count of no slots.
 
 import ./segments { SegmentPool }
 import ./words { Word, nil }
 
 // A stack isn't trimmed to save fewer words than this.
 const min_trim_words = 64
+
+pub const stand_in_words = 2
 
 // The frames of a segment are in `words[..top]`. `total_frames` includes all that's beneath it.
 type FrozenSegment { words: List<Word>, top: Size, total_frames: Size }
@@ -33,14 +38,21 @@ pub type Stack {
 
 pub fn Stack.new() -> Stack { Stack {} }
 
+pub fn Stack.of_frame(slots: Size, slot_at: fn(Int) -> Word) -> Stack {
+  var stack = Stack { words: List.filled(slots + 1, nil) }
+  stack.push(slots, slot_at)
+  stack
+}
+
 pub fn Stack.size_in_words(self) -> Int { @frozen_words + @top }
 
-// Pushes a frame, whose slots are what `slot_at` gives. One that's larger than a segment gets a
-// segment to itself.
-pub inline fn Stack.push(edit self, slots: Size, edit pool: SegmentPool, slot_at: fn(Int) -> Word) {
+pub inline fn Stack.has_room(self, needed: Int) -> Bool { @top + needed <= @words.size }
+
+// Pushes a frame, whose slots are what `slot_at` gives.
+pub inline fn Stack.push(edit self, slots: Size, slot_at: fn(Int) -> Word) {
+  require @has_room(slots + 1)
   tested claim @depth == old @depth + 1 and @watermark == old @watermark
 
-  if @top + slots >= @words.size { @make_room(slots + 1, edit pool) }
   start = @top
   @top = start + slots + 1
   @depth += 1
@@ -49,7 +61,20 @@ pub inline fn Stack.push(edit self, slots: Size, edit pool: SegmentPool, slot_at
   frame[slots] = Word.of_number(slots)
 }
 
-pub inline fn Stack.pop(edit self, edit pool: SegmentPool) {
+// Whether the top frame is an ordinary one, and a return from it stays above the barrier.
+pub inline fn Stack.can_pop_quickly(self) -> Bool {
+  @depth > @barrier + 1 and @words[@top - 1].is_number()
+}
+
+pub inline fn Stack.pop_quickly(edit self) {
+  require @can_pop_quickly()
+  tested claim @depth == old @depth - 1 and @watermark == watermark_at(@depth, old @watermark)
+
+  @top = frame_start(@words, @top)
+  @depth -= 1
+}
+
+pub fn Stack.pop(edit self, edit pool: SegmentPool) {
   require @depth > 0
   tested claim @depth == old @depth - 1 and @watermark == watermark_at(@depth, old @watermark)
 
@@ -166,9 +191,73 @@ pub fn Stack.edit_segments(edit self, update: fn(edit [Word])) {
   update(edit @words[..@top])
 }
 
-// Copies the slots of every frame, outermost first.
+pub inline fn Stack.is_at_stand_in(self) -> Bool { @top > 0 and @words[@top - 1] == nil }
+
+pub inline fn Stack.push_stand_in(edit self, link: Word) {
+  require @has_room(stand_in_words)
+
+  start = @top
+  @top = start + stand_in_words
+  @depth += 1
+  edit stand_in = @words[start..start + stand_in_words]
+  (stand_in[0], stand_in[1]) = (link, nil)
+}
+
+// Returns the link. This can't cross the barrier, as the frame beneath ran just before the push.
+pub inline fn Stack.pop_stand_in(edit self) -> Word {
+  require @depth > 0
+
+  @top -= stand_in_words
+  @depth -= 1
+  @words[@top]
+}
+
+// Takes off the frames above the top stand-in, and returns a stack that has them above `first`.
+pub fn Stack.split_at_stand_in(edit self, first: [Word]) -> Stack {
+  var start: Int = @top, frames = 0
+  while @words[start - 1] != nil {
+    start = frame_start(@words, start)
+    frames += 1
+  }
+
+  var words = List<Word>()
+  words.reserve_exact(first.size + 1 + @top - start)
+  words.extend(first)
+  words.push(Word.of_number(first.size))
+  words.extend(@words[start..@top])
+  if frames > @depth { panic("a stack has its frames") }
+  @top = start
+  @depth -= frames
+  Stack { top: words.size, words, depth: frames + 1 }
+}
+
+// A stand-in's link, and where the frames are between it and the next one up.
+pub type Layer { pub link: Word, start: Size, end: Size }
+
+// Lists the stand-ins from the top down.
+pub fn Stack.layers(self) -> List<Layer> {
+  var layers = List<Layer>(), start = @top, end = @top
+  while start > 0 {
+    if @words[start - 1] == nil {
+      layers.push(Layer { link: @words[start - stand_in_words], start, end })
+      start -= stand_in_words
+      end = start
+    } else {
+      start = frame_start(@words, start)
+    }
+  }
+
+  layers
+}
+
+pub fn Stack.frames_of(self, layer: Layer) -> List<List<Word>> {
+  frames_in(@words[layer.start..layer.end])
+}
+
+// Copies the slots of every frame beneath the stand-ins, outermost first.
 pub fn Stack.frames(self) -> List<List<Word>> {
-  @frozen.flat_map(segment => frames_in(segment.words[..segment.top])) + frames_in(@words[..@top])
+  end = if @layers().last() is some(layer) { layer.start - stand_in_words } else { @top }
+  @frozen.flat_map(segment => frames_in(segment.words[..segment.top])) + frames_in(@words[..end])
 }
 
 fn Stack.frozen_frames(self) -> Size { @frozen.last()?.total_frames else 0 }
@@ -178,14 +267,24 @@ fn Stack.cross_barrier(edit self, edit pool: SegmentPool) {
   @activate()
 }
 
-// Grows the top segment, or else freezes it and starts an empty one above it.
-fn Stack.make_room(edit self, needed: Size, edit pool: SegmentPool) {
-  claim @top + needed <= @words.size
+// Makes room in the top segment, unless that would take it past `limit` words, and says if it did.
+pub fn Stack.grow(edit self, needed: Size, limit: Int) -> Bool {
+  claim if result { @top + needed <= @words.size }
 
-  if @top + needed <= pool.segment_words or @top == 0 {
-    size = max(@top + needed, min(2 * @words.size, pool.segment_words))
-    @words.reserve_exact(size - @words.size)
-    @words.grow_to(size, nil)
+  if @has_room(needed) { return true }
+  if @top + needed > limit { return false }
+  size = max(@top + needed, min(2 * @words.size, limit))
+  @words.reserve_exact(size - @words.size)
+  @words.grow_to(size, nil)
+  true
+}
+
+// Grows the top segment, or else freezes it and starts an empty one above it. A frame that's larger
+// than a segment gets one to itself.
+pub fn Stack.make_room(edit self, needed: Size, edit pool: SegmentPool) {
+  claim @has_room(needed)
+
+  if @grow(needed, if @top == 0 { max(needed, pool.segment_words) } else { pool.segment_words }) {
     return
   }
 

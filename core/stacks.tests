@@ -1,16 +1,21 @@
 type Small = Int where 0 <= it <= 12
 
+fn Stack.call(edit self, slots: Size, word: Word, edit pool: SegmentPool) {
+  @make_room(slots + 1, edit pool)
+  @push(slots, _ => word)
+}
+
 // Frame n has one slot, which holds n.
 fn numbered_stack(depth: Size, segment_words: Int) -> Stack {
   var stack = Stack.new(), pool = SegmentPool.new(segment_words)
-  for number in 0..depth { stack.push(1, edit pool, _ => Word.of_number(number)) }
+  for number in 0..depth { stack.call(1, Word.of_number(number), edit pool) }
   stack
 }
 
 test "frames of any size come back as they were left" (sizes: List<Small>, segment_words: Small) {
   var stack = Stack.new(), pool = SegmentPool.new(segment_words), expected = List<List<Word>>()
   for number, size in sizes {
-    stack.push(size, edit pool, _ => nil)
+    stack.call(size, nil, edit pool)
     for slot in 0..size {
       expect stack.get(slot) == nil
       stack.set(slot, Word.of_number(number))
@@ -57,7 +62,7 @@ test "a scan sees only the frames that have run since the last one" {
 
   stack.pop(edit pool)
   stack.pop(edit pool)
-  stack.push(1, edit pool, _ => Word.of_number(9))
+  stack.call(1, Word.of_number(9), edit pool)
   expect stack.watermark == 3 and numbers_scanned(edit stack) == [9, 3]
 }
 
@@ -75,9 +80,9 @@ test "unwinding leaves the stack as single returns do" (
   segment_words: Small,
 ) {
   var stack = Stack.new(), pool = SegmentPool.new(segment_words)
-  for size in scanned { stack.push(size, edit pool, _ => nil) }
+  for size in scanned { stack.call(size, nil, edit pool) }
   _ = stack.scan(_ => Word.of_number(1))
-  for size in fresh { stack.push(size, edit pool, _ => nil) }
+  for size in fresh { stack.call(size, nil, edit pool) }
 
   var returned = copy stack
   for count in 0..=stack.depth {

@@ -9,6 +9,10 @@ type Mistake =
   | store_stale_ref
   | slot_past_frame
   | slot_of_caller
+  | slot_without_frame
+  | slot_past_first_frame
+  | slot_before_first_frame
+  | slot_of_first_frame
   | hidden_field
   | header_as_field
   | too_many_values
@@ -22,13 +26,26 @@ fn commit(mistake: Mistake?) {
   runtime.push_frame(1, [:object(stale)])
   runtime.push_frame(1)
   runtime.collect_young()
-  generator = runtime.spawn(0, fields: 1)
+  generator = runtime.spawn(1, fields: 1)
   chosen = mistake else return
   match chosen {
     :read_stale_ref => _ = runtime.field(stale, 0)
     :store_stale_ref => runtime.set_slot(0, :object(stale))
     :slot_past_frame => runtime.set_slot(1, :nil)
     :slot_of_caller => runtime.set_slot(-2, :nil)
+    :slot_without_frame => {
+      runtime.unwind(2)
+      _ = runtime.slot(0)
+    }
+    :slot_past_first_frame | :slot_before_first_frame => {
+      runtime.resume(generator) catch _ { return }
+      runtime.set_slot(if chosen is :slot_past_first_frame { 1 } else { -1 }, :nil)
+    }
+    :slot_of_first_frame => {
+      runtime.resume(generator) catch _ { return }
+      runtime.push_frame(0)
+      _ = runtime.slot(0)
+    }
     :hidden_field => runtime.set_field(generator, 1, :nil)
     :header_as_field => runtime.set_field(generator, runtime.depth() - 3, :nil)
     :too_many_values => _ = runtime.allocate(runtime.depth(), [:nil, :nil, :nil])

@@ -1,0 +1,85 @@
+// Runs a packed generator without unpacking it, as a *guest* on its resumer's stack.
+//
+// Its first frame stays in its object, and a stand-in for that goes on the running stack, with the
+// frames of its calls above. The stand-in links to the guest beneath, if there is one. So if it
+// pauses in its first frame again, nothing has been copied or allocated.
+//
+// A guest that pauses deeper moves out to a stack of its own. All of them do so before a
+// collection, before another stack runs, and when the top segment can't grow. So neither the
+// collector nor a frozen segment ever sees a stand-in, and a guest's watermark is always 0.
+
+part of generators
+
+pub inline fn StackTable.has_guest(self) -> Bool { @guest != nil }
+
+// Resumes a generator as a guest, if it's packed and paused and there's room, and says if it did.
+pub inline fn StackTable.try_to_host(edit self, edit heap: Heap, generator: Word) -> Bool {
+  header = heap.header(generator)
+  if not header.is_packed_and_paused() or not @running.has_room(stand_in_words) { return false }
+
+  heap.word(generator, 0) = header.adding(guest_flag | dirty_flag).word()
+  if not header.has(dirty_flag) and not generator.is_young() {
+    heap.remembered_generators.push(generator)
+  }
+
+  @running.push_stand_in(@guest)
+  @guest = generator
+
+  // The packed frame still counts among the parked words, so its stand-in mustn't count too.
+  @parked_words -= stand_in_words
+  true
+}
+
+// Pauses the innermost guest, which is in its first frame.
+inline fn StackTable.dismiss_guest(edit self, edit heap: Heap) {
+  edit header = heap.word(@guest, 0)
+  header = Header.of(header).removing(guest_flag).word()
+  @guest = @running.pop_stand_in()
+  @parked_words += stand_in_words
+}
+
+// Where a slot of the running frame is in the guest's object, given that it isn't on the stack.
+inline fn StackTable.guest_slot_offset(self, heap: Heap, slot: Int) -> Int {
+  require @running.is_at_stand_in()
+
+  header = heap.header(@guest)
+  if not (0 <= slot < header.packed_slots()) { panic("the running frame has no such slot") }
+  header.hidden_offset() + slot
+}
+
+// Pauses the innermost guest, and gives it a stack of its own.
+fn StackTable.move_guest_out(edit self, edit heap: Heap) {
+  generator = @guest
+  stack = @running.split_at_stand_in(packed_frame(heap, generator))
+  @dismiss_guest(edit heap)
+  @drop_packed(edit heap, generator)
+  @adopt(edit heap, generator, stack)
+}
+
+// Moves every guest to a stack of its own, where it stays active.
+pub fn StackTable.evict_guests(edit self, edit heap: Heap) {
+  var evicted = List<Word>()
+  while @has_guest() {
+    evicted.push(@guest)
+    @move_guest_out(edit heap)
+  }
+
+  for generator in reverse evicted { @switch_in(edit heap, generator) }
+}
+
+// A segment may grow to twice the usual size for guests, so that they still have room when their
+// resumer happens to be at the end of one.
+fn StackTable.grow_for_guest(edit self, needed: Size) -> Bool {
+  @running.grow(needed, @pool.segment_words.saturating_mul(2))
+}
+
+// Copies the slots of a guest's frames above its first.
+fn StackTable.guest_calls(self, generator: Word) -> List<List<Word>> {
+  var guest = @guest
+  for layer in @running.layers() {
+    if guest == generator { return @running.frames_of(layer) }
+    guest = layer.link
+  }
+
+  panic("a guest has a stand-in")
+}
