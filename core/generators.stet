@@ -33,8 +33,7 @@ pub type StackTable {
   stacks: List<Stack>,
   vacant_ids: List<Size> = [],
   running_id: Size = main_id,
-  // Totals for all the frames but the running stack's, so that calls and returns needn't keep them.
-  parked_words: Int = 0,
+  // All the frames but the running stack's, so that calls and returns needn't keep a total.
   parked_frames: Int = 0,
   // Of those frames, the ones in stacks that are waiting for the running one.
   waiting_frames: Int = 0,
@@ -73,7 +72,7 @@ pub fn StackTable.active_frames(self) -> Int { @waiting_frames + @running.depth 
 // This counts a guest's first frame twice, so it's only for a collection.
 pub fn StackTable.total_frames(self) -> Int { @parked_frames + @running.depth }
 
-pub fn StackTable.total_words(self) -> Int { @parked_words + @running.size_in_words() }
+pub inline fn StackTable.total_words(self) -> Int { @pool.idle_words + @running.top }
 
 // Makes a paused generator with one frame, whose slots are what `slot_at` gives. That has to give
 // nil past the last of them.
@@ -111,7 +110,7 @@ fn StackTable.spawn_with_stack(
 // Adds a packed frame to the totals, or with a sign of -1 takes it out.
 inline fn StackTable.count_packed(edit self, header: Header, sign: Int) {
   @parked_frames += sign
-  @parked_words += sign * (header.packed_slots() + 1)
+  @pool.idle_words += sign * (header.packed_slots() + 1)
 }
 
 // Gives a stack to a generator that has no frames.
@@ -143,7 +142,7 @@ fn StackTable.drop_packed(edit self, edit heap: Heap, generator: Word) {
 pub fn StackTable.try_to_pack(edit self, edit heap: Heap, generator: Word, id: Size) {
   header = heap.header(generator)
   if @get(id).depth != 1 or state(heap, generator) is not :paused { return }
-  if @get(id).size_in_words() != header.packed_slots() + 1 { return }
+  if @get(id).top != header.packed_slots() + 1 { return }
 
   edit hidden = heap.hidden(generator)
   hidden.fill(nil)
@@ -172,13 +171,11 @@ fn StackTable.pause_with_stack(edit self, edit heap: Heap) {
 }
 
 pub inline fn StackTable.push(edit self, edit heap: Heap, slots: Size, slot_at: fn(Int) -> Word) {
-  if not @running.has_room(slots + 1) { @make_room(edit heap, slots + 1) }
+  while not @running.has_room(slots + 1) { @make_room(edit heap, slots + 1) }
   @running.push(slots, slot_at)
 }
 
 fn StackTable.make_room(edit self, edit heap: Heap, needed: Size) {
-  claim @running.has_room(needed)
-
   if @has_guest() and @grow_for_guest(needed) { return }
   @evict_guests(edit heap)
   @running.make_room(needed, edit @pool)
@@ -186,19 +183,19 @@ fn StackTable.make_room(edit self, edit heap: Heap, needed: Size) {
 
 pub inline fn StackTable.slot(self, heap: Heap, slot: Int) -> Word {
   if @running.has_slot(slot) { return @running.get(slot) }
-  heap.word(@guest, @guest_slot_offset(heap, slot))
+  @guest_slot(heap, slot)
 }
 
 pub inline fn StackTable.set_slot(edit self, edit heap: Heap, slot: Int, word: Word) {
   if @running.has_slot(slot) {
     @running.set(slot, word)
   } else {
-    heap.word(@guest, @guest_slot_offset(heap, slot)) = word
+    @set_guest_slot(edit heap, slot, word)
   }
 }
 
 pub inline fn StackTable.pop(edit self, edit heap: Heap) {
-  if @running.can_pop_quickly() { @running.pop_quickly() } else { @pop_slowly(edit heap) }
+  if not @running.try_to_pop() { @pop_slowly(edit heap) }
 }
 
 fn StackTable.pop_slowly(edit self, edit heap: Heap) {
@@ -264,6 +261,7 @@ pub fn StackTable.free_frames(edit self, space: [Word], at: Int) -> Int {
 // Frees a stack that isn't running.
 fn StackTable.free(edit self, id: Size) {
   @unpark(id)
+  @pool.idle_words -= @stacks[id].frozen_words()
   @stacks[id] = Stack.new()
   @vacant_ids.push(id)
 }
@@ -303,12 +301,12 @@ fn StackTable.switch_to(edit self, edit heap: Heap, owner: Word) {
 }
 
 fn StackTable.park(edit self, id: Size) {
-  @parked_words += @stacks[id].size_in_words()
+  @pool.idle_words += @stacks[id].top
   @parked_frames += @stacks[id].depth
 }
 
 fn StackTable.unpark(edit self, id: Size) {
-  @parked_words -= @stacks[id].size_in_words()
+  @pool.idle_words -= @stacks[id].top
   @parked_frames -= @stacks[id].depth
 }
 

@@ -25,8 +25,8 @@ pub inline fn StackTable.try_to_host(edit self, edit heap: Heap, generator: Word
   @running.push_stand_in(@guest)
   @guest = generator
 
-  // The packed frame still counts among the parked words, so its stand-in mustn't count too.
-  @parked_words -= stand_in_words
+  // The packed frame still counts among the idle words, so its stand-in mustn't count too.
+  @pool.idle_words -= stand_in_words
   true
 }
 
@@ -35,7 +35,15 @@ inline fn StackTable.dismiss_guest(edit self, edit heap: Heap) {
   edit header = heap.word(@guest, 0)
   header = Header.of(header).removing(guest_flag).word()
   @guest = @running.pop_stand_in()
-  @parked_words += stand_in_words
+  @pool.idle_words += stand_in_words
+}
+
+fn StackTable.guest_slot(self, heap: Heap, slot: Int) -> Word {
+  heap.word(@guest, @guest_slot_offset(heap, slot))
+}
+
+fn StackTable.set_guest_slot(edit self, edit heap: Heap, slot: Int, word: Word) {
+  heap.word(@guest, @guest_slot_offset(heap, slot)) = word
 }
 
 // Where a slot of the running frame is in the guest's object, given that it isn't on the stack.

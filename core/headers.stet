@@ -34,9 +34,9 @@ const min_hidden_words = 2
 
 pub type PackedSlots = Int where 0 <= it <= max_packed_slots
 
-pub inline fn Header.of(word: Word) -> Header { Header { bits: word.bits } }
+pub inline fn Header.of(word: Word) -> Header { Header { bits: Int(word) } }
 
-pub inline fn Header.word(self) -> Word { Word { bits: @bits } }
+pub inline fn Header.word(self) -> Word { Word(@bits) }
 
 pub inline fn Header.for_object(fields: Size) -> Header {
   Header { bits: (fields << fields_shift) | 1 }

@@ -10,22 +10,19 @@ pub const small_words = 4
 // Room is only made a little ahead, since filling it is what takes memory from the system.
 const growth_words = 1024
 
-pub data Space { words: List<Word> = [], top: Size = 0, objects: Size = 0 }
+pub data Space { words: List<Word> = [], top: Size = 0, objects: Int = 0 }
 
 // Adds an object whose words may hold anything, and returns its address.
 pub inline fn Space.add(edit self, size: Size) -> Size {
   at = @top
-  if at + size + small_words > @words.size { @grow(at + size + small_words) }
+  while at + size + small_words > @words.size { grow(edit @words, at + size + small_words) }
   @top = at + size
   @objects += 1
   at
 }
 
-fn Space.grow(edit self, needed: Int) {
-  claim @words.size >= needed and @top == old @top and @objects == old @objects
-
-  @words.grow_to(needed + growth_words, nil)
-}
+// Being `simd` also keeps this out of line, where it doesn't crowd the code that allocates.
+simd fn grow(edit words: List<Word>, needed: Int) { words.grow_to(needed + growth_words, nil) }
 
 // Adds a copy of the object of `size` words that starts at `start`, and returns its address.
 pub inline fn Space.add_copy(edit self, from: [Word], start: Int, size: Size) -> Size {

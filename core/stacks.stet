@@ -1,14 +1,15 @@
 // A call stack that's kept in segments, so that growing it never copies more than one of them.
 //
-// A frame is its slots followed by one word that counts them, and lies within one segment. Only the
-// top frame can be written, so all the segments beneath the top one are frozen.
+// A frame is its slots, last one first, followed by a number that's its size in words. So a slot of
+// the top frame is a fixed distance from the top. A frame lies within one segment, and only the top
+// frame can be written, so all the segments beneath the top one are frozen.
 //
 // The watermark counts the frames at the bottom that hold no young reference, and haven't run since
 // a scan saw that. Only `scan` raises it. It's lowered when control reaches a frame beneath it, so
 // writing to a slot needs no barrier.
 //
 // The top segment may also hold *stand-ins*, for frames that are kept elsewhere (guests.stet). One
-// is a link followed by nil, which reads as a count of no slots.
+// is a link followed by nil, which reads as a size too small for any slot.
 
 import ./segments { SegmentPool }
 import ./words { Word, nil }
@@ -32,19 +33,18 @@ pub type Stack {
   // watermark and the bottom of the top segment, so that one comparison watches both.
   barrier: Size = 0,
   frozen: List<FrozenSegment> = [],
-  frozen_words: Size = 0,
-}
+} where top <= words.size
   claim @watermark <= @barrier and @depth >= 0
 
 pub fn Stack.new() -> Stack { Stack {} }
 
 pub fn Stack.of_frame(slots: Size, slot_at: fn(Int) -> Word) -> Stack {
-  var stack = Stack { words: List.filled(slots + 1, nil) }
-  stack.push(slots, slot_at)
-  stack
+  var words = List.filled(slots + 1, nil)
+  write_frame(edit words, slots, slot_at)
+  Stack { words, top: slots + 1, depth: 1 }
 }
 
-pub fn Stack.size_in_words(self) -> Int { @frozen_words + @top }
+pub fn Stack.frozen_words(self) -> Int { @frozen.sum(segment => Int(segment.top)) }
 
 pub inline fn Stack.has_room(self, needed: Int) -> Bool { @top + needed <= @words.size }
 
@@ -56,22 +56,26 @@ pub inline fn Stack.push(edit self, slots: Size, slot_at: fn(Int) -> Word) {
   start = @top
   @top = start + slots + 1
   @depth += 1
-  edit frame = @words[start..start + slots + 1]
-  for slot in 0..slots { frame[slot] = slot_at(slot) }
-  frame[slots] = Word.of_number(slots)
+  write_frame(edit @words[start..start + slots + 1], slots, slot_at)
 }
 
-// Whether the top frame is an ordinary one, and a return from it stays above the barrier.
-pub inline fn Stack.can_pop_quickly(self) -> Bool {
-  @depth > @barrier + 1 and @words[@top - 1].is_number()
+inline fn write_frame(edit frame: [Word], slots: Size, slot_at: fn(Int) -> Word) {
+  for slot in 0..slots { frame[slots - 1 - slot] = slot_at(slot) }
+  frame[slots] = Word.of_number(slots + 1)
 }
 
-pub inline fn Stack.pop_quickly(edit self) {
-  require @can_pop_quickly()
-  tested claim @depth == old @depth - 1 and @watermark == watermark_at(@depth, old @watermark)
+// Pops the top frame if it's an ordinary one and that stays above the barrier, and says if it did.
+pub inline fn Stack.try_to_pop(edit self) -> Bool {
+  tested claim @depth == old @depth - Int(result)
+  tested claim @watermark
+    == if result { watermark_at(@depth, old @watermark) } else { old @watermark }
 
-  @top = frame_start(@words, @top)
+  if @depth <= @barrier + 1 { return false }
+  size = @words[@top - 1].number()
+  if size <= 0 { return false }
+  @top -= size
   @depth -= 1
+  true
 }
 
 pub fn Stack.pop(edit self, edit pool: SegmentPool) {
@@ -129,19 +133,19 @@ pub fn Stack.trim(edit self, edit pool: SegmentPool) {
 }
 
 pub inline fn Stack.has_slot(self, slot: Int) -> Bool {
-  @top > 0 and 0 <= slot < @words[@top - 1].number()
+  0 <= slot < @top - 1 and Int(@words[@top - 1]) > Int(Word.of_number(slot + 1))
 }
 
 pub inline fn Stack.get(self, slot: Int) -> Word {
   require @has_slot(slot)
 
-  @words[frame_start(@words, @top) + slot]
+  @words[@top - 2 - slot]
 }
 
 pub inline fn Stack.set(edit self, slot: Int, word: Word) {
   require @has_slot(slot)
 
-  @words[frame_start(@words, @top) + slot] = word
+  @words[@top - 2 - slot] = word
 }
 
 // Replaces each slot above the watermark with what `forward` makes of it, and raises the watermark
@@ -179,7 +183,7 @@ fn scan_segment(edit segment: [Word], edit cursor: Cursor, floor: Size, forward:
   }
 }
 
-// Shows all the frames a segment at a time. The words that count slots look like numbers.
+// Shows all the frames a segment at a time. The sizes of frames look like numbers.
 pub fn Stack.each_segment(self, visit: fn([Word])) {
   for segment in @frozen { visit(segment.words[..segment.top]) }
   visit(@words[..@top])
@@ -222,8 +226,8 @@ pub fn Stack.split_at_stand_in(edit self, first: [Word]) -> Stack {
 
   var words = List<Word>()
   words.reserve_exact(first.size + 1 + @top - start)
-  words.extend(first)
-  words.push(Word.of_number(first.size))
+  words.grow_by(first.size + 1, nil)
+  write_frame(edit words, first.size, slot => first[slot])
   words.extend(@words[start..@top])
   if frames > @depth { panic("a stack has its frames") }
   @top = start
@@ -269,8 +273,6 @@ fn Stack.cross_barrier(edit self, edit pool: SegmentPool) {
 
 // Makes room in the top segment, unless that would take it past `limit` words, and says if it did.
 pub fn Stack.grow(edit self, needed: Size, limit: Int) -> Bool {
-  claim if result { @top + needed <= @words.size }
-
   if @has_room(needed) { return true }
   if @top + needed > limit { return false }
   size = max(@top + needed, min(2 * @words.size, limit))
@@ -282,14 +284,12 @@ pub fn Stack.grow(edit self, needed: Size, limit: Int) -> Bool {
 // Grows the top segment, or else freezes it and starts an empty one above it. A frame that's larger
 // than a segment gets one to itself.
 pub fn Stack.make_room(edit self, needed: Size, edit pool: SegmentPool) {
-  claim @has_room(needed)
-
   if @grow(needed, if @top == 0 { max(needed, pool.segment_words) } else { pool.segment_words }) {
     return
   }
 
   words = replace(edit @words, pool.get(needed))
-  @frozen_words += @top
+  pool.idle_words += @top
   @frozen.push(FrozenSegment { words, top: @top, total_frames: @depth })
   @top = 0
   @barrier = max(@watermark, @depth)
@@ -298,19 +298,19 @@ pub fn Stack.make_room(edit self, needed: Size, edit pool: SegmentPool) {
 // Discards the top segment, and puts the one beneath in its place.
 fn Stack.thaw(edit self, edit pool: SegmentPool) {
   FrozenSegment { words, top, .. } = @frozen.pop() else panic("a frozen frame has a segment")
-  @frozen_words -= top
+  pool.idle_words -= top
   @top = top
   pool.give_back(replace(edit @words, words))
 }
 
 // Returns the start of the frame that ends at `end`.
-inline fn frame_start(segment: [Word], end: Int) -> Int { end - 1 - segment[end - 1].number() }
+inline fn frame_start(segment: [Word], end: Int) -> Int { end - segment[end - 1].number() }
 
 fn frames_in(segment: [Word]) -> List<List<Word>> {
   var frames = List<List<Word>>(), end = segment.size
   while end > 0 {
     start = frame_start(segment, end)
-    frames.push(copy segment[start..end - 1])
+    frames.push(segment[start..end - 1].reversed())
     end = start
   }
 

@@ -24,14 +24,15 @@ test "frames of any size come back as they were left" (sizes: List<Small>, segme
     expected.push(List.filled(size, Word.of_number(number)))
   }
 
-  expect stack.frames() == expected and stack.size_in_words() == sizes.sum(size => size + 1)
+  expect stack.frames() == expected
+    and stack.frozen_words() + stack.top == sizes.sum(size => size + 1)
   for frame in reverse expected {
     expect List.filled_by(frame.size, slot => stack.get(slot)) == frame
     expect not stack.has_slot(frame.size) and not stack.has_slot(-1)
     stack.pop(edit pool)
   }
 
-  expect stack.depth == 0 and stack.size_in_words() == 0 and not stack.has_slot(0)
+  expect stack.depth == 0 and stack.frozen_words() + stack.top == 0 and not stack.has_slot(0)
 }
 
 test "a full segment is frozen, and thaws when a return reaches it" {

@@ -4,28 +4,28 @@
 //     10  the address of a young object
 //     00  the address of an old object, or nil if that's 0
 
-pub data Word { bits: Int }
+pub type Word = distinct Int
 
 // A number that fits in a word beside its tag.
 pub type Number = Int where -(1 << 62) <= it < 1 << 62
 
-pub const nil = Word { bits: 0 }
+pub const nil = Word(0)
 
-pub fn Word.of_number(number: Number) -> Word { Word { bits: number * 2 + 1 } }
+pub fn Word.of_number(number: Number) -> Word { Word(number * 2 + 1) }
 
-pub fn Word.young_at(address: Size) -> Word { Word { bits: address * 4 + 2 } }
+pub fn Word.young_at(address: Size) -> Word { Word(address * 4 + 2) }
 
-pub fn Word.old_at(address: Size) -> Word { Word { bits: address * 4 } }
+pub fn Word.old_at(address: Size) -> Word { Word(address * 4) }
 
-pub fn Word.is_number(self) -> Bool { (@bits & 1) == 1 }
+pub fn Word.is_number(self) -> Bool { (Int(self) & 1) == 1 }
 
-pub fn Word.is_young(self) -> Bool { (@bits & 3) == 2 }
+pub fn Word.is_young(self) -> Bool { (Int(self) & 3) == 2 }
 
-pub fn Word.is_old(self) -> Bool { (@bits & 3) == 0 and @bits != 0 }
+pub fn Word.is_old(self) -> Bool { (Int(self) & 3) == 0 and Int(self) != 0 }
 
-pub fn Word.number(self) -> Number { @bits >> 1 }
+pub fn Word.number(self) -> Number { Int(self) >> 1 }
 
-pub fn Word.address(self) -> Int { @bits >> 2 }
+pub fn Word.address(self) -> Int { Int(self) >> 2 }
 
 // A collector that took a number for a reference would change it.
 claim every number: Number {
