@@ -71,6 +71,14 @@ pub inline fn Header.size_in_words(self) -> Int {
   @hidden_offset() + max(@packed_slots(), min_hidden_words)
 }
 
+// Whether this is a plain object of at most four words.
+pub inline fn Header.is_small(self) -> Bool {
+  (@bits & ((-4 << fields_shift) | generator_flag)) == 0
+}
+
+// Like `size_in_words`, for an object that's known to be small.
+pub inline fn Header.small_size(self) -> Int { 1 + (@field_count() & 3) }
+
 // How many collections a young object has survived.
 pub inline fn Header.age(self) -> Int { (@bits >> age_shift) & max_age }
 

@@ -4,7 +4,6 @@
 import ./words { Word, nil }
 
 // An object of up to this many words is copied as if it had exactly this many, which takes no loop.
-// So there's always that much room past the start of an object.
 pub const small_words = 4
 
 // Room is only made a little ahead, since filling it is what takes memory from the system.
@@ -15,7 +14,7 @@ pub data Space { words: List<Word> = [], top: Size = 0, objects: Int = 0 }
 // Adds an object whose words may hold anything, and returns its address.
 pub inline fn Space.add(edit self, size: Size) -> Size {
   at = @top
-  while at + size + small_words > @words.size { grow(edit @words, at + size + small_words) }
+  while at + size > @words.size { grow(edit @words, at + size) }
   @top = at + size
   @objects += 1
   at
@@ -24,15 +23,21 @@ pub inline fn Space.add(edit self, size: Size) -> Size {
 // Being `simd` also keeps this out of line, where it doesn't crowd the code that allocates.
 simd fn grow(edit words: List<Word>, needed: Int) { words.grow_to(needed + growth_words, nil) }
 
-// Adds a copy of the object of `size` words that starts at `start`, and returns its address.
-pub inline fn Space.add_copy(edit self, from: [Word], start: Int, size: Size) -> Size {
-  at = @add(size)
-  if size <= small_words {
-    @words[at..at + small_words].copy_from(from[start..start + small_words])
-  } else {
-    @words[at..at + size].copy_from(from[start..start + size])
-  }
+pub inline fn Space.add_copy(edit self, object: [Word]) -> Size {
+  at = @add(object.size)
+  @words[at..at + object.size].copy_from(object)
+  at
+}
 
+// Adds a copy of the object of `size` words at the start of `from`, if there's room already.
+pub inline fn Space.try_to_add_small(edit self, from: [Word], size: Size) -> Size? {
+  require from.size == small_words, size <= small_words
+
+  at = @top
+  if at + small_words > @words.size { return none }
+  @top = at + size
+  @objects += 1
+  @words[at..at + small_words].copy_from(from)
   at
 }
 

@@ -1,10 +1,17 @@
 test "objects of any size are copied whole, and don't disturb those before them" (sizes: List<u8>) {
   var from = Space {}, to = Space {}
   for number, fields in sizes {
-    size = 1 + Int(fields)
+    size = 1 + Int(fields) % 8
     at = from.add(size)
     from.words[at..at + size].fill(Word.of_number(number))
-    expect to.add_copy(from.words, at, size) == at
+    is_small = size <= small_words and at + small_words <= from.words.size
+    quickly = if is_small {
+      to.try_to_add_small(from.words[at..at + small_words], size)
+    } else {
+      none
+    }
+
+    expect (quickly else to.add_copy(from.words[at..at + size])) == at
   }
 
   expect to.objects == sizes.size and to.words[..to.top] == from.words[..from.top]

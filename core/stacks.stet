@@ -104,9 +104,7 @@ pub fn Stack.unwind(edit self, count: Size, edit pool: SegmentPool) {
     @thaw(edit pool)
   }
 
-  var end = @top
-  for _ in target..@depth { end = frame_start(@words, end) }
-  @top = end
+  @top = if target == 0 { 0 } else { start_of_top_frames(@words[..@top], @depth - target) }
   @depth = target
   @activate()
 }
@@ -148,39 +146,49 @@ pub inline fn Stack.set(edit self, slot: Int, word: Word) {
   @words[@top - 2 - slot] = word
 }
 
-// Replaces each slot above the watermark with what `forward` makes of it, and raises the watermark
+// Passes the frames above the watermark to `forward`, a segment at a time, and raises the watermark
 // to the lowest frame that still holds a young reference. Returns the number of frames scanned.
-pub fn Stack.scan(edit self, forward: fn(Word) -> Word) -> Int {
+// `forward` has to leave numbers as they are, and return the index of the first young word, or the
+// size if there's none.
+pub fn Stack.scan(edit self, forward: fn(edit [Word]) -> Int) -> Int {
   claim result == @depth - old @watermark and @depth == old @depth
 
   scanned = @depth - @watermark
-  var cursor = Cursor { depth: @depth, clean_frames: @depth }
-  scan_segment(edit @words[..@top], edit cursor, @watermark, forward)
-  for edit segment in reverse @frozen {
-    if cursor.depth == @watermark { break }
-    scan_segment(edit segment.words[..segment.top], edit cursor, @watermark, forward)
+  var index = @frozen.size, depth = @depth, lowest_young: Position? = none
+  while depth > @watermark {
+    beneath = if index == 0 { 0 } else { @frozen[index - 1].total_frames }
+    floor = @watermark
+    edit words = @segment(index)
+    start = if beneath >= floor { 0 } else { start_of_top_frames(words, depth - floor) }
+    at = start + forward(edit words[start..])
+    if at < words.size { lowest_young = Position { index, at, total_frames: depth } }
+    depth = beneath
+    index -= 1
   }
 
-  @watermark = cursor.clean_frames
-  @barrier = max(@watermark, @frozen_frames())
+  watermark = if lowest_young is some(position) { @frames_beneath(position) } else { @depth }
+  @watermark = watermark
+  @barrier = max(watermark, @frozen_frames())
   scanned
 }
 
-// How far down a scan has come, and where the watermark goes if no lower frame holds it back.
-type Cursor { depth: Size, clean_frames: Size }
+// A word of a segment, and the frames that are in that segment or beneath it.
+type Position { index: Int, at: Int, total_frames: Int }
 
-fn scan_segment(edit segment: [Word], edit cursor: Cursor, floor: Size, forward: fn(Word) -> Word) {
-  var end = segment.size
-  while end > 0 and cursor.depth > floor {
-    cursor.depth -= 1
-    start = frame_start(segment, end)
-    for edit slot in segment[start..end - 1] {
-      slot = forward(slot)
-      if slot.is_young() { cursor.clean_frames = cursor.depth }
-    }
-
-    end = start
+fn Stack.frames_beneath(self, position: Position) -> Int {
+  words = @segment(position.index)
+  var end = words.size, frames = position.total_frames
+  while end > position.at {
+    end = frame_start(words, end)
+    frames -= 1
   }
+
+  frames
+}
+
+// The frames of a segment. The top one comes after the frozen ones.
+fn Stack.segment(self, index: Int) -> edit [Word] {
+  if index == @frozen.size { @words[..@top] } else { @frozen[index].words[..@frozen[index].top] }
 }
 
 // Shows all the frames a segment at a time. The sizes of frames look like numbers.
@@ -305,6 +313,12 @@ fn Stack.thaw(edit self, edit pool: SegmentPool) {
 
 // Returns the start of the frame that ends at `end`.
 inline fn frame_start(segment: [Word], end: Int) -> Int { end - segment[end - 1].number() }
+
+fn start_of_top_frames(segment: [Word], count: Int) -> Int {
+  var end = segment.size
+  for _ in 0..count { end = frame_start(segment, end) }
+  end
+}
 
 fn frames_in(segment: [Word]) -> List<List<Word>> {
   var frames = List<List<Word>>(), end = segment.size

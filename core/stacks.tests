@@ -42,10 +42,21 @@ test "a full segment is frozen, and thaws when a return reaches it" {
   expect stack.frozen.size == 1 and stack.get(0).number() == 5
 }
 
+// Scans a stack whose frames have one slot each, and shows those to `forward` from the top down.
+fn Stack.scan_slots(edit self, forward: fn(Word) -> Word) -> Int {
+  @scan((edit words) => {
+    for index, edit word in reverse words {
+      if index % 2 == 0 { word = forward(word) }
+    }
+
+    words.find_where(word => word.is_young()) else words.size
+  })
+}
+
 // Scans the stack, and returns the numbers that the scan was shown.
 fn numbers_scanned(edit stack: Stack) -> List<Int> {
   var seen = List<Int>()
-  _ = stack.scan(word => {
+  _ = stack.scan_slots(word => {
     if word.is_number() { seen.push(word.number()) }
     word
   })
@@ -69,9 +80,9 @@ test "a scan sees only the frames that have run since the last one" {
 
 test "the watermark stops at the lowest young reference, until that is promoted" {
   var stack = numbered_stack(8, each(1, 4, 6, 100))
-  expect stack.scan(word => if word.number() is 2 | 5 { Word.young_at(0) } else { word }) == 8
+  expect stack.scan_slots(word => if word.number() is 2 | 5 { Word.young_at(0) } else { word }) == 8
   expect stack.watermark == 2
-  expect stack.scan(word => if word.is_young() { Word.old_at(1) } else { word }) == 6
+  expect stack.scan_slots(word => if word.is_young() { Word.old_at(1) } else { word }) == 6
   expect stack.watermark == 8 and stack.frames()[2] == [Word.old_at(1)]
 }
 
@@ -81,8 +92,8 @@ test "unwinding leaves the stack as single returns do" (
   segment_words: Small,
 ) {
   var stack = Stack.new(), pool = SegmentPool.new(segment_words)
-  for size in scanned { stack.call(size, nil, edit pool) }
-  _ = stack.scan(_ => Word.of_number(1))
+  for size in scanned { stack.call(size, Word.of_number(1), edit pool) }
+  _ = stack.scan((edit words) => words.size)
   for size in fresh { stack.call(size, nil, edit pool) }
 
   var returned = copy stack
