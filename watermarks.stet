@@ -215,20 +215,27 @@ pub fn Runtime.collect_full(edit self) -> ignorable Stats { @collect(:full) }
 // Collects if enough has been allocated, and chooses which kind. It's cheap when nothing is due, so
 // call it wherever you hold no Ref, such as before each call or on each pass of a loop.
 pub inline fn Runtime.collect_if_due(edit self) -> ignorable Stats? {
-  if not @pacer.is_due(@heap.young.top, @stacks.total_words()) { return none }
-  @collect_due()
+  if @heap.young.top >= @stacks.pool.quiet_until { @check_and_collect() } else { none }
 }
 
 // Makes the next collection scan every frame, as a collector without watermarks would. The same
 // objects survive, so this is only for measuring what the watermarks save.
 pub fn Runtime.forget_watermarks(edit self) { @stacks.forget_watermarks(edit @heap) }
 
-fn Runtime.collect_due(edit self) -> Stats { @collect(@pacer.next_kind(@usage())) }
+fn Runtime.check_and_collect(edit self) -> Stats? {
+  if @pacer.is_due(@heap.young.top, @stacks.total_words()) {
+    return @collect(@pacer.next_kind(@usage()))
+  }
+
+  @stacks.pool.quiet_until = @pacer.quiet_until(@stacks.possible_words())
+  none
+}
 
 fn Runtime.collect(edit self, kind: Kind) -> Stats {
   @collections += 1
   stats = collector.collect(edit @heap, edit @stacks, edit @global_word, kind, @options.tenure_age)
   @pacer.record(kind, @usage())
+  @stacks.pool.quiet_until = 0
   if kind is :full { @stacks.pool.release(@stacks.total_words()) }
   stats
 }

@@ -39,6 +39,7 @@ pub type StackTable {
   waiting_frames: Int = 0,
   // The innermost guest on the running stack, or nil.
   guest: Word = nil,
+  guest_count: Int = 0,
   // The generator that owns the running stack, or `main_owner`. It's a root.
   pub running_owner: Word = main_owner,
   // The young generators, and the addresses of the old ones. These aren't roots: a collection looks
@@ -72,7 +73,13 @@ pub fn StackTable.active_frames(self) -> Int { @waiting_frames + @running.depth 
 // This counts a guest's first frame twice, so it's only for a collection.
 pub fn StackTable.total_frames(self) -> Int { @parked_frames + @running.depth }
 
-pub inline fn StackTable.total_words(self) -> Int { @pool.idle_words + @running.top }
+// A guest's first frame is among the idle words, so its stand-in doesn't count.
+pub fn StackTable.total_words(self) -> Int {
+  @pool.idle_words + @running.top - stand_in_words * @guest_count
+}
+
+// The most that the total can become before the pool hears of it.
+pub fn StackTable.possible_words(self) -> Int { @pool.idle_words + @running.top_segment_size() }
 
 // Makes a paused generator with one frame, whose slots are what `slot_at` gives. That has to give
 // nil past the last of them.
@@ -110,7 +117,7 @@ fn StackTable.spawn_with_stack(
 // Adds a packed frame to the totals, or with a sign of -1 takes it out.
 inline fn StackTable.count_packed(edit self, header: Header, sign: Int) {
   @parked_frames += sign
-  @pool.idle_words += sign * (header.packed_slots() + 1)
+  @pool.add_idle(sign * (header.packed_slots() + 1))
 }
 
 // Gives a stack to a generator that has no frames.
@@ -182,15 +189,18 @@ fn StackTable.make_room(edit self, edit heap: Heap, needed: Size) {
 }
 
 pub inline fn StackTable.slot(self, heap: Heap, slot: Int) -> Word {
-  if @running.has_slot(slot) { return @running.get(slot) }
-  @guest_slot(heap, slot)
+  if @running.has_slot(slot) {
+    @running.get(slot)
+  } else {
+    guest_slot(heap, @running, @guest, slot)
+  }
 }
 
 pub inline fn StackTable.set_slot(edit self, edit heap: Heap, slot: Int, word: Word) {
   if @running.has_slot(slot) {
     @running.set(slot, word)
   } else {
-    @set_guest_slot(edit heap, slot, word)
+    guest_slot(edit heap, @running, @guest, slot) = word
   }
 }
 
@@ -261,7 +271,7 @@ pub fn StackTable.free_frames(edit self, space: [Word], at: Int) -> Int {
 // Frees a stack that isn't running.
 fn StackTable.free(edit self, id: Size) {
   @unpark(id)
-  @pool.idle_words -= @stacks[id].frozen_words()
+  @pool.add_idle(-@stacks[id].frozen_words())
   @stacks[id] = Stack.new()
   @vacant_ids.push(id)
 }
@@ -301,12 +311,12 @@ fn StackTable.switch_to(edit self, edit heap: Heap, owner: Word) {
 }
 
 fn StackTable.park(edit self, id: Size) {
-  @pool.idle_words += @stacks[id].top
+  @pool.add_idle(@stacks[id].top)
   @parked_frames += @stacks[id].depth
 }
 
 fn StackTable.unpark(edit self, id: Size) {
-  @pool.idle_words -= @stacks[id].top
+  @pool.add_idle(-@stacks[id].top)
   @parked_frames -= @stacks[id].depth
 }
 

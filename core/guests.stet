@@ -25,8 +25,7 @@ pub inline fn StackTable.try_to_host(edit self, edit heap: Heap, generator: Word
   @running.push_stand_in(@guest)
   @guest = generator
 
-  // The packed frame still counts among the idle words, so its stand-in mustn't count too.
-  @pool.idle_words -= stand_in_words
+  @guest_count += 1
   true
 }
 
@@ -35,24 +34,17 @@ inline fn StackTable.dismiss_guest(edit self, edit heap: Heap) {
   edit header = heap.word(@guest, 0)
   header = Header.of(header).removing(guest_flag).word()
   @guest = @running.pop_stand_in()
-  @pool.idle_words += stand_in_words
+  @guest_count -= 1
 }
 
-fn StackTable.guest_slot(self, heap: Heap, slot: Int) -> Word {
-  heap.word(@guest, @guest_slot_offset(heap, slot))
-}
+// A slot of the running frame, given that it isn't one of those on the stack.
+inline fn guest_slot(heap: Heap, running: Stack, guest: Word, slot: Int) -> edit Word {
+  require running.is_at_stand_in()
 
-fn StackTable.set_guest_slot(edit self, edit heap: Heap, slot: Int, word: Word) {
-  heap.word(@guest, @guest_slot_offset(heap, slot)) = word
-}
-
-// Where a slot of the running frame is in the guest's object, given that it isn't on the stack.
-inline fn StackTable.guest_slot_offset(self, heap: Heap, slot: Int) -> Int {
-  require @running.is_at_stand_in()
-
-  header = heap.header(@guest)
+  edit words = heap.words(guest.is_young())
+  header = Header.of(words[guest.address()])
   if not (0 <= slot < header.packed_slots()) { panic("the running frame has no such slot") }
-  header.hidden_offset() + slot
+  words[guest.address() + header.hidden_offset() + slot]
 }
 
 // Pauses the innermost guest, and gives it a stack of its own.
@@ -78,7 +70,7 @@ pub fn StackTable.evict_guests(edit self, edit heap: Heap) {
 // A segment may grow to twice the usual size for guests, so that they still have room when their
 // resumer happens to be at the end of one.
 fn StackTable.grow_for_guest(edit self, needed: Size) -> Bool {
-  @running.grow(needed, @pool.segment_words.saturating_mul(2))
+  @running.grow(needed, @pool.segment_words.saturating_mul(2), edit @pool)
 }
 
 // Copies the slots of a guest's frames above its first.

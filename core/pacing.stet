@@ -22,8 +22,13 @@ pub fn Pacer.new(nursery_words: Int) -> Pacer {
 }
 
 // Stacks that shrink don't make up for new objects, which is why there are two limits.
-pub inline fn Pacer.is_due(self, young_words: Size, stack_words: Int) -> Bool {
+pub fn Pacer.is_due(self, young_words: Size, stack_words: Int) -> Bool {
   young_words >= @young_limit or young_words + stack_words >= @total_limit
+}
+
+// The size that the young space has to reach for that, if the stacks stay within these words.
+pub fn Pacer.quiet_until(self, stack_words: Int) -> Int {
+  min(@young_limit, @total_limit - stack_words)
 }
 
 // A full collection scans every frame, so it waits until there's twice as much as it last kept.

@@ -1,20 +1,27 @@
-// The buffers that stacks keep their frames in. Those of the usual size are used again, since deep
-// recursion would otherwise spend its time getting memory and giving it back.
+// The buffers that stacks keep their frames in, and an account of the words in them. Those of the
+// usual size are used again, since deep recursion would otherwise spend its time getting memory and
+// giving it back.
 
 import ./words { Word, nil }
 
-// It can be a little below zero while there are guests (guests.stet).
-type WordTotal = Int where -(1 << 56) <= it <= 1 << 56
-
 pub type SegmentPool {
   pub readonly segment_words: Int,
-  // The words of all the frames that aren't in the running stack's top segment. Calls and returns
-  // needn't keep this up, and the check for a due collection only has to add that segment's.
-  pub idle_words: WordTotal = 0,
+  // The words of all the frames that aren't in the running stack's top segment, so that calls and
+  // returns needn't keep a total.
+  pub readonly idle_words: Int = 0,
+  // No collection can be due until the young space reaches this size, however full the running
+  // segment gets. It goes back to 0 whenever the stacks might outgrow what it allowed for.
+  pub quiet_until: Int = 0,
   spare: List<List<Word>> = [],
 }
 
 pub fn SegmentPool.new(segment_words: Int) -> SegmentPool { SegmentPool { segment_words } }
+
+// Every change of the running segment has to come through here, even if it adds no words.
+pub inline fn SegmentPool.add_idle(edit self, words: Int) {
+  @idle_words += words
+  @quiet_until = 0
+}
 
 // Returns a segment with room for at least `needed` words, which may hold anything.
 pub fn SegmentPool.get(edit self, needed: Size) -> List<Word> {

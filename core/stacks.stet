@@ -46,6 +46,8 @@ pub fn Stack.of_frame(slots: Size, slot_at: fn(Int) -> Word) -> Stack {
 
 pub fn Stack.frozen_words(self) -> Int { @frozen.sum(segment => Int(segment.top)) }
 
+pub fn Stack.top_segment_size(self) -> Size { @words.size }
+
 pub inline fn Stack.has_room(self, needed: Int) -> Bool { @top + needed <= @words.size }
 
 // Pushes a frame, whose slots are what `slot_at` gives.
@@ -70,12 +72,16 @@ pub inline fn Stack.try_to_pop(edit self) -> Bool {
   tested claim @watermark
     == if result { watermark_at(@depth, old @watermark) } else { old @watermark }
 
-  if @depth <= @barrier + 1 { return false }
-  size = @words[@top - 1].number()
-  if size <= 0 { return false }
-  @top -= size
-  @depth -= 1
-  true
+  if @depth - 1 > @barrier {
+    size = @words[@top - 1].number()
+    if 0 < size <= @top {
+      @top -= size
+      @depth -= 1
+      return true
+    }
+  }
+
+  false
 }
 
 pub fn Stack.pop(edit self, edit pool: SegmentPool) {
@@ -280,24 +286,24 @@ fn Stack.cross_barrier(edit self, edit pool: SegmentPool) {
 }
 
 // Makes room in the top segment, unless that would take it past `limit` words, and says if it did.
-pub fn Stack.grow(edit self, needed: Size, limit: Int) -> Bool {
+pub fn Stack.grow(edit self, needed: Size, limit: Int, edit pool: SegmentPool) -> Bool {
   if @has_room(needed) { return true }
   if @top + needed > limit { return false }
   size = max(@top + needed, min(2 * @words.size, limit))
   @words.reserve_exact(size - @words.size)
   @words.grow_to(size, nil)
+  pool.add_idle(0)
   true
 }
 
 // Grows the top segment, or else freezes it and starts an empty one above it. A frame that's larger
 // than a segment gets one to itself.
 pub fn Stack.make_room(edit self, needed: Size, edit pool: SegmentPool) {
-  if @grow(needed, if @top == 0 { max(needed, pool.segment_words) } else { pool.segment_words }) {
-    return
-  }
+  limit = if @top == 0 { max(needed, pool.segment_words) } else { pool.segment_words }
+  if @grow(needed, limit, edit pool) { return }
 
   words = replace(edit @words, pool.get(needed))
-  pool.idle_words += @top
+  pool.add_idle(@top)
   @frozen.push(FrozenSegment { words, top: @top, total_frames: @depth })
   @top = 0
   @barrier = max(@watermark, @depth)
@@ -306,7 +312,7 @@ pub fn Stack.make_room(edit self, needed: Size, edit pool: SegmentPool) {
 // Discards the top segment, and puts the one beneath in its place.
 fn Stack.thaw(edit self, edit pool: SegmentPool) {
   FrozenSegment { words, top, .. } = @frozen.pop() else panic("a frozen frame has a segment")
-  pool.idle_words -= top
+  pool.add_idle(-top)
   @top = top
   pool.give_back(replace(edit @words, words))
 }
