@@ -6,7 +6,7 @@ import ./headers { Header, dirty_flag, generator_flag, packed_flag }
 import ./heaps { Heap }
 import ./spaces { small_words }
 import ./stacks { Stack }
-import ./words { Word }
+import ./words { Word, block_words, mask_of }
 
 // How far ahead in a remembered set to ask memory for what's there.
 const prefetch_distance = 8
@@ -18,22 +18,20 @@ pub fn copy_survivors(
   edit global: Word,
   oldest: Int,
 ) -> Int {
-  // The objects from these addresses on have been copied, but their fields aren't forwarded yet.
-  var young_traced = 0, old_traced: Int = heap.tenured.top
-
+  var young = Progress { at: 0 }, tenured = Progress { at: heap.tenured.top }
   global = forward(edit heap, global, oldest)
   stacks.running_owner = forward(edit heap, stacks.running_owner, oldest)
   var scanned = scan_stack(edit heap, edit stacks.get(generators.main_id), oldest)
   forward_remembered_fields(edit heap, oldest)
   scanned += scan_remembered_generators(edit heap, edit stacks, oldest)
 
-  while young_traced < heap.young.top or old_traced < heap.tenured.top {
-    scanned += trace_copies(edit heap, edit stacks, true, young_traced, oldest)
-    young_traced = heap.young.top
-    scanned += trace_copies(edit heap, edit stacks, false, old_traced, oldest)
-    old_traced = heap.tenured.top
+  while young.at < heap.young.top or tenured.at < heap.tenured.top {
+    scanned += trace_young(edit heap, edit stacks, edit young, oldest)
+    scanned += trace_old(edit heap, edit stacks, edit tenured, oldest)
   }
 
+  heap.young_generator_copies.clear()
+  heap.old_generator_copies.clear()
   scanned
 }
 
@@ -68,7 +66,8 @@ inline fn evacuate(edit heap: Heap, at: Int, oldest: Int) -> Word {
   evacuate_any(edit heap, at, oldest)
 }
 
-fn evacuate_any(edit heap: Heap, at: Int, oldest: Int) -> Word {
+// Being `simd` keeps this out of line.
+simd fn evacuate_any(edit heap: Heap, at: Int, oldest: Int) -> Word {
   header = Header.of(heap.from_space.words[at])
   edit object = heap.from_space.words[at..at + header.size_in_words()]
   copied = if header.age() < oldest {
@@ -79,6 +78,10 @@ fn evacuate_any(edit heap: Heap, at: Int, oldest: Int) -> Word {
   }
 
   object[0] = copied
+  if header.has(generator_flag) {
+    heap.generator_copies(copied.is_young()).push(copied.address())
+  }
+
   copied
 }
 
@@ -87,13 +90,16 @@ fn scan_stack(edit heap: Heap, edit stack: Stack, oldest: Int) -> Int {
 }
 
 // Forwards each word, and returns where the first one is that stays young, or else the size.
-fn forward_all(edit heap: Heap, edit words: [Word], oldest: Int) -> Int {
+simd fn forward_all(edit heap: Heap, edit words: [Word], oldest: Int) -> Int {
   var first_young = words.size
-  for index, edit word in reverse words {
-    if word.is_young() {
-      copied = evacuate(edit heap, word.address(), oldest)
-      word = copied
-      if copied.is_young() { first_young = index }
+  for start in 0..words.size by block_words {
+    var found = mask_of(words, start, words.size, word => word.is_young())
+    while found != 0 {
+      index = start + found.trailing_zeros()
+      found &= found - 1
+      copied = evacuate(edit heap, words[index].address(), oldest)
+      words[index] = copied
+      if copied.is_young() { first_young = min(first_young, index) }
     }
   }
 
@@ -190,55 +196,95 @@ fn scan_unpacked(
   is_dirty
 }
 
-// Forwards what the copies in one generation refer to, from an address on, including the copies
-// that this makes. Returns the number of frames scanned.
+// How much of what was copied into one generation has had its own references forwarded.
+type Progress { at: Int, generators: Int = 0 }
+
+simd fn trace_young(
+  edit heap: Heap,
+  edit stacks: StackTable,
+  edit progress: Progress,
+  oldest: Int,
+) -> Int {
+  trace_copies(edit heap, edit stacks, true, edit progress, oldest)
+}
+
+simd fn trace_old(
+  edit heap: Heap,
+  edit stacks: StackTable,
+  edit progress: Progress,
+  oldest: Int,
+) -> Int {
+  trace_copies(edit heap, edit stacks, false, edit progress, oldest)
+}
+
+// Forwards what the copies in one generation refer to, including the copies that this makes, and
+// returns the number of frames scanned. A header passes for a number, so this goes through the
+// words with no regard for where objects start, and only stops for a generator's frames.
 inline fn trace_copies(
   edit heap: Heap,
   edit stacks: StackTable,
   is_young: Bool,
-  start: Int,
+  edit progress: Progress,
   oldest: Int,
 ) -> Int {
-  var at = start, scanned = 0
+  var at = progress.at, scanned = 0
   loop {
-    top = if is_young { heap.young.top } else { heap.tenured.top }
-    at = skip_leaves(heap.words(is_young)[..top], at)
-    if at == top { return scanned }
+    top = heap.top(is_young)
+    if at == top { break }
 
-    header = Header.of(heap.words(is_young)[at])
-    size = header.size_in_words()
-    end = at + (if header.has(packed_flag) { header.hidden_offset() } else { size })
-    for field in at + 1..end {
-      word = heap.words(is_young)[field]
-      if word.is_young() {
-        copied = evacuate(edit heap, word.address(), oldest)
-        heap.words(is_young)[field] = copied
-        if not is_young and copied.is_young() { heap.remember_field(field) }
-      }
+    if progress.generators < heap.generator_copies(is_young).size {
+      address = heap.generator_copies(is_young)[progress.generators]
+      header = Header.of(heap.words(is_young)[address])
+      end = address + header.size_in_words()
+      fields_end = if header.has(packed_flag) { address + header.hidden_offset() } else { end }
+      forward_fields(edit heap, is_young, at, fields_end, oldest)
+      is_dirty = scan_generator(edit heap, edit stacks, is_young, address, oldest, edit scanned)
+      if is_dirty and not is_young { heap.remembered_generators.push(Word.old_at(address)) }
+      progress.generators += 1
+      at = end
+    } else if top - at >= block_words {
+      forward_fields(edit heap, is_young, at, top, oldest)
+      at = top
+    } else {
+      at = follow_chain(edit heap, is_young, at, oldest)
     }
+  }
 
-    if header.has(generator_flag) {
-      is_dirty = scan_generator(edit heap, edit stacks, is_young, at, oldest, edit scanned)
-      if is_dirty and not is_young { heap.remembered_generators.push(Word.old_at(at)) }
+  progress.at = at
+  scanned
+}
+
+inline fn forward_fields(edit heap: Heap, is_young: Bool, from: Int, end: Int, oldest: Int) {
+  for start in from..end by block_words {
+    var found = mask_of(heap.words(is_young), start, end, word => word.is_young())
+    while found != 0 {
+      forward_field(edit heap, is_young, start + found.trailing_zeros(), oldest)
+      found &= found - 1
     }
-
-    at += size
   }
 }
 
-// Passes over the small objects that refer to nothing young, and returns where the next one is.
-inline fn skip_leaves(space: [Word], start: Int) -> Int {
-  var at: Size = start
-  while at < space.size {
-    header = Header.of(space[at])
-    if not header.is_small() { break }
-    end = at + header.small_size()
-    for word in space[at + 1..end] {
-      if word.is_young() { return at }
+// A linked list is copied an object at a time, so it never leaves a whole block to forward. This
+// goes a word at a time until there is one, or a generator is copied, and returns where it stopped.
+inline fn follow_chain(edit heap: Heap, is_young: Bool, start: Int, oldest: Int) -> Int {
+  generators = heap.generator_copies(is_young).size
+  var at = start, end = heap.top(is_young)
+  while at < end {
+    if heap.words(is_young)[at].is_young() {
+      forward_field(edit heap, is_young, at, oldest)
+      if heap.generator_copies(is_young).size == generators and end - at < block_words {
+        end = heap.top(is_young)
+      }
     }
 
-    at = end
+    at += 1
   }
 
   at
+}
+
+inline fn forward_field(edit heap: Heap, is_young: Bool, at: Int, oldest: Int) {
+  copied = evacuate(edit heap, heap.words(is_young)[at].address(), oldest)
+  heap.words(is_young)[at] = copied
+  if not is_young and copied.is_young() { heap.remember_field(at) }
 }

@@ -12,6 +12,9 @@ pub data Heap {
   tenured: Space = Space { words: [nil], top: 1 },
   // What a collection copies the young objects out of. It's empty between collections.
   from_space: Space = Space {},
+  // Where that collection has copied generators to, in each generation. These are empty too.
+  young_generator_copies: List<Size> = [],
+  old_generator_copies: List<Size> = [],
   // The addresses of the old fields that may hold a young reference. The set keeps each from being
   // listed twice.
   remembered_fields: List<Size> = [],
@@ -35,6 +38,14 @@ pub inline fn Heap.allocate(edit self, header: Header, word_at: fn(Int) -> Word)
 // The words of the young space, or of the old one. Writing through this skips the write barrier.
 pub inline fn Heap.words(self, is_young: Bool) -> edit [Word] {
   if is_young { @young.words[..] } else { @tenured.words[..] }
+}
+
+pub inline fn Heap.top(self, is_young: Bool) -> Size {
+  if is_young { @young.top } else { @tenured.top }
+}
+
+pub inline fn Heap.generator_copies(self, is_young: Bool) -> edit List<Size> {
+  if is_young { @young_generator_copies } else { @old_generator_copies }
 }
 
 // The word at an offset from an object's header. This skips the barrier too.

@@ -4,6 +4,8 @@
 //     10  the address of a young object
 //     00  the address of an old object, or nil if that's 0
 
+import masks
+
 pub type Word = distinct Int
 
 // A number that fits in a word beside its tag.
@@ -26,6 +28,26 @@ pub fn Word.is_old(self) -> Bool { (Int(self) & 3) == 0 and Int(self) != 0 }
 pub fn Word.number(self) -> Number { Int(self) >> 1 }
 
 pub fn Word.address(self) -> Int { Int(self) >> 2 }
+
+// In a `simd fn`, this many words are tested at once.
+pub const block_words = 32
+
+// Has a bit for each word that passes a test, in the block from `start` on, stopping at `end`.
+pub inline fn mask_of(words: [Word], start: Int, end: Int, test: fn(Word) -> Bool) -> u64 {
+  if start + block_words <= end {
+    block = words[start..start + block_words]
+    return masks.bitmask_x32(lane => test(block[lane]))
+  }
+
+  var found: u64 = 0
+  for word in reverse words[start..end] { found = (found << 1) | u64(test(word)) }
+  found
+}
+
+// Asks memory for a block that a pass from `start` upward will soon reach.
+pub inline fn prefetch_ahead(words: [Word], start: Int) {
+  for line in 0..block_words by 8 { words.prefetch(start + 8 * block_words + line) }
+}
 
 // A collector that took a number for a reference would change it.
 claim every number: Number {
