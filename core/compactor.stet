@@ -7,10 +7,11 @@ import ./generators { StackTable }
 import ./headers { Header, generator_flag }
 import ./heaps { Heap }
 import ./marks { Marks, Moves }
-import ./words { Word }
+import ./words { Word, block_words, mask_of, prefetch_ahead }
 
-// A large object's fields are marked from this many at a time, which keeps the queue short.
-const chunk_words = 1024
+// A large object or a deep stack is marked from in batches of about this many objects, which keeps
+// the queue short.
+const batch_objects = 512
 
 // How many objects ahead of the one being marked to ask memory for.
 const prefetch_distance = 16
@@ -82,38 +83,51 @@ fn Marker.mark_all(edit self, heap: Heap, stacks: StackTable, global: Word) {
   }
 }
 
-// Marks breadth first, so that the addresses are known early enough to prefetch them.
-fn Marker.mark_from(edit self, roots: [Word], heap: Heap) {
-  space = heap.tenured.words[..]
-  for chunk in roots.chunks(chunk_words) {
-    reach(chunk, edit @marks, edit @reached)
-    while not @reached.is_empty() {
-      swap(edit @wave, edit @reached)
-      @objects += @wave.size
-      for index, at in @wave {
-        if @wave.get(index + prefetch_distance) is some(later) { space.prefetch(later) }
-        header = Header.of(space[at])
-        size = header.size_in_words()
-        @marks.add_run(at, size)
-        @promoted += Int(at >= @promoted_from)
-        if size <= chunk_words {
-          reach(space[at + 1..at + size], edit @marks, edit @reached)
-        } else {
-          @spans.push(Span { start: at + 1, end: at + size })
-        }
-
-        if header.has(generator_flag) and generators.stack_id(heap, Word.old_at(at)) is some(id) {
-          @stack_ids.push(id)
-        }
-      }
-
-      @wave.clear()
+simd fn Marker.mark_from(edit self, roots: [Word], heap: Heap) {
+  for start in 0..roots.size by block_words {
+    prefetch_ahead(roots, start)
+    var found = mask_of(roots, start, roots.size, word => word.is_old())
+    while found != 0 {
+      at = roots[start + found.trailing_zeros()].address()
+      if @marks.add(at) { @reached.push(at) }
+      found &= found - 1
     }
+
+    if @reached.size >= batch_objects { @mark_reached(heap) }
+  }
+
+  @mark_reached(heap)
+}
+
+// Marks breadth first, so that the addresses are known early enough to prefetch them.
+simd fn Marker.mark_reached(edit self, heap: Heap) {
+  while not @reached.is_empty() {
+    swap(edit @wave, edit @reached)
+    @objects += @wave.size
+    @mark_wave(heap)
+    @wave.clear()
   }
 }
 
-inline fn reach(words: [Word], edit marks: Marks, edit reached: List<Size>) {
-  for word in words {
-    if word.is_old() and marks.add(word.address()) { reached.push(word.address()) }
+inline fn Marker.mark_wave(edit self, heap: Heap) {
+  space = heap.tenured.words[..]
+  for index, at in @wave {
+    if @wave.get(index + prefetch_distance) is some(later) { space.prefetch(later) }
+
+    header = Header.of(space[at])
+    size = if header.is_small() { header.small_size() } else { header.size_in_words() }
+    @marks.add_run(at, size)
+    @promoted += Int(at >= @promoted_from)
+    if size <= 2 * block_words {
+      for word in space[at + 1..at + size] {
+        if word.is_old() and @marks.add(word.address()) { @reached.push(word.address()) }
+      }
+    } else {
+      @spans.push(Span { start: at + 1, end: at + size })
+    }
+
+    if header.has(generator_flag) and generators.stack_id(heap, Word.old_at(at)) is some(id) {
+      @stack_ids.push(id)
+    }
   }
 }

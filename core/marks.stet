@@ -1,16 +1,19 @@
 // A bit for each word of the old space, which says whether the word is part of a live object.
 // Compacting keeps the live words in order, so a word's new address is the count of those beneath.
 
-import ./words { Word }
+import ./words { Word, block_words, mask_of, prefetch_ahead }
 
-const block_words = 64
+const block_bits = 64
+
+// Compacting updates the words that it has moved after about this many, while they're cached.
+const batch_words = 1024
 
 type Block { live: u64 = 0, live_beneath: Size = 0 }
 
 pub type Marks { blocks: List<Block> }
 
 pub fn Marks.new(words: Size) -> Marks {
-  Marks { blocks: List.filled(words / block_words + 1, Block {}) }
+  Marks { blocks: List.filled(words / block_bits + 1, Block {}) }
 }
 
 // Marks one word, and returns whether it was unmarked.
@@ -23,7 +26,7 @@ pub inline fn Marks.add(edit self, at: Size) -> Bool {
 }
 
 pub inline fn Marks.add_run(edit self, start: Size, count: Size) {
-  if (start & 63) + count < block_words {
+  if (start & 63) + count < block_bits {
     @blocks[start >> 6].live |= low_bits(count) <<% u64(start & 63)
   } else {
     @add_long_run(start, start + count)
@@ -55,7 +58,7 @@ pub simd fn Marks.into_moves(take self) -> Moves {
   }
 
   full_blocks = blocks.find_where(block => block.live != u64.max_value()) else blocks.size
-  Moves { blocks, settled: full_blocks * block_words }
+  Moves { blocks, settled: full_blocks * block_bits }
 }
 
 pub inline fn Moves.keeps(self, at: Size) -> Bool {
@@ -64,28 +67,56 @@ pub inline fn Moves.keeps(self, at: Size) -> Bool {
 
 // Returns what a word becomes, given that it isn't a reference to an unmarked object.
 pub inline fn Moves.apply(self, word: Word) -> Word {
-  if not word.is_old() or word.address() < @settled { return word }
-  at = word.address()
+  if word.is_old() { @moved(word.address()) } else { word }
+}
+
+inline fn Moves.moved(self, at: Int) -> Word {
   block = @blocks[at >> 6]
   Word.old_at(block.live_beneath + (block.live & low_bits(at & 63)).count_ones())
 }
 
 pub simd fn Moves.apply_to_all(self, edit words: [Word]) {
-  for edit word in words { word = @apply(word) }
+  lowest = Int(Word.old_at(max(@settled, 1)))
+  for start in 0..words.size by block_words {
+    prefetch_ahead(words, start)
+    var found = mask_of(words, start, words.size, word => word.is_old() & (Int(word) >= lowest))
+    while found != 0 {
+      edit word = words[start + found.trailing_zeros()]
+      word = @moved(word.address())
+      found &= found - 1
+    }
+  }
 }
 
 // Slides the marked words to the bottom of the space, updates the references among them, and
 // returns how many there are. A header looks like a number, so it needn't know where objects start.
 pub simd fn Moves.compact(self, edit space: [Word]) -> Size {
-  var to: Size = 0
-  for index, block in @blocks {
-    var live = block.live
-    while live != 0 {
-      space[to] = @apply(space[index * block_words + live.trailing_zeros()])
-      to += 1
-      live &= live - 1
+  var to = @settled, updated = 0
+  for index in @settled / block_bits..@blocks.size {
+    from = index * block_bits
+    var live = @blocks[index].live
+    if live != 0 {
+      prefetch_ahead(space, from)
+      prefetch_ahead(space, from + block_words)
+    }
+
+    if live == u64.max_value() {
+      space.copy_items(from, to, block_bits)
+      to += block_bits
+    } else {
+      while live != 0 {
+        space[to] = space[from + live.trailing_zeros()]
+        to += 1
+        live &= live - 1
+      }
+    }
+
+    if to - updated >= batch_words {
+      @apply_to_all(edit space[updated..to])
+      updated = to
     }
   }
 
+  @apply_to_all(edit space[updated..to])
   to
 }

@@ -23,7 +23,7 @@ pub fn Word.is_number(self) -> Bool { (Int(self) & 1) == 1 }
 
 pub fn Word.is_young(self) -> Bool { (Int(self) & 3) == 2 }
 
-pub fn Word.is_old(self) -> Bool { (Int(self) & 3) == 0 and Int(self) != 0 }
+pub fn Word.is_old(self) -> Bool { ((Int(self) & 3) == 0) & (Int(self) != 0) }
 
 pub fn Word.number(self) -> Number { Int(self) >> 1 }
 
