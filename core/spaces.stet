@@ -9,6 +9,9 @@ pub const small_words = 4
 // Room is only made a little ahead, since filling it is what takes memory from the system.
 const growth_words = 1024
 
+// How far past a new object to ask for memory, which may have left the cache since its last use.
+const prefetch_words = 128
+
 pub data Space { words: List<Word> = [], top: Size = 0, objects: Int = 0 }
 
 // Adds an object whose words may hold anything, and returns its address.
@@ -17,6 +20,7 @@ pub inline fn Space.add(edit self, size: Size) -> Size {
   while at + size > @words.size { grow(edit @words, at + size) }
   @top = at + size
   @objects += 1
+  @words.prefetch(at + prefetch_words)
   at
 }
 
@@ -37,6 +41,7 @@ pub inline fn Space.try_to_add_small(edit self, from: [Word], size: Size) -> Siz
   if at + small_words > @words.size { return none }
   @top = at + size
   @objects += 1
+  @words.prefetch(at + prefetch_words)
   @words[at..at + small_words].copy_from(from)
   at
 }

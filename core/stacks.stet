@@ -17,6 +17,8 @@ import ./words { Word, nil }
 // A stack isn't trimmed to save fewer words than this.
 const min_trim_words = 64
 
+const prefetch_words = 128
+
 pub const stand_in_words = 2
 
 // The frames of a segment are in `words[..top]`. `total_frames` includes all that's beneath it.
@@ -282,6 +284,9 @@ fn Stack.frozen_frames(self) -> Size { @frozen.last()?.total_frames else 0 }
 
 fn Stack.cross_barrier(edit self, edit pool: SegmentPool) {
   if @top == 0 and @depth > 0 { @thaw(edit pool) }
+
+  // Frames beneath the barrier have been idle for a while, and more returns are likely to follow.
+  @words.prefetch(@top - prefetch_words)
   @activate()
 }
 
