@@ -124,7 +124,8 @@ inline fn StackTable.count_packed(edit self, header: Header, sign: Int) {
 fn StackTable.adopt(edit self, edit heap: Heap, generator: Word, take stack: Stack) {
   id = @vacant_ids.pop() else @stacks.size
   if id == @stacks.size { @stacks.push(stack) } else { @stacks[id] = stack }
-  @park(id)
+  @pool.add_idle(@stacks[id].top)
+  @parked_frames += @stacks[id].depth
   heap.hidden(generator)[stack_word] = Word.of_number(id)
 }
 
@@ -164,7 +165,7 @@ pub fn StackTable.resume(edit self, edit heap: Heap, generator: Word) {
   is_packed = heap.header(generator).has(packed_flag)
   if is_packed and @grow_for_guest(stand_in_words) and @try_to_host(edit heap, generator) { return }
 
-  @evict_guests(edit heap)
+  if @has_guest() { @evict_guests(edit heap) }
   if is_packed { @unpack(edit heap, generator) }
   @switch_in(edit heap, generator)
 }
@@ -270,8 +271,8 @@ pub fn StackTable.free_frames(edit self, space: [Word], at: Int) -> Int {
 
 // Frees a stack that isn't running.
 fn StackTable.free(edit self, id: Size) {
-  @unpark(id)
-  @pool.add_idle(-@stacks[id].frozen_words())
+  @pool.add_idle(-@stacks[id].top - @stacks[id].frozen_words())
+  @parked_frames -= @stacks[id].depth
   @stacks[id] = Stack.new()
   @vacant_ids.push(id)
 }
@@ -279,45 +280,36 @@ fn StackTable.free(edit self, id: Size) {
 fn StackTable.finish_stack(edit self, edit heap: Heap) {
   (generator, id) = (@running_owner, @running_id)
   @switch_out(edit heap)
-  heap.store_hidden(generator, stack_word, nil)
+  heap.hidden(generator)[stack_word] = nil
   @free(id)
 }
 
 // Resumes a generator that has a stack.
 fn StackTable.switch_in(edit self, edit heap: Heap, generator: Word) {
-  heap.store_hidden(generator, resumer_word, @running_owner)
+  hidden = heap.header(generator).field_count()
+  heap.store(generator, hidden + resumer_word, @running_owner)
   @waiting_frames += @running.depth
-  @switch_to(edit heap, generator)
+  @switch_to(edit heap, generator, heap.load(generator, hidden + stack_word).number())
 }
 
 // Pauses the generator that owns the running stack.
 fn StackTable.switch_out(edit self, edit heap: Heap) {
-  resumer = heap.hidden(@running_owner)[resumer_word]
-  heap.store_hidden(@running_owner, resumer_word, nil)
-  @switch_to(edit heap, resumer)
+  offset = heap.header(@running_owner).hidden_offset() + resumer_word
+  resumer = replace(edit heap.word(@running_owner, offset), nil)
+  id = stack_id(heap, resumer) else panic("a resumer has a stack")
+  @switch_to(edit heap, resumer, id)
   @waiting_frames -= @running.depth
 }
 
-fn StackTable.switch_to(edit self, edit heap: Heap, owner: Word) {
+inline fn StackTable.switch_to(edit self, edit heap: Heap, owner: Word, id: Int) {
   // Collections are paced by the words in use, so empty room in dead stacks would pile up unseen.
   @running.trim(edit @pool)
+  @pool.add_idle(@running.top - @stacks[id].top)
+  @parked_frames += @running.depth - @stacks[id].depth
   swap(edit @running, edit @stacks[@running_id])
-  @park(@running_id)
-  @running_owner = owner
-  @running_id = stack_id(heap, owner) else panic("a finished generator never gets control")
-  @unpark(@running_id)
-  swap(edit @running, edit @stacks[@running_id])
+  swap(edit @running, edit @stacks[id])
+  (@running_owner, @running_id) = (owner, id)
   @activate(edit heap)
-}
-
-fn StackTable.park(edit self, id: Size) {
-  @pool.add_idle(@stacks[id].top)
-  @parked_frames += @stacks[id].depth
-}
-
-fn StackTable.unpark(edit self, id: Size) {
-  @pool.add_idle(-@stacks[id].top)
-  @parked_frames -= @stacks[id].depth
 }
 
 // Copies the slots of a generator's frames, outermost first.
@@ -337,9 +329,11 @@ fn packed_frame(heap: Heap, generator: Word) -> [Word] {
 }
 
 // Returns none for a generator that's packed, or has finished.
-pub fn stack_id(heap: Heap, owner: Word) -> Size? {
+pub inline fn stack_id(heap: Heap, owner: Word) -> Size? {
   if owner == main_owner { return main_id }
-  if heap.header(owner).has(packed_flag) { none } else { id_in(heap.hidden(owner)[stack_word]) }
+  header = heap.header(owner)
+  if header.has(packed_flag) { return none }
+  id_in(heap.word(owner, header.hidden_offset() + stack_word))
 }
 
 fn id_in(word: Word) -> Size? {
@@ -353,5 +347,5 @@ pub fn state(heap: Heap, generator: Word) -> State {
   }
 
   if stack_id(heap, generator) is none { return :finished }
-  if heap.hidden(generator)[resumer_word] == nil { :paused } else { :active }
+  if heap.word(generator, header.hidden_offset() + resumer_word) == nil { :paused } else { :active }
 }

@@ -88,10 +88,6 @@ pub inline fn Heap.hidden(self, generator: Word) -> edit [Word] {
   @words(generator.is_young())[at + header.hidden_offset()..at + header.size_in_words()]
 }
 
-pub fn Heap.store_hidden(edit self, generator: Word, hidden: Int, word: Word) {
-  @store(generator, @header(generator).field_count() + hidden, word)
-}
-
 // Lists every object, whether or not anything refers to it.
 pub fn Heap.objects(self) -> List<Word> {
   addresses(@tenured, 1).map(at => Word.old_at(at))

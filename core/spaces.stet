@@ -7,6 +7,7 @@ import ./words { Word, nil }
 pub const small_words = 4
 
 // Room is only made a little ahead, since filling it is what takes memory from the system.
+// A small space only doubles, so that a runtime that does little is cheap to make.
 const growth_words = 1024
 
 // How far past a new object to ask for memory, which may have left the cache since its last use.
@@ -25,7 +26,9 @@ pub inline fn Space.add(edit self, size: Size) -> Size {
 }
 
 // Being `simd` also keeps this out of line, where it doesn't crowd the code that allocates.
-simd fn grow(edit words: List<Word>, needed: Int) { words.grow_to(needed + growth_words, nil) }
+simd fn grow(edit words: List<Word>, needed: Int) {
+  words.grow_to(needed + min(needed + 2 * small_words, growth_words), nil)
+}
 
 pub inline fn Space.add_copy(edit self, object: [Word]) -> Size {
   at = @add(object.size)
