@@ -21,7 +21,8 @@ pub fn unwind_beside_returns(
       returned.watermark == watermark_at(returned.depth, unwound.watermark)
     }
 
-    returned.pop(edit pool)
+    // A return tries the quick path first, as StackTable.pop does.
+    if not returned.try_to_pop() { returned.pop(edit pool) }
   }
 
   unwound.unwind(count, edit pool)

@@ -55,7 +55,7 @@ pub inline fn Stack.has_room(self, needed: Int) -> Bool { @top + needed <= @word
 // Pushes a frame, whose slots are what `slot_at` gives.
 pub inline fn Stack.push(edit self, slots: Size, slot_at: fn(Int) -> Word) {
   require @has_room(slots + 1)
-  tested claim @depth == old @depth + 1 and @watermark == old @watermark
+  claim @depth == old @depth + 1 and @watermark == old @watermark
 
   start = @top
   @top = start + slots + 1
@@ -70,9 +70,8 @@ inline fn write_frame(edit frame: [Word], slots: Size, slot_at: fn(Int) -> Word)
 
 // Pops the top frame if it's an ordinary one and that stays above the barrier, and says if it did.
 pub inline fn Stack.try_to_pop(edit self) -> Bool {
-  tested claim @depth == old @depth - Int(result)
-  tested claim @watermark
-    == if result { watermark_at(@depth, old @watermark) } else { old @watermark }
+  claim @depth == old @depth - Int(result)
+  claim @watermark == if result { watermark_at(@depth, old @watermark) } else { old @watermark }
 
   if @depth - 1 > @barrier {
     size = @words[@top - 1].number()
@@ -88,7 +87,7 @@ pub inline fn Stack.try_to_pop(edit self) -> Bool {
 
 pub fn Stack.pop(edit self, edit pool: SegmentPool) {
   require @depth > 0
-  tested claim @depth == old @depth - 1 and @watermark == watermark_at(@depth, old @watermark)
+  claim @depth == old @depth - 1 and @watermark == watermark_at(@depth, old @watermark)
 
   @top = frame_start(@words, @top)
   @depth -= 1
@@ -98,12 +97,11 @@ pub fn Stack.pop(edit self, edit pool: SegmentPool) {
 // Pops `count` frames. Whole segments are dropped without a look at the frames in them.
 pub fn Stack.unwind(edit self, count: Size, edit pool: SegmentPool) {
   require count <= @depth
-  tested claim @depth == old @depth - count
-  tested claim @watermark
-    == if count == 0 { old @watermark } else { watermark_at(@depth, old @watermark) }
+  claim @depth == old @depth - count
+  claim @watermark == if count == 0 { old @watermark } else { watermark_at(@depth, old @watermark) }
 
   // The frame that gets control is never left where a scan would skip it.
-  tested claim if count > 0 and @depth > 0 { @watermark < @depth }
+  claim if count > 0 and @depth > 0 { @watermark < @depth }
 
   if count == 0 { return }
   target = @depth - count
@@ -175,8 +173,7 @@ pub fn Stack.scan(edit self, forward: fn(edit [Word]) -> Int) -> Int {
   }
 
   watermark = if lowest_young is some(position) { @frames_beneath(position) } else { @depth }
-  @watermark = watermark
-  @barrier = max(watermark, @frozen_frames())
+  (@watermark, @barrier) = (watermark, max(watermark, @frozen_frames()))
   scanned
 }
 
