@@ -289,6 +289,22 @@ test "abandoned stacks don't pile up, though they allocate almost no objects" {
   }
 }
 
+test "spare segments don't pile up when a generator keeps going deep and pausing shallow" {
+  depth = each(120, 300)
+  var runtime = Runtime.new(Options { segment_words: 256 })
+  generator = object_in(runtime.deep_generator(2))
+  for _ in 0..20 {
+    runtime.resume(generator)
+    for _ in 0..depth { runtime.push_frame(1) }
+    runtime.unwind(depth)
+    runtime.pause()
+    expect runtime.stacks.pool.spare_segments() <= 2
+  }
+
+  runtime.collect_full()
+  expect runtime.stacks.pool.spare_segments() == 0
+}
+
 test "a long descent scans each frame a few times, however many collections it sees" {
   var runtime = Runtime.new(Options { nursery_words: 64 }), scanned = 0
   for _ in 0..20_000 {

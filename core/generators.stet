@@ -303,7 +303,7 @@ fn StackTable.switch_out(edit self, edit heap: Heap) {
 
 inline fn StackTable.switch_to(edit self, edit heap: Heap, owner: Word, id: Int) {
   // Collections are paced by the words in use, so empty room in dead stacks would pile up unseen.
-  @running.trim(edit @pool)
+  @running.trim()
   @pool.add_idle(@running.top - @stacks[id].top)
   @parked_frames += @running.depth - @stacks[id].depth
   swap(edit @running, edit @stacks[@running_id])

@@ -33,6 +33,8 @@ pub fn SegmentPool.give_back(edit self, take segment: List<Word>) {
   if segment.size == @segment_words { @spare.push(segment) }
 }
 
+pub fn SegmentPool.spare_segments(self) -> Size { @spare.size }
+
 // Frees the spare segments that are beyond this many words.
 pub fn SegmentPool.release(edit self, kept_words: Size) {
   @spare.truncate(kept_words / @segment_words)

@@ -17,6 +17,7 @@ import ./words { Word, nil }
 // A stack isn't trimmed to save fewer words than this.
 const min_trim_words = 64
 
+// How far beneath a return that crosses the barrier to ask for memory.
 const prefetch_words = 128
 
 pub const stand_in_words = 2
@@ -129,11 +130,11 @@ pub fn Stack.forget_watermark(edit self) {
   @barrier = @frozen_frames()
 }
 
-// Gives back the room that deeper calls left behind, if most of it is empty.
-pub fn Stack.trim(edit self, edit pool: SegmentPool) {
+// Gives back the room that deeper calls left behind, if most of it is empty. It doesn't go to the
+// pool, which would pile up buffers that nothing takes out again.
+pub fn Stack.trim(edit self) {
   if @words.size <= 2 * @top + min_trim_words { return }
-  frames = copy @words[..@top]
-  pool.give_back(replace(edit @words, frames))
+  @words = copy @words[..@top]
 }
 
 pub inline fn Stack.has_slot(self, slot: Int) -> Bool {

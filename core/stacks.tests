@@ -107,9 +107,9 @@ test "unwinding leaves the stack as single returns do" (
 
 test "trimming gives back the room of calls that have returned, and keeps the frames" {
   var stack = numbered_stack(300, 200), pool = SegmentPool.new(200)
-  stack.trim(edit pool)
+  stack.trim()
   expect stack.words.size == 200
   stack.unwind(298, edit pool)
-  stack.trim(edit pool)
+  stack.trim()
   expect stack == numbered_stack(2, 200)
 }
