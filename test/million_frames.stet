@@ -1,6 +1,6 @@
 // Checks the statistics and the survivors at the size that SPEC.md speaks of.
 
-import watermarks { Runtime, Stats }
+import watermarks { Ref, Runtime, Stats, Value }
 
 const million = 1_000_000
 
@@ -8,6 +8,8 @@ fn main() {
   deep_recursion()
   deep_generator()
   nested_generators()
+  table_of_generators()
+  long_list()
 }
 
 fn deep_recursion() {
@@ -53,6 +55,69 @@ fn nested_generators() {
   verify_frames(settle(edit runtime), 1, million - 1)
   runtime.unwind(million)
   verify("objects freed", runtime.collect_full().objects_freed, million)
+}
+
+// Each generator keeps a box with its index. Every third one is abandoned, so the rest have to
+// move.
+fn table_of_generators() {
+  var runtime = Runtime.new()
+  tasks = runtime.allocate(million)
+  runtime.set_global(:object(tasks))
+  for index in 0..million {
+    generator = runtime.spawn(4)
+    runtime.set_field(object_in(runtime.global()), index, :object(generator))
+    runtime.collect_if_due()
+  }
+
+  for step in 0..million {
+    index = step * 7919 % million
+    runtime.resume(object_in(runtime.field(object_in(runtime.global()), index)))
+    box = runtime.allocate(1, [:number(index)])
+    runtime.push_frame(1, [:object(box)])
+    runtime.collect_if_due()
+    kept = runtime.slot(0)
+    runtime.pop_frame()
+    runtime.set_slot(3, kept)
+    runtime.pause()
+  }
+
+  verify_frames(settle(edit runtime), 0, million)
+  for index in 0..million by 3 { runtime.set_field(object_in(runtime.global()), index, :nil) }
+  stats = runtime.collect_full()
+  verify("stacks freed", stats.stacks_freed, 333_334)
+  verify("objects kept", stats.objects_kept, 1 + 2 * 666_666)
+  for index in 0..million {
+    :object(generator) = runtime.field(object_in(runtime.global()), index) else continue
+    box = object_in(runtime.generator_frames(generator)[0][3])
+    if runtime.field(box, 0) != :number(index) { panic("a generator has lost its box") }
+  }
+}
+
+// The list grows at its tail, so old cells refer to young ones.
+fn long_list() {
+  var runtime = Runtime.new()
+  head = runtime.allocate(2, [:number(0)])
+  runtime.set_global(:object(head))
+  runtime.push_frame(1, [:object(head)])
+  for number in 1..million {
+    cell = runtime.allocate(2, [:number(number)])
+    runtime.set_field(object_in(runtime.slot(0)), 1, :object(cell))
+    runtime.set_slot(0, :object(cell))
+    runtime.collect_if_due()
+  }
+
+  runtime.set_global(runtime.field(object_in(runtime.global()), 1))
+  verify("objects kept", runtime.collect_full().objects_kept, million - 1)
+  var rest = runtime.global()
+  for number in 1..million {
+    if runtime.field(object_in(rest), 0) != :number(number) { panic("a cell has lost its number") }
+    rest = runtime.field(object_in(rest), 1)
+  }
+}
+
+fn object_in(value: Value) -> Ref {
+  :object(object) = value else panic("an object has been lost")
+  object
 }
 
 fn descend(edit runtime: Runtime) {
