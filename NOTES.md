@@ -19,7 +19,7 @@
 
 ## Other rules
 - A generator finishes when its last frame is popped. Its stack is freed then, and isn't counted in
-  any collection's `stacks_freed`.
+  any collection's `stacks_freed`. Its object keeps room for up to 31 slots until it dies.
 - Unwinding past a generator's last frame finishes it, and goes on in whoever resumed it.
 - Resuming a generator that's active or finished, or a plain object, fails and changes nothing.
 - An object becomes old after `tenure_age` young collections, or in any full one.
@@ -28,3 +28,5 @@
   once old objects and stacks take twice what the last full one kept, plus four nurseries.
 - For that, a frame or an object counts a word for each slot or field and one more, and a generator
   two more again. The old generation starts at one word.
+- Memory that returns or a collection have emptied is kept for reuse. A full collection frees spare
+  segments beyond the size of the live stacks, and old space that's over four times all that's live.

@@ -49,20 +49,29 @@ watermarks.stet describes each call, and the `Options`. To see generators in use
 each collection, build the demo with `stet build demo/main.stet -o tmp/demo` and run `tmp/demo`.
 
 ## Speed
-These are from bench/main.stet, which is built as the demo is. They vary by up to 2x between runs.
+These are from bench/main.stet and bench/load.stet, which are built as the demo is. They were taken
+on a busy shared machine, where those that wait for memory vary by up to 4x between runs.
 
 | With a million frames | Watermarks | Scanning every frame |
 |-|-:|-:|
-| A young collection, with the frames in one stack | 0.1 µs | 12 ms |
-| A young collection, with each in a paused generator | 0.1 µs | 60 ms |
-| Recursing that deep and back, with 11 allocations a call | 0.15 s | 3.5 s |
+| A young collection, with the frames in one stack | 0.1 µs | 13 ms |
+| A young collection, with each in a paused generator | 0.1 µs | 25 ms |
+| Recursing that deep and back, with 11 allocations a call | 0.14 s | 2.5 s |
 
-A call with its return takes about 10 ns, a short-lived object 5 ns, and a resume with its pause
-20 ns. Old objects are remembered whole, so storing a young reference in a huge one makes the next
-young collection read all of its fields.
+| An interpreter's work | Time | Peak memory |
+|-|-:|-:|
+| Ten rounds of recursing a million frames deep | 1.3 s | 135 MB |
+| Ten thousand rounds, a thousand frames deep | 0.4 s | 1 MB |
+| Five million steps of a scheduler, with a thousand generators | 0.5 s | 7 MB |
+| The same with 100,000 | 3.8 s | 25 MB |
+| The same with a million | 6.9 s | 167 MB |
+
+A call with its return takes about 6 ns, and a short-lived object 5 ns. A generator is cheapest if it
+pauses in its first frame, and that has at most 31 slots. It's then a single object, and a resume
+with its pause takes 6 ns. Any other has a stack of its own, and takes about ten times as long.
 
 ## What's proved, and what isn't
-Proved, of a single stack and of calls that don't panic:
+Proved, of the frames that are on a single stack, and of calls that don't panic:
 - Unwinding leaves the depth and the watermark where the same number of returns would.
 - A return or an unwind lowers the watermark beneath the frame that gets control, and no further.
   A call leaves it alone.
@@ -70,12 +79,14 @@ Proved, of a single stack and of calls that don't panic:
 It's also proved that numbers and young and old references can be told apart in a slot, and come
 back unchanged from their encoding.
 
-Only tested, against a plain model that scans every frame (tests/), and on three programs of a
-million frames (test/):
+Only tested, against a plain model that scans every frame (tests/), and on five programs of a
+million frames or objects (test/):
 - The survivors are exactly the model's, and every slot and field keeps its value.
 - A frame is skipped only if it holds no young reference and hasn't run since it was checked.
-- Paused stacks die when nothing refers to them, unwinding passes through generators as returns
-  would, and the statistics are exact.
+- Paused stacks die when nothing refers to them, and the statistics are exact.
+- Returns and unwinding move the watermark rightly in and through generators, including those that
+  run on their resumer's stack.
+- `collect_if_due` collects at just the points that NOTES.md gives.
 
 Checked on every call, with a panic: a Ref from before the last collection, a slot or a field that's
 out of range, popping more frames than there are, and pausing the main stack. Using a Ref with

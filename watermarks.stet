@@ -52,7 +52,8 @@ pub type TenureAge = collector.TenureAge
 pub type WordCount = Int where it > 0
 
 pub data Options {
-  // The size of a stack segment. A frame takes a word for each slot, and one more.
+  // The size of a stack segment. A frame takes a word for each slot, and one more. A segment may
+  // grow to twice this for the generators that are resumed from it.
   segment_words: WordCount = 4096,
   // An object becomes old when it has survived this many young collections. Until then, the
   // watermark can't rise past a frame that refers to it.

@@ -1,10 +1,12 @@
 // All of a runtime's frames: those of the main stack, and of each generator that hasn't finished.
 //
 // Most generators pause in their first frame, and that's *packed* in the generator's hidden words,
-// so that it takes no other memory. A generator that isn't packed uses two of those words instead.
-// One is its stack's id, or nil once it has finished. The other is whoever resumed it, or nil if it
-// isn't active. So the stacks that wait for the running one are reached through the heap, and a
-// young collection needn't visit the old ones.
+// so that it takes no other memory. guests.stet runs those.
+//
+// A generator that isn't packed has a stack of its own, and uses two of the hidden words. One is
+// its stack's id, or nil once it has finished. The other is whoever resumed it, or nil if it isn't
+// active. So the stacks that wait for the running one are reached through the heap, and a young
+// collection needn't visit the old ones.
 
 part guests
 

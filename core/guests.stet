@@ -24,7 +24,6 @@ pub inline fn StackTable.try_to_host(edit self, edit heap: Heap, generator: Word
 
   @running.push_stand_in(@guest)
   @guest = generator
-
   @guest_count += 1
   true
 }
