@@ -329,3 +329,44 @@ test "a young resumer survives when only an old, waiting generator leads to it" 
   runtime.pause()
   expect runtime.slot(0) == :number(7)
 }
+
+test "a full collection gives back old space that's over four times all that's live" {
+  var runtime = Runtime.new()
+  for fields in [10, 100_000, 200_000] {
+    object = runtime.allocate(fields, [:number(fields)])
+    runtime.push_frame(1, [:object(object)])
+  }
+
+  runtime.collect_full()
+  room = runtime.heap.tenured.words.size
+  runtime.pop_frame()
+  expect runtime.collect_full().objects_freed == 1 and runtime.heap.tenured.words.size == room
+
+  runtime.pop_frame()
+  runtime.collect_full()
+  expect runtime.heap.tenured.words.size < 2000 and runtime.unboxed(runtime.slot(0)) == :number(10)
+}
+
+test "the young spaces give back the room of a burst, once a quiet nursery follows it" {
+  var runtime = Runtime.new()
+  burst = runtime.allocate(100_000)
+  runtime.set_global(:object(burst))
+  runtime.collect_young()
+  expect runtime.heap.young.words.size > 100_000 and runtime.heap.from_space.words.size > 100_000
+
+  runtime.set_global(:nil)
+  for _ in 0..2 { runtime.collect_young() }
+  expect runtime.heap.young.words.size < 2000 and runtime.heap.from_space.words.size < 2000
+}
+
+test "emptied segments are used again, and a full collection keeps as many as the stacks fill" {
+  var runtime = Runtime.new(Options { segment_words: 16 })
+  runtime.descend(80)
+  runtime.unwind(72)
+  expect runtime.stacks.pool.spare_segments() == 9
+  runtime.descend(16)
+  runtime.collect_young()
+  expect runtime.stacks.pool.spare_segments() == 7
+  runtime.collect_full()
+  expect runtime.stacks.pool.spare_segments() == 3
+}

@@ -1,0 +1,52 @@
+fn StackTable.start_generator(edit self, edit heap: Heap, calls: Size) -> Word {
+  generator = @spawn(edit heap, 0, 1, _ => nil)
+  @resume(edit heap, generator)
+  for _ in 0..calls { @push(edit heap, 1, _ => nil) }
+  generator
+}
+
+test "a stack gives back its empty room when its generator pauses" {
+  var table = StackTable.new(4096), heap = Heap {}
+  generator = table.start_generator(edit heap, 1000)
+  table.pause(edit heap)
+  id = try stack_id(heap, generator)
+  expect table.get(id).top_segment_size() >= 2002
+
+  table.resume(edit heap, generator)
+  table.unwind(edit heap, 999)
+  table.pause(edit heap)
+  expect table.get(id).top_segment_size() == 4
+}
+
+test "a stack gives back its empty room when it resumes another" {
+  var table = StackTable.new(4096), heap = Heap {}
+  for _ in 0..1000 { table.push(edit heap, 1, _ => nil) }
+  table.unwind(edit heap, 999)
+  generator = table.spawn(edit heap, 0, max_packed_slots + 1, _ => nil)
+  expect table.get(main_id).top_segment_size() >= 2000
+  table.resume(edit heap, generator)
+  expect table.get(main_id).top_segment_size() == 2
+}
+
+type Ending = returns | is_unwound | dies
+
+test "a freed stack's memory is given back, and its place in the table is used again" {
+  ending = each(Ending.all)
+  var table = StackTable.new(16), heap = Heap {}
+  for _ in 0..5 {
+    generator = table.start_generator(edit heap, 39)
+    match ending {
+      :returns => for _ in 0..40 { table.pop(edit heap) }
+      :is_unwound => table.unwind(edit heap, 40)
+      :dies => {
+        table.pause(edit heap)
+        expect table.free_frames(heap.young.words, generator.address()) == 40
+      }
+    }
+
+    expect table.stacks.size == 2 and table.vacant_ids == [1]
+    expect table.get(1).top_segment_size() == 0 and table.get(1).frozen_words() == 0
+    expect table.total_frames() == 0 and table.total_words() == 0
+    expect table.pool.spare_segments() <= 4
+  }
+}
