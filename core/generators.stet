@@ -181,11 +181,21 @@ fn StackTable.pause_with_stack(edit self, edit heap: Heap) {
 }
 
 pub inline fn StackTable.push(edit self, edit heap: Heap, slots: Size, slot_at: fn(Int) -> Word) {
-  while not @running.has_room(slots + 1) { @make_room(edit heap, slots + 1) }
+  if not @running.has_room(slots + 1) {
+    @make_room(edit heap, slots)
+
+    // `make_room` is proved to rule this out, but an importer's build doesn't read its claims.
+    if not @running.has_room(slots + 1) { panic("room was just made") }
+  }
+
   @running.push(slots, slot_at)
 }
 
-fn StackTable.make_room(edit self, edit heap: Heap, needed: Size) {
+// Makes room on the running stack for a frame with this many slots.
+fn StackTable.make_room(edit self, edit heap: Heap, slots: Size) {
+  claim @running.has_room(slots + 1)
+
+  needed = slots + 1
   if @has_guest() and @grow_for_guest(needed) { return }
   @evict_guests(edit heap)
   @running.make_room(needed, edit @pool)

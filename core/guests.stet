@@ -30,6 +30,8 @@ pub inline fn StackTable.try_to_host(edit self, edit heap: Heap, generator: Word
 
 // Pauses the innermost guest, which is in its first frame.
 inline fn StackTable.dismiss_guest(edit self, edit heap: Heap) {
+  require @running.is_at_stand_in()
+
   edit header = heap.word(@guest, 0)
   header = Header.of(header).removing(guest_flag).word()
   @guest = @running.pop_stand_in()
@@ -38,13 +40,13 @@ inline fn StackTable.dismiss_guest(edit self, edit heap: Heap) {
 
 // A slot of the running frame, given that it isn't one of those on the stack.
 inline fn guest_slot(heap: Heap, running: Stack, guest: Word, slot: Int) -> edit Word {
-  require running.is_at_stand_in()
-
-  edit words = heap.words(guest.is_young())
-  header = Header.of(words[guest.address()])
-  if not (0 <= slot < header.packed_slots()) { panic("the running frame has no such slot") }
-  words[guest.address() + header.hidden_offset() + slot]
+  if not running.is_at_stand_in() { no_such_slot() }
+  header = heap.header(guest)
+  if not (0 <= slot < header.packed_slots()) { no_such_slot() }
+  heap.word(guest, header.hidden_offset() + slot)
 }
+
+fn no_such_slot() -> never { panic("the running frame has no such slot") }
 
 // Pauses the innermost guest, and gives it a stack of its own.
 fn StackTable.move_guest_out(edit self, edit heap: Heap) {

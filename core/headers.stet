@@ -26,6 +26,7 @@ const age_shift = 6
 const slots_shift = 11
 const fields_shift = 16
 
+const max_fields = Int.max_value() >> fields_shift
 pub const max_age = 31
 pub const max_packed_slots = 31
 
@@ -39,6 +40,7 @@ pub inline fn Header.of(word: Word) -> Header { Header { bits: Int(word) } }
 pub inline fn Header.word(self) -> Word { Word(@bits) }
 
 pub inline fn Header.for_object(fields: Size) -> Header {
+  if fields > max_fields { panic("an object can't have this many fields") }
   Header { bits: (fields << fields_shift) | 1 }
 }
 

@@ -50,7 +50,10 @@ pub inline fn Heap.generator_copies(self, is_young: Bool) -> edit List<Size> {
 
 // The word at an offset from an object's header. This skips the barrier too.
 pub inline fn Heap.word(self, object: Word, offset: Int) -> edit Word {
-  @words(object.is_young())[object.address() + offset]
+  edit words = @words(object.is_young())
+  at = object.address() + offset
+  if not (0 <= at < words.size) { panic("this Ref is from another runtime") }
+  words[at]
 }
 
 pub inline fn Heap.header(self, object: Word) -> Header { Header.of(@word(object, 0)) }

@@ -14,6 +14,7 @@ pub type SegmentPool {
   pub quiet_until: Int = 0,
   spare: List<List<Word>> = [],
 }
+  claim every segment in @spare { segment.size == @segment_words }
 
 pub fn SegmentPool.new(segment_words: Int) -> SegmentPool { SegmentPool { segment_words } }
 
@@ -25,6 +26,8 @@ pub inline fn SegmentPool.add_idle(edit self, words: Int) {
 
 // Returns a segment with room for at least `needed` words, which may hold anything.
 pub fn SegmentPool.get(edit self, needed: Size) -> List<Word> {
+  claim result.size >= needed
+
   if needed <= @segment_words and @spare.pop() is some(segment) { return segment }
   List.filled(max(needed, @segment_words), nil)
 }

@@ -18,7 +18,7 @@ pub data Space { words: List<Word> = [], top: Size = 0, objects: Int = 0 }
 // Adds an object whose words may hold anything, and returns its address.
 pub inline fn Space.add(edit self, size: Size) -> Size {
   at = @top
-  while at + size > @words.size { grow(edit @words, at + size) }
+  if at + size > @words.size { grow(edit @words, at + size) }
   @top = at + size
   @objects += 1
   @words.prefetch(at + prefetch_words)
@@ -27,6 +27,8 @@ pub inline fn Space.add(edit self, size: Size) -> Size {
 
 // Being `simd` also keeps this out of line, where it doesn't crowd the code that allocates.
 simd fn grow(edit words: List<Word>, needed: Int) {
+  claim words.size >= needed
+
   words.grow_to(needed + min(needed + 2 * small_words, growth_words), nil)
 }
 

@@ -74,7 +74,7 @@ pub inline fn Stack.try_to_pop(edit self) -> Bool {
   claim @depth == old @depth - Int(result)
   claim @watermark == if result { watermark_at(@depth, old @watermark) } else { old @watermark }
 
-  if @depth - 1 > @barrier {
+  if @depth > @barrier + 1 and @top > 0 {
     size = @words[@top - 1].number()
     if 0 < size <= @top {
       @top -= size
@@ -209,7 +209,9 @@ pub fn Stack.edit_segments(edit self, update: fn(edit [Word])) {
   update(edit @words[..@top])
 }
 
-pub inline fn Stack.is_at_stand_in(self) -> Bool { @top > 0 and @words[@top - 1] == nil }
+pub inline fn Stack.is_at_stand_in(self) -> Bool {
+  @top >= stand_in_words and @words[@top - 1] == nil
+}
 
 pub inline fn Stack.push_stand_in(edit self, link: Word) {
   require @has_room(stand_in_words)
@@ -223,8 +225,9 @@ pub inline fn Stack.push_stand_in(edit self, link: Word) {
 
 // Returns the link. This can't cross the barrier, as the frame beneath ran just before the push.
 pub inline fn Stack.pop_stand_in(edit self) -> Word {
-  require @depth > 0
+  require @is_at_stand_in()
 
+  if @depth <= 0 { panic("a stand-in counts as a frame") }
   @top -= stand_in_words
   @depth -= 1
   @words[@top]
@@ -290,6 +293,8 @@ fn Stack.cross_barrier(edit self, edit pool: SegmentPool) {
 
 // Makes room in the top segment, unless that would take it past `limit` words, and says if it did.
 pub fn Stack.grow(edit self, needed: Size, limit: Int, edit pool: SegmentPool) -> Bool {
+  claim if result { @has_room(needed) }
+
   if @has_room(needed) { return true }
   if @top + needed > limit { return false }
   size = max(@top + needed, min(2 * @words.size, limit))
@@ -302,6 +307,8 @@ pub fn Stack.grow(edit self, needed: Size, limit: Int, edit pool: SegmentPool) -
 // Grows the top segment, or else freezes it and starts an empty one above it. A frame that's larger
 // than a segment gets one to itself.
 pub fn Stack.make_room(edit self, needed: Size, edit pool: SegmentPool) {
+  claim @has_room(needed)
+
   limit = if @top == 0 { max(needed, pool.segment_words) } else { pool.segment_words }
   if @grow(needed, limit, edit pool) { return }
 

@@ -16,6 +16,7 @@ type Mistake =
   | hidden_field
   | header_as_field
   | too_many_values
+  | too_many_fields
   | pop_too_many
   | unwind_too_many
   | pause_main_stack
@@ -49,6 +50,7 @@ fn commit(mistake: Mistake?) {
     :hidden_field => runtime.set_field(generator, 1, :nil)
     :header_as_field => runtime.set_field(generator, runtime.depth() - 3, :nil)
     :too_many_values => _ = runtime.allocate(runtime.depth(), [:nil, :nil, :nil])
+    :too_many_fields => _ = runtime.allocate(runtime.depth() << 46)
     :pop_too_many => for _ in 0..3 { runtime.pop_frame() }
     :unwind_too_many => runtime.unwind(3)
     :pause_main_stack => runtime.pause()
