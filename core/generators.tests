@@ -1,3 +1,6 @@
+import sim
+import tasks
+
 fn StackTable.start_generator(edit self, edit heap: Heap, calls: Size) -> Word {
   generator = @spawn(edit heap, 0, 1, _ => nil)
   @resume(edit heap, generator)
@@ -49,4 +52,17 @@ test "a freed stack's memory is given back, and its place in the table is used a
     expect table.total_frames() == 0 and table.total_words() == 0
     expect table.pool.spare_segments() <= 4
   }
+}
+
+fn write_to_packed_frame(cleared_flags: Int) {
+  var table = StackTable.new(16), heap = Heap {}
+  generator = table.start_generator(edit heap, 0)
+  heap.word(generator, 0) = heap.header(generator).removing(cleared_flags).word()
+  table.set_slot(edit heap, 0, generator)
+}
+
+test "a write to a packed frame that a collection would skip panics" {
+  write_to_packed_frame(0)
+  sim.allow_panics(1)
+  expect tasks.isolated(() => write_to_packed_frame(dirty_flag)) fails tasks.StopReport { .. }
 }

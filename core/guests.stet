@@ -14,6 +14,14 @@ pub inline fn StackTable.has_guest(self) -> Bool { @guest != nil }
 
 // Resumes a generator as a guest, if it's packed and paused and there's room, and says if it did.
 pub inline fn StackTable.try_to_host(edit self, edit heap: Heap, generator: Word) -> Bool {
+  spec was_dirty = (old heap).header(generator).has(dirty_flag)
+
+  // Its frame is about to run, so the next collection has to find it, even if it's old.
+  claim if result { heap.header(generator).has(dirty_flag) }
+  claim if result {
+    was_dirty or generator.is_young() or heap.remembered_generators.has(generator)
+  }
+
   header = heap.header(generator)
   if not header.is_packed_and_paused() or not @running.has_room(stand_in_words) { return false }
 
@@ -43,6 +51,9 @@ inline fn guest_slot(heap: Heap, running: Stack, guest: Word, slot: Int) -> edit
   if not running.is_at_stand_in() { no_such_slot() }
   header = heap.header(guest)
   if not (0 <= slot < header.packed_slots()) { no_such_slot() }
+
+  // The dirty flag is a packed frame's watermark, and a write has no other barrier.
+  if not header.has(dirty_flag) { panic("a frame that runs is one that will be scanned") }
   heap.word(guest, header.hidden_offset() + slot)
 }
 
