@@ -41,7 +41,6 @@ pub type StackTable {
   waiting_frames: Int = 0,
   // The innermost guest on the running stack, or nil.
   guest: Word = nil,
-  guest_count: Int = 0,
   // The generator that owns the running stack, or `main_owner`. It's a root.
   pub running_owner: Word = main_owner,
   // The young generators, and the addresses of the old ones. These aren't roots: a collection looks
@@ -77,7 +76,7 @@ pub fn StackTable.total_frames(self) -> Int { @parked_frames + @running.depth }
 
 // A guest's first frame is among the idle words, so its stand-in doesn't count.
 pub fn StackTable.total_words(self) -> Int {
-  @pool.idle_words + @running.top - stand_in_words * @guest_count
+  @pool.idle_words + @running.top - stand_in_words * @running.stand_ins
 }
 
 // The most that the total can become before the pool hears of it.

@@ -10,7 +10,7 @@
 
 part of generators
 
-pub inline fn StackTable.has_guest(self) -> Bool { @guest != nil }
+pub inline fn StackTable.has_guest(self) -> Bool { @running.stand_ins > 0 }
 
 // Resumes a generator as a guest, if it's packed and paused and there's room, and says if it did.
 pub inline fn StackTable.try_to_host(edit self, edit heap: Heap, generator: Word) -> Bool {
@@ -32,7 +32,6 @@ pub inline fn StackTable.try_to_host(edit self, edit heap: Heap, generator: Word
 
   @running.push_stand_in(@guest)
   @guest = generator
-  @guest_count += 1
   true
 }
 
@@ -43,7 +42,6 @@ inline fn StackTable.dismiss_guest(edit self, edit heap: Heap) {
   edit header = heap.word(@guest, 0)
   header = Header.of(header).removing(guest_flag).word()
   @guest = @running.pop_stand_in()
-  @guest_count -= 1
 }
 
 // A slot of the running frame, given that it isn't one of those on the stack.

@@ -32,6 +32,8 @@ pub type Stack {
   pub readonly top: Size = 0,
   pub readonly depth: Int = 0,
   pub readonly watermark: Size = 0,
+  // How many of the frames are stand-ins.
+  pub readonly stand_ins: Int = 0,
   // The return barrier: a return to this depth or less takes the slow path. It's the higher of the
   // watermark and the bottom of the top segment, so that one comparison watches both.
   barrier: Size = 0,
@@ -97,7 +99,7 @@ pub fn Stack.pop(edit self, edit pool: SegmentPool) {
 
 // Pops `count` frames. Whole segments are dropped without a look at the frames in them.
 pub fn Stack.unwind(edit self, count: Size, edit pool: SegmentPool) {
-  require count <= @depth
+  require count <= @depth, @stand_ins == 0
   claim @depth == old @depth - count
   claim @watermark == if count == 0 { old @watermark } else { watermark_at(@depth, old @watermark) }
 
@@ -158,6 +160,7 @@ pub inline fn Stack.set(edit self, slot: Int, word: Word) {
 // `forward` has to leave numbers as they are, and return the index of the first young word, or the
 // size if there's none.
 pub fn Stack.scan(edit self, forward: fn(edit [Word]) -> Int) -> Int {
+  require @stand_ins == 0
   claim result == @depth - old @watermark and @depth == old @depth
 
   scanned = @depth - @watermark
@@ -219,6 +222,7 @@ pub inline fn Stack.push_stand_in(edit self, link: Word) {
   start = @top
   @top = start + stand_in_words
   @depth += 1
+  @stand_ins += 1
   edit stand_in = @words[start..start + stand_in_words]
   (stand_in[0], stand_in[1]) = (link, nil)
 }
@@ -230,6 +234,7 @@ pub inline fn Stack.pop_stand_in(edit self) -> Word {
   if @depth <= 0 { panic("a stand-in counts as a frame") }
   @top -= stand_in_words
   @depth -= 1
+  @stand_ins -= 1
   @words[@top]
 }
 
@@ -307,6 +312,7 @@ pub fn Stack.grow(edit self, needed: Size, limit: Int, edit pool: SegmentPool) -
 // Grows the top segment, or else freezes it and starts an empty one above it. A frame that's larger
 // than a segment gets one to itself.
 pub fn Stack.make_room(edit self, needed: Size, edit pool: SegmentPool) {
+  require @stand_ins == 0
   claim @has_room(needed)
 
   limit = if @top == 0 { max(needed, pool.segment_words) } else { pool.segment_words }
