@@ -6,7 +6,7 @@ import ./headers { Header, dirty_flag, generator_flag, packed_flag }
 import ./heaps { Heap }
 import ./spaces { small_words }
 import ./stacks { Stack }
-import ./words { Word, block_words, mask_of }
+import ./words { Word, block_words, clears_lowest_bit, mask_of }
 
 // How far ahead in a remembered set to ask memory for what's there.
 const prefetch_distance = 8
@@ -91,10 +91,43 @@ fn scan_stack(edit heap: Heap, edit stack: Stack, oldest: Int) -> Int {
 
 // Forwards each word, and returns where the first one is that stays young, or else the size.
 simd fn forward_all(edit heap: Heap, edit words: [Word], oldest: Int) -> Int {
+  claim every at in 0..words.size { (old words)[at].is_young() or words[at] == (old words)[at] }
+  claim 0 <= result <= words.size
+  claim every at in 0..result { not words[at].is_young() }
+  claim result == words.size or words[result].is_young()
+
   var first_young = words.size
   for start in 0..words.size by block_words {
+    invariant every at in 0..words.size {
+      if at >= start or not (old words)[at].is_young() { words[at] == (old words)[at] }
+    }
+
+    invariant first_young == words.size
+      or (0 <= first_young < start and words[first_young].is_young())
+    invariant every at in 0..min(start, first_young) { not words[at].is_young() }
+
     var found = mask_of(words, start, words.size, word => word.is_young())
     while found != 0 {
+      invariant every lane in 0..64 {
+        if has_bit(found, lane) {
+          lane < block_words and start + lane < words.size and (old words)[start + lane].is_young()
+        }
+      }
+
+      invariant every at in 0..words.size {
+        if is_pending(at, start, found) or not (old words)[at].is_young() {
+          words[at] == (old words)[at]
+        }
+      }
+
+      invariant 0 <= first_young <= words.size
+      invariant first_young == words.size
+        or (not is_pending(first_young, start, found) and words[first_young].is_young())
+      invariant every at in 0..first_young {
+        is_pending(at, start, found) or not words[at].is_young()
+      }
+
+      proof clears_lowest_bit(found)
       index = start + found.trailing_zeros()
       found &= found - 1
       copied = evacuate(edit heap, words[index].address(), oldest)
@@ -104,6 +137,11 @@ simd fn forward_all(edit heap: Heap, edit words: [Word], oldest: Int) -> Int {
   }
 
   first_young
+}
+
+// Whether a pass has yet to reach a word, with `found` left to do in the block from `start`.
+spec fn is_pending(at: Int, start: Int, found: u64) -> Bool {
+  at >= start + block_words or (at >= start and has_bit(found, at - start))
 }
 
 // A field stays remembered for as long as it holds a young reference.

@@ -1,7 +1,7 @@
 // A bit for each word of the old space, which says whether the word is part of a live object.
 // Compacting keeps the live words in order, so a word's new address is the count of those beneath.
 
-import ./words { Word, block_words, mask_of, prefetch_ahead }
+import ./words { Word, block_words, clears_lowest_bit, mask_of, only_moves_old, prefetch_ahead }
 
 const block_bits = 64
 
@@ -76,11 +76,23 @@ inline fn Moves.moved(self, at: Int) -> Word {
 }
 
 pub simd fn Moves.apply_to_all(self, edit words: [Word]) {
+  claim only_moves_old(old words, words)
+
   lowest = Int(Word.old_at(max(@settled, 1)))
   for start in 0..words.size by block_words {
+    invariant only_moves_old(old words, words)
+
     prefetch_ahead(words, start)
     var found = mask_of(words, start, words.size, word => word.is_old() & (Int(word) >= lowest))
     while found != 0 {
+      invariant only_moves_old(old words, words)
+      invariant every lane in 0..64 {
+        if has_bit(found, lane) {
+          start + lane < words.size and (old words)[start + lane].is_old()
+        }
+      }
+
+      proof clears_lowest_bit(found)
       edit word = words[start + found.trailing_zeros()]
       word = @moved(word.address())
       found &= found - 1

@@ -29,19 +29,59 @@ pub fn Word.number(self) -> Number { Int(self) >> 1 }
 
 pub fn Word.address(self) -> Int { Int(self) >> 2 }
 
+// Whether only references to old objects have changed, and none of them to a young one.
+pub spec fn only_moves_old(before: [Word], after: [Word]) -> Bool {
+  before.size == after.size and every at in 0..after.size {
+    after[at] == before[at] or (before[at].is_old() and not after[at].is_young())
+  }
+}
+
 // In a `simd fn`, this many words are tested at once.
 pub const block_words = 32
 
 // Has a bit for each word that passes a test, in the block from `start` on, stopping at `end`.
 pub inline fn mask_of(words: [Word], start: Int, end: Int, test: fn(Word) -> Bool) -> u64 {
+  claim every lane in 0..64 {
+    has_bit(result, lane)
+      == (lane < block_words and start + lane < end and test(words[start + lane]))
+  }
+
   if start + block_words <= end {
     block = words[start..start + block_words]
     return masks.bitmask_x32(lane => test(block[lane]))
   }
 
   var found: u64 = 0
-  for word in reverse words[start..end] { found = (found << 1) | u64(test(word)) }
+  for index, word in reverse words[start..end] {
+    invariant every lane in 0..64 {
+      has_bit(found, lane) == (start + index + lane < end and test(words[start + index + lane]))
+    }
+
+    proof shifts_in(found, test(word))
+    found = (found <<% 1) | u64(test(word))
+  }
+
   found
+}
+
+proof fn shifts_in(mask: u64, is_set: Bool) {
+  claim every lane in 0..64 {
+    has_bit((mask <<% 1) | u64(is_set), lane)
+      == if lane == 0 { is_set } else { has_bit(mask, lane - 1) }
+  }
+}
+
+// Why a loop that clears a mask's lowest bit on each pass visits all of its bits, in order.
+pub proof fn clears_lowest_bit(mask: u64) {
+  require mask != 0
+  claim mask.trailing_zeros() < 64 and has_bit(mask, mask.trailing_zeros())
+  claim every lane in 0..64 {
+    if has_bit(mask, lane) { lane >= mask.trailing_zeros() }
+  }
+
+  claim every lane in 0..64 {
+    has_bit(mask & (mask - 1), lane) == (has_bit(mask, lane) and lane != mask.trailing_zeros())
+  }
 }
 
 // Asks memory for a block that a pass from `start` upward will soon reach.
