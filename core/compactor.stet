@@ -33,7 +33,7 @@ pub fn compact(
   sweep_generators(heap, edit stacks, moves, edit stats)
   global = moves.apply(global)
   stacks.running_owner = moves.apply(stacks.running_owner)
-  stacks.edit_every_segment((edit words) => moves.apply_to_all(edit words))
+  stacks.follow(moves)
   heap.tenured.top = moves.compact(edit heap.tenured.words)
   heap.tenured.trim(heap.tenured.top + stacks.total_words())
   stats.frames_scanned = stacks.total_frames()

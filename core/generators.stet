@@ -13,8 +13,10 @@ part guests
 import bitset { BitSet }
 import ./headers { Header, dirty_flag, guest_flag, max_packed_slots, packed_flag }
 import ./heaps { Heap }
+import ./layouts { stand_in_words }
+import ./marks { Moves }
 import ./segments { SegmentPool }
-import ./stacks { Stack, stand_in_words }
+import ./stacks { Stack }
 import ./words { Word, nil }
 
 // An active generator is running, or is waiting for one that it resumed.
@@ -261,9 +263,9 @@ pub fn StackTable.forget_watermarks(edit self, edit heap: Heap) {
   for at in @old_owners.iter() { heap.mark_dirty(Word.old_at(at)) }
 }
 
-pub fn StackTable.edit_every_segment(edit self, update: fn(edit [Word])) {
-  @running.edit_segments(update)
-  for edit stack in @stacks { stack.edit_segments(update) }
+pub fn StackTable.follow(edit self, moves: Moves) {
+  @running.follow(moves)
+  for edit stack in @stacks { stack.follow(moves) }
 }
 
 // Frees the frames of a dead generator at an address in `space`, and returns how many there were.

@@ -11,6 +11,8 @@
 // The top segment may also hold *stand-ins*, for frames that are kept elsewhere (guests.stet). One
 // is a link followed by nil, which reads as a size too small for any slot.
 
+import ./layouts { Extent, Layout, are_ordinary, end_of, is_laid_out, stand_in_words }
+import ./marks { Moves }
 import ./segments { SegmentPool }
 import ./words { Word, nil }
 
@@ -20,10 +22,11 @@ const min_trim_words = 64
 // How far beneath a return that crosses the barrier to ask for memory.
 const prefetch_words = 128
 
-pub const stand_in_words = 2
-
 // The frames of a segment are in `words[..top]`. `total_frames` includes all that's beneath it.
-type FrozenSegment { words: List<Word>, top: Size, total_frames: Size }
+type FrozenSegment { words: List<Word>, top: Size, total_frames: Size, layout: Layout }
+  claim is_laid_out(@words, @top, @layout)
+    and @layout.size > 0
+    and are_ordinary(@layout, @layout.size)
 
 pub type Stack {
   // The top segment. Its frames are in `words[..top]`, and there are none only if the stack has
@@ -38,15 +41,24 @@ pub type Stack {
   // watermark and the bottom of the top segment, so that one comparison watches both.
   barrier: Size = 0,
   frozen: List<FrozenSegment> = [],
+  layout: Layout = proof_only([]),
 } where top <= words.size
-  claim @watermark <= @barrier and @depth >= 0
+  claim is_laid_out(@words, @top, @layout) and are_counted(@frozen)
+  claim @depth == frames_under(@frozen, @frozen.size) + @layout.size
+  claim @stand_ins == @layout.count(frame => frame.is_stand_in)
+  claim @watermark <= @depth and @barrier == max(@watermark, frames_under(@frozen, @frozen.size))
 
 pub fn Stack.new() -> Stack { Stack {} }
 
 pub fn Stack.of_frame(slots: Size, slot_at: fn(Int) -> Word) -> Stack {
   var words = List.filled(slots + 1, nil)
   write_frame(edit words, slots, slot_at)
-  Stack { words, top: slots + 1, depth: 1 }
+  Stack {
+    words,
+    top: slots + 1,
+    depth: 1,
+    layout: proof_only([Extent { start: 0, end: slots + 1 }]),
+  }
 }
 
 pub fn Stack.frozen_words(self) -> Int { @frozen.sum(segment => Int(segment.top)) }
@@ -63,6 +75,7 @@ pub inline fn Stack.push(edit self, slots: Size, slot_at: fn(Int) -> Word) {
   start = @top
   @top = start + slots + 1
   @depth += 1
+  @layout = proof_only(@layout + [Extent { start, end: @top }])
   write_frame(edit @words[start..start + slots + 1], slots, slot_at)
 }
 
@@ -81,6 +94,7 @@ pub inline fn Stack.try_to_pop(edit self) -> Bool {
     if 0 < size <= @top {
       @top -= size
       @depth -= 1
+      @layout = proof_only(@layout[..@layout.size - 1])
       return true
     }
   }
@@ -89,12 +103,14 @@ pub inline fn Stack.try_to_pop(edit self) -> Bool {
 }
 
 pub fn Stack.pop(edit self, edit pool: SegmentPool) {
-  require @depth > 0
+  require @depth > 0, not @is_at_stand_in()
   claim @depth == old @depth - 1 and @watermark == watermark_at(@depth, old @watermark)
 
-  @top = frame_start(@words, @top)
-  @depth -= 1
-  if @depth <= @barrier { @cross_barrier(edit pool) }
+  @pop_in_segment(1)
+  if @top == 0 and @depth > 0 { @thaw(edit pool) }
+
+  // Frames beneath the barrier have been idle for a while, and more returns are likely to follow.
+  @words.prefetch(@top - prefetch_words)
 }
 
 // Pops `count` frames. Whole segments are dropped without a look at the frames in them.
@@ -109,27 +125,75 @@ pub fn Stack.unwind(edit self, count: Size, edit pool: SegmentPool) {
   if count == 0 { return }
   target = @depth - count
   while @frozen_frames() >= max(target, 1) {
-    @depth = @frozen_frames()
+    invariant @stand_ins == 0 and @depth >= target
+    invariant watermark_at(target, @watermark) == watermark_at(target, old @watermark)
+
     @thaw(edit pool)
   }
 
-  @top = if target == 0 { 0 } else { start_of_top_frames(@words[..@top], @depth - target) }
-  @depth = target
-  @activate()
+  @pop_in_segment(@depth - target)
+}
+
+// Unwinding many frames at once moves the watermark just as single returns would.
+pub fn unwind_beside_returns(
+  edit unwound: Stack,
+  edit returned: Stack,
+  count: Size,
+  edit pool: SegmentPool,
+) {
+  require unwound.depth == returned.depth, unwound.watermark == returned.watermark
+  require count <= unwound.depth
+  claim unwound.depth == (old unwound).depth - count
+  claim unwound.depth == returned.depth and unwound.watermark == returned.watermark
+
+  for done in 0..count {
+    invariant if done == 0 { returned.watermark == unwound.watermark }
+    invariant if done > 0 {
+      returned.watermark == watermark_at(returned.depth, unwound.watermark)
+    }
+
+    // A return tries the quick path first, as StackTable.pop does.
+    if not returned.try_to_pop() { returned.pop(edit pool) }
+  }
+
+  unwound.unwind(count, edit pool)
+}
+
+// Pops frames that are in the top segment, which may leave that empty.
+inline fn Stack.pop_in_segment(edit self, count: Int) {
+  proved require count >= 0
+  proved require are_ordinary(@layout, count)
+
+  claim @depth == old @depth - count and @watermark == watermark_at(@depth, old @watermark)
+
+  beneath = @frozen_frames()
+  if count > @depth - beneath { panic("the top segment has the top frame") }
+  @top = if @depth - count == beneath {
+    0
+  } else {
+    start_of_top_frames(@words[..@top], count, @layout)
+  }
+
+  @depth -= count
+  @layout = proof_only(@layout[..@layout.size - count])
+  @watermark = min(@watermark, max(@depth - 1, 0))
+  @barrier = max(@watermark, beneath)
 }
 
 // Moves the watermark beneath the top frame, so that the frame may run.
 pub fn Stack.activate(edit self) {
   claim @depth == old @depth and @watermark == watermark_at(@depth, old @watermark)
 
-  @watermark = min(@watermark, max(@depth - 1, 0))
-  @barrier = max(@watermark, @frozen_frames())
+  @move_watermark(min(@watermark, max(@depth - 1, 0)))
 }
 
 // Makes the next scan look at every frame.
-pub fn Stack.forget_watermark(edit self) {
-  @watermark = 0
-  @barrier = @frozen_frames()
+pub fn Stack.forget_watermark(edit self) { @move_watermark(0) }
+
+inline fn Stack.move_watermark(edit self, watermark: Size) {
+  proved require watermark <= @depth
+
+  (@watermark, @barrier) = (watermark, max(watermark, @frozen_frames()))
 }
 
 // Gives back the room that deeper calls left behind, if most of it is empty. It doesn't go to the
@@ -166,18 +230,22 @@ pub fn Stack.scan(edit self, forward: fn(edit [Word]) -> Int) -> Int {
   scanned = @depth - @watermark
   var index = @frozen.size, depth = @depth, lowest_young: Position? = none
   while depth > @watermark {
-    beneath = if index == 0 { 0 } else { @frozen[index - 1].total_frames }
+    invariant -1 <= index <= @frozen.size and depth == @frames_through(index)
+    invariant @has_shape_of(old self)
+    invariant if lowest_young is some(position) { @has_word(position) }
+
+    beneath = frames_under(@frozen, index)
     floor = @watermark
+    layout: Layout = proof_only(@layout_of(index))
     edit words = @segment(index)
-    start = if beneath >= floor { 0 } else { start_of_top_frames(words, depth - floor) }
+    start = if beneath >= floor { 0 } else { start_of_top_frames(words, depth - floor, layout) }
     at = start + forward(edit words[start..])
     if at < words.size { lowest_young = Position { index, at, total_frames: depth } }
     depth = beneath
     index -= 1
   }
 
-  watermark = if lowest_young is some(position) { @frames_beneath(position) } else { @depth }
-  (@watermark, @barrier) = (watermark, max(watermark, @frozen_frames()))
+  @move_watermark(if lowest_young is some(position) { @frames_beneath(position) } else { @depth })
   scanned
 }
 
@@ -185,9 +253,18 @@ pub fn Stack.scan(edit self, forward: fn(edit [Word]) -> Int) -> Int {
 type Position { index: Int, at: Int, total_frames: Int }
 
 fn Stack.frames_beneath(self, position: Position) -> Int {
+  spec layout = @layout_of(position.index)
+  spec beneath = @frames_through(position.index - 1)
+  proved require @stand_ins == 0 and @has_word(position)
+  claim beneath <= result < position.total_frames
+  claim layout[result - beneath].start <= position.at < layout[result - beneath].end
+
   words = @segment(position.index)
   var end = words.size, frames = position.total_frames
   while end > position.at {
+    invariant beneath <= frames <= position.total_frames and end == end_of(layout, frames - beneath)
+    invariant frames == position.total_frames or position.at < layout[frames - beneath].end
+
     end = frame_start(words, end)
     frames -= 1
   }
@@ -206,10 +283,12 @@ pub fn Stack.each_segment(self, visit: fn([Word])) {
   visit(@words[..@top])
 }
 
-// Like `each_segment`. `update` has to leave numbers as they are.
-pub fn Stack.edit_segments(edit self, update: fn(edit [Word])) {
-  for edit segment in @frozen { update(edit segment.words[..segment.top]) }
-  update(edit @words[..@top])
+// Points the references to old objects at where compacting is moving those.
+pub fn Stack.follow(edit self, moves: Moves) {
+  claim @depth == old @depth and @watermark == old @watermark
+
+  for edit segment in @frozen { moves.apply_to_all(edit segment.words[..segment.top]) }
+  moves.apply_to_all(edit @words[..@top])
 }
 
 pub inline fn Stack.is_at_stand_in(self) -> Bool {
@@ -218,11 +297,13 @@ pub inline fn Stack.is_at_stand_in(self) -> Bool {
 
 pub inline fn Stack.push_stand_in(edit self, link: Word) {
   require @has_room(stand_in_words)
+  claim @depth == old @depth + 1 and @stand_ins == old @stand_ins + 1
 
   start = @top
   @top = start + stand_in_words
   @depth += 1
   @stand_ins += 1
+  @layout = proof_only(@layout + [Extent { start, end: @top, is_stand_in: true }])
   edit stand_in = @words[start..start + stand_in_words]
   (stand_in[0], stand_in[1]) = (link, nil)
 }
@@ -230,11 +311,13 @@ pub inline fn Stack.push_stand_in(edit self, link: Word) {
 // Returns the link. This can't cross the barrier, as the frame beneath ran just before the push.
 pub inline fn Stack.pop_stand_in(edit self) -> Word {
   require @is_at_stand_in()
+  claim @depth == old @depth - 1 and @stand_ins == old @stand_ins - 1
 
-  if @depth <= 0 { panic("a stand-in counts as a frame") }
+  if @depth <= @watermark { panic("a stand-in is above the watermark") }
   @top -= stand_in_words
   @depth -= 1
   @stand_ins -= 1
+  @layout = proof_only(@layout[..@layout.size - 1])
   @words[@top]
 }
 
@@ -242,6 +325,9 @@ pub inline fn Stack.pop_stand_in(edit self) -> Word {
 pub fn Stack.split_at_stand_in(edit self, first: [Word]) -> Stack {
   var start: Int = @top, frames = 0
   while @words[start - 1] != nil {
+    invariant 0 <= frames <= @layout.size and start == end_of(@layout, @layout.size - frames)
+    invariant are_ordinary(@layout, frames)
+
     start = frame_start(@words, start)
     frames += 1
   }
@@ -251,10 +337,18 @@ pub fn Stack.split_at_stand_in(edit self, first: [Word]) -> Stack {
   words.grow_by(first.size + 1, nil)
   write_frame(edit words, first.size, slot => first[slot])
   words.extend(@words[start..@top])
-  if frames > @depth { panic("a stack has its frames") }
+  if frames > @depth - @watermark { panic("a stand-in is above the watermark") }
   @top = start
   @depth -= frames
-  Stack { top: words.size, words, depth: frames + 1 }
+  spec shift = first.size + 1 - start
+  spec moved = @layout[@layout.size - frames..].map(frame => Extent {
+    start: frame.start + shift,
+    end: frame.end + shift,
+  })
+
+  @layout = proof_only(@layout[..@layout.size - frames])
+  layout: Layout = proof_only([Extent { start: 0, end: first.size + 1 }] + moved)
+  Stack { top: words.size, words, depth: frames + 1, layout }
 }
 
 // A stand-in's link, and where the frames are between it and the next one up.
@@ -286,14 +380,13 @@ pub fn Stack.frames(self) -> List<List<Word>> {
   @frozen.flat_map(segment => frames_in(segment.words[..segment.top])) + frames_in(@words[..end])
 }
 
-fn Stack.frozen_frames(self) -> Size { @frozen.last()?.total_frames else 0 }
+fn Stack.frozen_frames(self) -> Size { frames_under(@frozen, @frozen.size) }
 
-fn Stack.cross_barrier(edit self, edit pool: SegmentPool) {
-  if @top == 0 and @depth > 0 { @thaw(edit pool) }
+// The number of frames beneath a segment.
+fn frames_under(frozen: [FrozenSegment], index: Int) -> Size {
+  require 0 <= index <= frozen.size
 
-  // Frames beneath the barrier have been idle for a while, and more returns are likely to follow.
-  @words.prefetch(@top - prefetch_words)
-  @activate()
+  if index == 0 { 0 } else { frozen[index - 1].total_frames }
 }
 
 // Makes room in the top segment, unless that would take it past `limit` words, and says if it did.
@@ -320,25 +413,40 @@ pub fn Stack.make_room(edit self, needed: Size, edit pool: SegmentPool) {
 
   words = replace(edit @words, pool.get(needed))
   pool.add_idle(@top)
-  @frozen.push(FrozenSegment { words, top: @top, total_frames: @depth })
+  @frozen.push(FrozenSegment { words, top: @top, total_frames: @depth, layout: @layout })
   @top = 0
+  @layout = proof_only([])
   @barrier = max(@watermark, @depth)
 }
 
-// Discards the top segment, and puts the one beneath in its place.
+// Discards the top segment with any frames in it, and gives control to the one beneath.
 fn Stack.thaw(edit self, edit pool: SegmentPool) {
-  FrozenSegment { words, top, .. } = @frozen.pop() else panic("a frozen frame has a segment")
+  proved require @stand_ins == 0
+
+  FrozenSegment { words, top, total_frames, layout } =
+    @frozen.pop() else panic("a frozen frame has a segment")
   pool.add_idle(-top)
-  @top = top
+  (@top, @depth, @layout) = (top, total_frames, layout)
+  @watermark = min(@watermark, @depth - 1)
+  @barrier = max(@watermark, frames_under(@frozen, @frozen.size))
   pool.give_back(replace(edit @words, words))
 }
 
 // Returns the start of the frame that ends at `end`.
 inline fn frame_start(segment: [Word], end: Int) -> Int { end - segment[end - 1].number() }
 
-fn start_of_top_frames(segment: [Word], count: Int) -> Int {
+fn start_of_top_frames(segment: [Word], count: Int, layout: Layout) -> Int {
+  proved require is_laid_out(segment, segment.size, layout) and 0 <= count <= layout.size
+  proved require are_ordinary(layout, count)
+  claim result == end_of(layout, layout.size - count)
+
   var end = segment.size
-  for _ in 0..count { end = frame_start(segment, end) }
+  for done in 0..count {
+    invariant end == end_of(layout, layout.size - done)
+
+    end = frame_start(segment, end)
+  }
+
   end
 }
 
@@ -357,4 +465,41 @@ fn frames_in(segment: [Word]) -> List<List<Word>> {
 // Where a watermark belongs once control is in the top frame of a stack of this depth.
 pub spec fn watermark_at(depth: Int, watermark: Int) -> Int {
   if watermark < depth { watermark } else if depth > 0 { depth - 1 } else { 0 }
+}
+
+spec fn are_counted(frozen: [FrozenSegment]) -> Bool {
+  (every index, segment in frozen {
+    segment.total_frames
+      == (if index == 0 { 0 } else { frozen[index - 1].total_frames }) + segment.layout.size
+  })
+    and every upper in 0..frozen.size, lower in 0..upper {
+      frozen[lower].total_frames < frozen[upper].total_frames
+    }
+}
+
+spec fn Stack.layout_of(self, index: Int) -> [Extent] {
+  if 0 <= index < @frozen.size { @frozen[index].layout } else { @layout }
+}
+
+// The number of frames in a segment or beneath it.
+spec fn Stack.frames_through(self, index: Int) -> Int {
+  if index < 0 { 0 } else if index < @frozen.size { @frozen[index].total_frames } else { @depth }
+}
+
+spec fn Stack.has_word(self, position: Position) -> Bool {
+  layout = @layout_of(position.index)
+  0 <= position.index <= @frozen.size
+    and position.total_frames == @frames_through(position.index)
+    and 0 <= position.at < end_of(layout, layout.size)
+}
+
+// Whether the frames lie in the same places, whatever they hold.
+spec fn Stack.has_shape_of(self, other: Stack) -> Bool {
+  @frozen.size == other.frozen.size
+    and @layout == other.layout
+    and @depth == other.depth
+    and every index, segment in @frozen {
+      segment.layout == other.frozen[index].layout
+        and segment.total_frames == other.frozen[index].total_frames
+    }
 }

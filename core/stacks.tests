@@ -5,6 +5,18 @@ fn Stack.call(edit self, slots: Size, word: Word, edit pool: SegmentPool) {
   @push(slots, _ => word)
 }
 
+// Compares every field but the layouts, which a run doesn't have.
+fn Stack.is_same_as(self, other: Stack) -> Bool {
+  (@top, @depth, @watermark, @stand_ins, @barrier)
+      == (other.top, other.depth, other.watermark, other.stand_ins, other.barrier)
+    and @words == other.words
+    and @frozen.map(parts_of) == other.frozen.map(parts_of)
+}
+
+fn parts_of(segment: FrozenSegment) -> (List<Word>, Int, Int) {
+  (segment.words, segment.top, segment.total_frames)
+}
+
 // Frame n has one slot, which holds n.
 fn numbered_stack(depth: Size, segment_words: Int) -> Stack {
   var stack = Stack.new(), pool = SegmentPool.new(segment_words)
@@ -101,7 +113,7 @@ test "unwinding leaves the stack as single returns do" (
     if count > 0 { returned.pop(edit pool) }
     var unwound = copy stack
     unwound.unwind(count, edit pool)
-    expect unwound == returned
+    expect unwound.is_same_as(returned)
   }
 }
 
@@ -111,5 +123,5 @@ test "trimming gives back the room of calls that have returned, and keeps the fr
   expect stack.words.size == 200
   stack.unwind(298, edit pool)
   stack.trim()
-  expect stack == numbered_stack(2, 200)
+  expect stack.is_same_as(numbered_stack(2, 200))
 }
