@@ -63,7 +63,7 @@ pub fn collect(
     compactor.compact(edit heap, edit stacks, edit global, promoted_from, edit stats)
   }
 
-  stacks.activate(edit heap)
+  stacks.mark_running(edit heap)
   stats.frames_skipped = stacks.total_frames() - stats.frames_scanned
   stats.objects_kept = heap.object_count()
   stats.objects_freed = objects_before - stats.objects_kept

@@ -5,7 +5,6 @@ import ./generators { StackTable }
 import ./headers { Header, dirty_flag, generator_flag, packed_flag }
 import ./heaps { Heap }
 import ./spaces { small_words }
-import ./stacks { Stack }
 import ./words { Word, block_words, clears_lowest_bit, mask_of }
 
 // How far ahead in a remembered set to ask memory for what's there.
@@ -21,7 +20,7 @@ pub fn copy_survivors(
   var young = Progress { at: 0 }, tenured = Progress { at: heap.tenured.top }
   global = forward(edit heap, global, oldest)
   stacks.running_owner = forward(edit heap, stacks.running_owner, oldest)
-  var scanned = scan_stack(edit heap, edit stacks.get(generators.main_id), oldest)
+  var scanned = stacks.scan(edit heap, generators.main_id, oldest).frames
   forward_remembered_fields(edit heap, oldest)
   scanned += scan_remembered_generators(edit heap, edit stacks, oldest)
 
@@ -85,12 +84,8 @@ simd fn evacuate_any(edit heap: Heap, at: Int, oldest: Int) -> Word {
   copied
 }
 
-fn scan_stack(edit heap: Heap, edit stack: Stack, oldest: Int) -> Int {
-  stack.scan((edit words) => forward_all(edit heap, edit words, oldest))
-}
-
 // Forwards each word, and returns where the first one is that stays young, or else the size.
-simd fn forward_all(edit heap: Heap, edit words: [Word], oldest: Int) -> Int {
+pub simd fn forward_all(edit heap: Heap, edit words: [Word], oldest: Int) -> Int {
   claim every at in 0..words.size { (old words)[at].is_young() or words[at] == (old words)[at] }
   claim 0 <= result <= words.size
   claim every at in 0..result { not words[at].is_young() }
@@ -222,9 +217,9 @@ fn scan_unpacked(
 ) -> Bool {
   var is_dirty = false
   if generators.stack_id(heap, generator) is some(id) {
-    edit stack = stacks.get(id)
-    scanned += scan_stack(edit heap, edit stack, oldest)
-    is_dirty = stack.watermark < stack.depth
+    scan = stacks.scan(edit heap, id, oldest)
+    scanned += scan.frames
+    is_dirty = scan.is_dirty
     stacks.try_to_pack(edit heap, generator, id)
   }
 

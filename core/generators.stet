@@ -32,7 +32,7 @@ pub const main_id = 0
 pub type StackTable {
   // The running stack is kept here, where calls and returns reach it directly. Its place in
   // `stacks` holds an empty one meanwhile.
-  pub running: Stack,
+  running: Stack,
   pub pool: SegmentPool,
   stacks: List<Stack>,
   vacant_ids: List<Size> = [],
@@ -52,12 +52,14 @@ pub type StackTable {
   // The sum of the old ones' `packing_words`, which pacing leaves out.
   pub old_packing_words: Int = 0,
 }
+  // The frame that has control is never one that a collection would skip.
+  claim @running.may_run()
 
 pub fn StackTable.new(segment_words: Int) -> StackTable {
   StackTable { running: Stack.new(), pool: SegmentPool.new(segment_words), stacks: [Stack.new()] }
 }
 
-pub fn StackTable.get(self, id: Size) -> edit Stack {
+pub fn StackTable.get(self, id: Size) -> read Stack {
   if id == @running_id { @running } else { @stacks[id] }
 }
 
@@ -249,10 +251,21 @@ pub fn StackTable.unwind(edit self, edit heap: Heap, count: Size) {
   @running.unwind(left, edit @pool)
 }
 
-// Lets the running stack's top frame run. It may then store young references with no barrier, so
-// the next collection has to find the stack even if its generator is old.
-pub fn StackTable.activate(edit self, edit heap: Heap) {
-  @running.activate()
+// A stack is dirty if it still holds a young reference.
+pub data Scan { frames: Int, is_dirty: Bool }
+
+// Does a `Stack.scan`, after which the running frame goes back above the watermark.
+pub fn StackTable.scan(edit self, edit heap: Heap, id: Size, oldest: Int) -> Scan {
+  is_running = id == @running_id
+  edit stack = if is_running { @running } else { @stacks[id] }
+  scan = Scan { frames: stack.scan(edit heap, oldest), is_dirty: stack.watermark < stack.depth }
+  if is_running { stack.activate() }
+  scan
+}
+
+// The running frame stores young references with no barrier, so the next collection has to find its
+// stack even if the generator is old.
+pub fn StackTable.mark_running(self, edit heap: Heap) {
   if @is_off_main_stack() { heap.mark_dirty(@running_owner) }
 }
 
@@ -322,7 +335,8 @@ inline fn StackTable.switch_to(edit self, edit heap: Heap, owner: Word, id: Int)
   swap(edit @running, edit @stacks[@running_id])
   swap(edit @running, edit @stacks[id])
   (@running_owner, @running_id) = (owner, id)
-  @activate(edit heap)
+  @running.activate()
+  @mark_running(edit heap)
 }
 
 // Copies the slots of a generator's frames, outermost first.

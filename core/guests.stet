@@ -70,6 +70,8 @@ fn StackTable.move_guest_out(edit self, edit heap: Heap) {
 pub fn StackTable.evict_guests(edit self, edit heap: Heap) {
   var evicted = List<Word>()
   while @has_guest() {
+    decreases @running.stand_ins
+
     evicted.push(@guest)
     @move_guest_out(edit heap)
   }

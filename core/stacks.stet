@@ -11,6 +11,8 @@
 // The top segment may also hold *stand-ins*, for frames that are kept elsewhere (guests.stet). One
 // is a link followed by nil, which reads as a size too small for any slot.
 
+import ./copier { forward_all }
+import ./heaps { Heap }
 import ./layouts { Extent, Layout, are_ordinary, end_of, is_laid_out, stand_in_words }
 import ./marks { Moves }
 import ./segments { SegmentPool }
@@ -47,6 +49,15 @@ pub type Stack {
   claim @depth == frames_under(@frozen, @frozen.size) + @layout.size
   claim @stand_ins == @layout.count(frame => frame.is_stand_in)
   claim @watermark <= @depth and @barrier == max(@watermark, frames_under(@frozen, @frozen.size))
+  // Popping a stand-in needs no barrier, since the frame beneath it is above the watermark.
+  claim every index, frame in @layout {
+    if frame.is_stand_in { @watermark <= max(@depth - @layout.size + index - 1, 0) }
+  }
+  // Only a scan raises the watermark, so a frame that has run stays above it until it's checked.
+  claim every pub method except [scan] { @watermark <= old @watermark }
+
+// Whether the top frame is above the watermark, if there is one.
+pub spec fn Stack.may_run(self) -> Bool { @depth == 0 or @watermark < @depth }
 
 pub fn Stack.new() -> Stack { Stack {} }
 
@@ -191,7 +202,7 @@ pub fn Stack.activate(edit self) {
 pub fn Stack.forget_watermark(edit self) { @move_watermark(0) }
 
 inline fn Stack.move_watermark(edit self, watermark: Size) {
-  proved require watermark <= @depth
+  proved require watermark <= @watermark or (watermark <= @depth and @stand_ins == 0)
 
   (@watermark, @barrier) = (watermark, max(watermark, @frozen_frames()))
 }
@@ -213,17 +224,16 @@ pub inline fn Stack.get(self, slot: Int) -> Word {
   @words[@top - 2 - slot]
 }
 
-pub inline fn Stack.set(edit self, slot: Int, word: Word) {
+internal inline fn Stack.set(edit self, slot: Int, word: Word) {
   require @has_slot(slot)
+  proved require @watermark < @depth
 
   @words[@top - 2 - slot] = word
 }
 
-// Passes the frames above the watermark to `forward`, a segment at a time, and raises the watermark
-// to the lowest frame that still holds a young reference. Returns the number of frames scanned.
-// `forward` has to leave numbers as they are, and return the index of the first young word, or the
-// size if there's none.
-pub fn Stack.scan(edit self, forward: fn(edit [Word]) -> Int) -> Int {
+// Forwards the frames above the watermark, a segment at a time, and raises the watermark to the
+// lowest frame that still holds a young reference. Returns the number of frames scanned.
+pub fn Stack.scan(edit self, edit heap: Heap, oldest: Int) -> Int {
   require @stand_ins == 0
   claim result == @depth - old @watermark and @depth == old @depth
 
@@ -239,7 +249,7 @@ pub fn Stack.scan(edit self, forward: fn(edit [Word]) -> Int) -> Int {
     layout: Layout = proof_only(@layout_of(index))
     edit words = @segment(index)
     start = if beneath >= floor { 0 } else { start_of_top_frames(words, depth - floor, layout) }
-    at = start + forward(edit words[start..])
+    at = start + forward_all(edit heap, edit words[start..], oldest)
     if at < words.size { lowest_young = Position { index, at, total_frames: depth } }
     depth = beneath
     index -= 1
@@ -295,8 +305,9 @@ pub inline fn Stack.is_at_stand_in(self) -> Bool {
   @top >= stand_in_words and @words[@top - 1] == nil
 }
 
-pub inline fn Stack.push_stand_in(edit self, link: Word) {
+internal inline fn Stack.push_stand_in(edit self, link: Word) {
   require @has_room(stand_in_words)
+  proved require @may_run()
   claim @depth == old @depth + 1 and @stand_ins == old @stand_ins + 1
 
   start = @top
@@ -308,12 +319,12 @@ pub inline fn Stack.push_stand_in(edit self, link: Word) {
   (stand_in[0], stand_in[1]) = (link, nil)
 }
 
-// Returns the link. This can't cross the barrier, as the frame beneath ran just before the push.
+// Returns the link.
 pub inline fn Stack.pop_stand_in(edit self) -> Word {
   require @is_at_stand_in()
   claim @depth == old @depth - 1 and @stand_ins == old @stand_ins - 1
+  claim @watermark == old @watermark and @may_run()
 
-  if @depth <= @watermark { panic("a stand-in is above the watermark") }
   @top -= stand_in_words
   @depth -= 1
   @stand_ins -= 1
@@ -323,6 +334,9 @@ pub inline fn Stack.pop_stand_in(edit self) -> Word {
 
 // Takes off the frames above the top stand-in, and returns a stack that has them above `first`.
 pub fn Stack.split_at_stand_in(edit self, first: [Word]) -> Stack {
+  claim @is_at_stand_in() and @stand_ins == old @stand_ins and @watermark == old @watermark
+  claim result.depth == old @depth - @depth + 1 and result.watermark == 0 and result.stand_ins == 0
+
   var start: Int = @top, frames = 0
   while @words[start - 1] != nil {
     invariant 0 <= frames <= @layout.size and start == end_of(@layout, @layout.size - frames)
@@ -337,7 +351,6 @@ pub fn Stack.split_at_stand_in(edit self, first: [Word]) -> Stack {
   words.grow_by(first.size + 1, nil)
   write_frame(edit words, first.size, slot => first[slot])
   words.extend(@words[start..@top])
-  if frames > @depth - @watermark { panic("a stand-in is above the watermark") }
   @top = start
   @depth -= frames
   spec shift = first.size + 1 - start

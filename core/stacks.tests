@@ -1,3 +1,6 @@
+import ./headers { Header }
+import ./spaces { Space }
+
 type Small = Int where 0 <= it <= 12
 
 fn Stack.call(edit self, slots: Size, word: Word, edit pool: SegmentPool) {
@@ -54,24 +57,33 @@ test "a full segment is frozen, and thaws when a return reaches it" {
   expect stack.frozen.size == 1 and stack.get(0).number() == 5
 }
 
-// Scans a stack whose frames have one slot each, and shows those to `forward` from the top down.
-fn Stack.scan_slots(edit self, forward: fn(Word) -> Word) -> Int {
-  @scan((edit words) => {
-    for index, edit word in reverse words {
-      if index % 2 == 0 { word = forward(word) }
-    }
-
-    words.find_where(word => word.is_young()) else words.size
-  })
+// The slot of a frame, in a stack whose frames have one each. This goes behind the watermark's
+// back.
+fn Stack.slot_of(self, frame: Int) -> edit Word {
+  index = @frozen.count(segment => segment.total_frames <= frame)
+  at = 2 * (frame - frames_under(@frozen, index))
+  @segment(index)[at]
 }
 
-// Scans the stack, and returns the numbers that the scan was shown.
+fn new_object(edit heap: Heap) -> Word { heap.allocate(Header.for_object(0), _ => nil) }
+
+// Scans as a collection does, promoting objects from the age of `oldest`.
+fn Stack.collect(edit self, edit heap: Heap, oldest: Int) -> Int {
+  heap.from_space = replace(edit heap.young, Space {})
+  @scan(edit heap, oldest)
+}
+
+// Scans with a young object planted in each frame, and returns the numbers of the frames where the
+// scan found it, from the top down.
 fn numbers_scanned(edit stack: Stack) -> List<Int> {
-  var seen = List<Int>()
-  _ = stack.scan_slots(word => {
-    if word.is_number() { seen.push(word.number()) }
-    word
-  })
+  var heap = Heap {}, seen = List<Int>()
+  frames = stack.frames()
+  for frame in 0..frames.size { stack.slot_of(frame) = new_object(edit heap) }
+  _ = stack.collect(edit heap, 0)
+  for frame, slots in reverse frames {
+    if stack.slot_of(frame).is_old() { seen.push(slots[0].number()) }
+    stack.slot_of(frame) = slots[0]
+  }
 
   seen
 }
@@ -91,10 +103,12 @@ test "a scan sees only the frames that have run since the last one" {
 }
 
 test "the watermark stops at the lowest young reference, until that is promoted" {
-  var stack = numbered_stack(8, each(1, 4, 6, 100))
-  expect stack.scan_slots(word => if word.number() is 2 | 5 { Word.young_at(0) } else { word }) == 8
+  var stack = numbered_stack(8, each(1, 4, 6, 100)), heap = Heap {}
+  object = new_object(edit heap)
+  for frame in [2, 5] { stack.slot_of(frame) = object }
+  expect stack.collect(edit heap, 1) == 8
   expect stack.watermark == 2
-  expect stack.scan_slots(word => if word.is_young() { Word.old_at(1) } else { word }) == 6
+  expect stack.collect(edit heap, 1) == 6
   expect stack.watermark == 8 and stack.frames()[2] == [Word.old_at(1)]
 }
 
@@ -105,7 +119,8 @@ test "unwinding leaves the stack as single returns do" (
 ) {
   var stack = Stack.new(), pool = SegmentPool.new(segment_words)
   for size in scanned { stack.call(size, Word.of_number(1), edit pool) }
-  _ = stack.scan((edit words) => words.size)
+  var heap = Heap {}
+  _ = stack.collect(edit heap, 0)
   for size in fresh { stack.call(size, nil, edit pool) }
 
   var returned = copy stack
