@@ -11,7 +11,9 @@
 // The top segment may also hold *stand-ins*, for frames that are kept elsewhere (guests.stet). One
 // is a link followed by nil, which reads as a size too small for any slot.
 
-import ./copier { forward_all }
+part returns, scanning
+
+import ./evacuation { forward_all }
 import ./heaps { Heap }
 import ./layouts { Extent, Layout, are_ordinary, end_of, is_laid_out, stand_in_words }
 import ./marks { Moves }
@@ -95,102 +97,6 @@ inline fn write_frame(edit frame: [Word], slots: Size, slot_at: fn(Int) -> Word)
   frame[slots] = Word.of_number(slots + 1)
 }
 
-// Pops the top frame if it's an ordinary one and that stays above the barrier, and says if it did.
-pub inline fn Stack.try_to_pop(edit self) -> Bool {
-  claim @depth == old @depth - Int(result)
-  claim @watermark == if result { watermark_at(@depth, old @watermark) } else { old @watermark }
-
-  if @depth > @barrier + 1 and @top > 0 {
-    size = @words[@top - 1].number()
-    if 0 < size <= @top {
-      @top -= size
-      @depth -= 1
-      @layout = proof_only(@layout[..@layout.size - 1])
-      return true
-    }
-  }
-
-  false
-}
-
-pub fn Stack.pop(edit self, edit pool: SegmentPool) {
-  require @depth > 0, not @is_at_stand_in()
-  claim @depth == old @depth - 1 and @watermark == watermark_at(@depth, old @watermark)
-
-  @pop_in_segment(1)
-  if @top == 0 and @depth > 0 { @thaw(edit pool) }
-
-  // Frames beneath the barrier have been idle for a while, and more returns are likely to follow.
-  @words.prefetch(@top - prefetch_words)
-}
-
-// Pops `count` frames. Whole segments are dropped without a look at the frames in them.
-pub fn Stack.unwind(edit self, count: Size, edit pool: SegmentPool) {
-  require count <= @depth, @stand_ins == 0
-  claim @depth == old @depth - count
-  claim @watermark == if count == 0 { old @watermark } else { watermark_at(@depth, old @watermark) }
-
-  // The frame that gets control is never left where a scan would skip it.
-  claim if count > 0 and @depth > 0 { @watermark < @depth }
-
-  if count == 0 { return }
-  target = @depth - count
-  while @frozen_frames() >= max(target, 1) {
-    invariant @stand_ins == 0 and @depth >= target
-    invariant watermark_at(target, @watermark) == watermark_at(target, old @watermark)
-
-    @thaw(edit pool)
-  }
-
-  @pop_in_segment(@depth - target)
-}
-
-// Unwinding many frames at once moves the watermark just as single returns would.
-pub fn unwind_beside_returns(
-  edit unwound: Stack,
-  edit returned: Stack,
-  count: Size,
-  edit pool: SegmentPool,
-) {
-  require unwound.depth == returned.depth, unwound.watermark == returned.watermark
-  require count <= unwound.depth
-  claim unwound.depth == (old unwound).depth - count
-  claim unwound.depth == returned.depth and unwound.watermark == returned.watermark
-
-  for done in 0..count {
-    invariant if done == 0 { returned.watermark == unwound.watermark }
-    invariant if done > 0 {
-      returned.watermark == watermark_at(returned.depth, unwound.watermark)
-    }
-
-    // A return tries the quick path first, as StackTable.pop does.
-    if not returned.try_to_pop() { returned.pop(edit pool) }
-  }
-
-  unwound.unwind(count, edit pool)
-}
-
-// Pops frames that are in the top segment, which may leave that empty.
-inline fn Stack.pop_in_segment(edit self, count: Int) {
-  proved require count >= 0
-  proved require are_ordinary(@layout, count)
-
-  claim @depth == old @depth - count and @watermark == watermark_at(@depth, old @watermark)
-
-  beneath = @frozen_frames()
-  if count > @depth - beneath { panic("the top segment has the top frame") }
-  @top = if @depth - count == beneath {
-    0
-  } else {
-    start_of_top_frames(@words[..@top], count, @layout)
-  }
-
-  @depth -= count
-  @layout = proof_only(@layout[..@layout.size - count])
-  @watermark = min(@watermark, max(@depth - 1, 0))
-  @barrier = max(@watermark, beneath)
-}
-
 // Moves the watermark beneath the top frame, so that the frame may run.
 pub fn Stack.activate(edit self) {
   claim @depth == old @depth and @watermark == watermark_at(@depth, old @watermark)
@@ -229,76 +135,6 @@ internal inline fn Stack.set(edit self, slot: Int, word: Word) {
   proved require @watermark < @depth
 
   @words[@top - 2 - slot] = word
-}
-
-// Forwards the frames above the watermark, a segment at a time, and raises the watermark to the
-// lowest frame that still holds a young reference. Returns the number of frames scanned.
-pub fn Stack.scan(edit self, edit heap: Heap, oldest: Int) -> Int {
-  require @stand_ins == 0
-  claim result == @depth - old @watermark and @depth == old @depth
-
-  scanned = @depth - @watermark
-  var index = @frozen.size, depth = @depth, lowest_young: Position? = none
-  while depth > @watermark {
-    invariant -1 <= index <= @frozen.size and depth == @frames_through(index)
-    invariant @has_shape_of(old self)
-    invariant if lowest_young is some(position) { @has_word(position) }
-
-    beneath = frames_under(@frozen, index)
-    floor = @watermark
-    layout: Layout = proof_only(@layout_of(index))
-    edit words = @segment(index)
-    start = if beneath >= floor { 0 } else { start_of_top_frames(words, depth - floor, layout) }
-    at = start + forward_all(edit heap, edit words[start..], oldest)
-    if at < words.size { lowest_young = Position { index, at, total_frames: depth } }
-    depth = beneath
-    index -= 1
-  }
-
-  @move_watermark(if lowest_young is some(position) { @frames_beneath(position) } else { @depth })
-  scanned
-}
-
-// A word of a segment, and the frames that are in that segment or beneath it.
-type Position { index: Int, at: Int, total_frames: Int }
-
-fn Stack.frames_beneath(self, position: Position) -> Int {
-  spec layout = @layout_of(position.index)
-  spec beneath = @frames_through(position.index - 1)
-  proved require @stand_ins == 0 and @has_word(position)
-  claim beneath <= result < position.total_frames
-  claim layout[result - beneath].start <= position.at < layout[result - beneath].end
-
-  words = @segment(position.index)
-  var end = words.size, frames = position.total_frames
-  while end > position.at {
-    invariant beneath <= frames <= position.total_frames and end == end_of(layout, frames - beneath)
-    invariant frames == position.total_frames or position.at < layout[frames - beneath].end
-
-    end = frame_start(words, end)
-    frames -= 1
-  }
-
-  frames
-}
-
-// The frames of a segment. The top one comes after the frozen ones.
-fn Stack.segment(self, index: Int) -> edit [Word] {
-  if index == @frozen.size { @words[..@top] } else { @frozen[index].words[..@frozen[index].top] }
-}
-
-// Shows all the frames a segment at a time. The sizes of frames look like numbers.
-pub fn Stack.each_segment(self, visit: fn([Word])) {
-  for segment in @frozen { visit(segment.words[..segment.top]) }
-  visit(@words[..@top])
-}
-
-// Points the references to old objects at where compacting is moving those.
-pub fn Stack.follow(edit self, moves: Moves) {
-  claim @depth == old @depth and @watermark == old @watermark
-
-  for edit segment in @frozen { moves.apply_to_all(edit segment.words[..segment.top]) }
-  moves.apply_to_all(edit @words[..@top])
 }
 
 pub inline fn Stack.is_at_stand_in(self) -> Bool {
@@ -432,19 +268,6 @@ pub fn Stack.make_room(edit self, needed: Size, edit pool: SegmentPool) {
   @barrier = max(@watermark, @depth)
 }
 
-// Discards the top segment with any frames in it, and gives control to the one beneath.
-fn Stack.thaw(edit self, edit pool: SegmentPool) {
-  proved require @stand_ins == 0
-
-  FrozenSegment { words, top, total_frames, layout } =
-    @frozen.pop() else panic("a frozen frame has a segment")
-  pool.add_idle(-top)
-  (@top, @depth, @layout) = (top, total_frames, layout)
-  @watermark = min(@watermark, @depth - 1)
-  @barrier = max(@watermark, frames_under(@frozen, @frozen.size))
-  pool.give_back(replace(edit @words, words))
-}
-
 // Returns the start of the frame that ends at `end`.
 inline fn frame_start(segment: [Word], end: Int) -> Int { end - segment[end - 1].number() }
 
@@ -475,11 +298,6 @@ fn frames_in(segment: [Word]) -> List<List<Word>> {
   frames
 }
 
-// Where a watermark belongs once control is in the top frame of a stack of this depth.
-pub spec fn watermark_at(depth: Int, watermark: Int) -> Int {
-  if watermark < depth { watermark } else if depth > 0 { depth - 1 } else { 0 }
-}
-
 spec fn are_counted(frozen: [FrozenSegment]) -> Bool {
   (every index, segment in frozen {
     segment.total_frames
@@ -487,32 +305,5 @@ spec fn are_counted(frozen: [FrozenSegment]) -> Bool {
   })
     and every upper in 0..frozen.size, lower in 0..upper {
       frozen[lower].total_frames < frozen[upper].total_frames
-    }
-}
-
-spec fn Stack.layout_of(self, index: Int) -> [Extent] {
-  if 0 <= index < @frozen.size { @frozen[index].layout } else { @layout }
-}
-
-// The number of frames in a segment or beneath it.
-spec fn Stack.frames_through(self, index: Int) -> Int {
-  if index < 0 { 0 } else if index < @frozen.size { @frozen[index].total_frames } else { @depth }
-}
-
-spec fn Stack.has_word(self, position: Position) -> Bool {
-  layout = @layout_of(position.index)
-  0 <= position.index <= @frozen.size
-    and position.total_frames == @frames_through(position.index)
-    and 0 <= position.at < end_of(layout, layout.size)
-}
-
-// Whether the frames lie in the same places, whatever they hold.
-spec fn Stack.has_shape_of(self, other: Stack) -> Bool {
-  @frozen.size == other.frozen.size
-    and @layout == other.layout
-    and @depth == other.depth
-    and every index, segment in @frozen {
-      segment.layout == other.frozen[index].layout
-        and segment.total_frames == other.frozen[index].total_frames
     }
 }

@@ -1,0 +1,100 @@
+// What a collection does to a stack's frames.
+
+part of stacks
+
+// Forwards the frames above the watermark, a segment at a time, and raises the watermark to the
+// lowest frame that still holds a young reference. Returns the number of frames scanned.
+pub fn Stack.scan(edit self, edit heap: Heap, oldest: Int) -> Int {
+  require @stand_ins == 0
+  claim result == @depth - old @watermark and @depth == old @depth
+
+  scanned = @depth - @watermark
+  var index = @frozen.size, depth = @depth, lowest_young: Position? = none
+  while depth > @watermark {
+    invariant -1 <= index <= @frozen.size and depth == @frames_through(index)
+    invariant @has_shape_of(old self)
+    invariant if lowest_young is some(position) { @has_word(position) }
+
+    beneath = frames_under(@frozen, index)
+    floor = @watermark
+    layout: Layout = proof_only(@layout_of(index))
+    edit words = @segment(index)
+    start = if beneath >= floor { 0 } else { start_of_top_frames(words, depth - floor, layout) }
+    at = start + forward_all(edit heap, edit words[start..], oldest)
+    if at < words.size { lowest_young = Position { index, at, total_frames: depth } }
+    depth = beneath
+    index -= 1
+  }
+
+  @move_watermark(if lowest_young is some(position) { @frames_beneath(position) } else { @depth })
+  scanned
+}
+
+// A word of a segment, and the frames that are in that segment or beneath it.
+type Position { index: Int, at: Int, total_frames: Int }
+
+fn Stack.frames_beneath(self, position: Position) -> Int {
+  spec layout = @layout_of(position.index)
+  spec beneath = @frames_through(position.index - 1)
+  proved require @stand_ins == 0 and @has_word(position)
+  claim beneath <= result < position.total_frames
+  claim layout[result - beneath].start <= position.at < layout[result - beneath].end
+
+  words = @segment(position.index)
+  var end = words.size, frames = position.total_frames
+  while end > position.at {
+    invariant beneath <= frames <= position.total_frames and end == end_of(layout, frames - beneath)
+    invariant frames == position.total_frames or position.at < layout[frames - beneath].end
+
+    end = frame_start(words, end)
+    frames -= 1
+  }
+
+  frames
+}
+
+// The frames of a segment. The top one comes after the frozen ones.
+fn Stack.segment(self, index: Int) -> edit [Word] {
+  if index == @frozen.size { @words[..@top] } else { @frozen[index].words[..@frozen[index].top] }
+}
+
+// Shows all the frames a segment at a time. The sizes of frames look like numbers.
+pub fn Stack.each_segment(self, visit: fn([Word])) {
+  for segment in @frozen { visit(segment.words[..segment.top]) }
+  visit(@words[..@top])
+}
+
+// Points the references to old objects at where compacting is moving those.
+pub fn Stack.follow(edit self, moves: Moves) {
+  claim @depth == old @depth and @watermark == old @watermark
+
+  for edit segment in @frozen { moves.apply_to_all(edit segment.words[..segment.top]) }
+  moves.apply_to_all(edit @words[..@top])
+}
+
+spec fn Stack.layout_of(self, index: Int) -> [Extent] {
+  if 0 <= index < @frozen.size { @frozen[index].layout } else { @layout }
+}
+
+// The number of frames in a segment or beneath it.
+spec fn Stack.frames_through(self, index: Int) -> Int {
+  if index < 0 { 0 } else if index < @frozen.size { @frozen[index].total_frames } else { @depth }
+}
+
+spec fn Stack.has_word(self, position: Position) -> Bool {
+  layout = @layout_of(position.index)
+  0 <= position.index <= @frozen.size
+    and position.total_frames == @frames_through(position.index)
+    and 0 <= position.at < end_of(layout, layout.size)
+}
+
+// Whether the frames lie in the same places, whatever they hold.
+spec fn Stack.has_shape_of(self, other: Stack) -> Bool {
+  @frozen.size == other.frozen.size
+    and @layout == other.layout
+    and @depth == other.depth
+    and every index, segment in @frozen {
+      segment.layout == other.frozen[index].layout
+        and segment.total_frames == other.frozen[index].total_frames
+    }
+}
