@@ -38,3 +38,8 @@ spec fn ends_rightly(frame: Extent, last: Word) -> Bool {
   size = frame.end - frame.start
   if frame.is_stand_in { last == nil and size == stand_in_words } else { Int(last) == 2 * size + 1 }
 }
+
+// Whether the first `count` frames are free of young references.
+pub spec fn are_clean(words: [Word], layout: [Extent], count: Int) -> Bool {
+  every at, word in words { at >= end_of(layout, count) or not word.is_young() }
+}

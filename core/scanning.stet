@@ -8,12 +8,29 @@ pub fn Stack.scan(edit self, edit heap: Heap, oldest: Int) -> Int {
   require @stand_ins == 0
   claim result == @depth - old @watermark and @depth == old @depth
 
+  // The watermark goes as high as it safely can.
+  claim @watermark >= old @watermark
+  claim @watermark == @depth or @holds_young(@watermark)
+
   scanned = @depth - @watermark
   var index = @frozen.size, depth = @depth, lowest_young: Position? = none
   while depth > @watermark {
     invariant -1 <= index <= @frozen.size and depth == @frames_through(index)
     invariant @has_shape_of(old self)
-    invariant if lowest_young is some(position) { @has_word(position) }
+    invariant if lowest_young is some(position) {
+      position.index > index
+        and @has_word(position)
+        and @words_of(position.index)[position.at].is_young()
+    }
+
+    invariant every done in index + 1..@frozen.size + 1 {
+      every at, word in @words_of(done) {
+        if word.is_young() {
+          lowest_young is some(lowest)
+            and (lowest.index < done or (lowest.index == done and lowest.at <= at))
+        }
+      }
+    }
 
     beneath = frames_under(@frozen, index)
     floor = @watermark
@@ -26,7 +43,8 @@ pub fn Stack.scan(edit self, edit heap: Heap, oldest: Int) -> Int {
     index -= 1
   }
 
-  @move_watermark(if lowest_young is some(position) { @frames_beneath(position) } else { @depth })
+  watermark = if lowest_young is some(position) { @frames_beneath(position) } else { @depth }
+  (@watermark, @barrier) = (watermark, max(watermark, @frozen_frames()))
   scanned
 }
 
@@ -70,6 +88,22 @@ pub fn Stack.follow(edit self, moves: Moves) {
 
   for edit segment in @frozen { moves.apply_to_all(edit segment.words[..segment.top]) }
   moves.apply_to_all(edit @words[..@top])
+}
+
+// Whether a frame holds a young reference. Frames count from 0 at the bottom of the stack.
+pub spec fn Stack.holds_young(self, frame: Int) -> Bool {
+  any index in 0..@frozen.size + 1 {
+    @layout_of(index).get(frame - @frames_through(index - 1)) is some(extent)
+      and any at, word in @words_of(index) { extent.start <= at < extent.end and word.is_young() }
+  }
+}
+
+spec fn Stack.words_of(self, index: Int) -> [Word] {
+  if 0 <= index < @frozen.size {
+    @frozen[index].words[..@frozen[index].top]
+  } else {
+    @words[..@top]
+  }
 }
 
 spec fn Stack.layout_of(self, index: Int) -> [Extent] {

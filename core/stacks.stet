@@ -15,7 +15,7 @@ part returns, scanning
 
 import ./evacuation { forward_all }
 import ./heaps { Heap }
-import ./layouts { Extent, Layout, are_ordinary, end_of, is_laid_out, stand_in_words }
+import ./layouts { Extent, Layout, are_clean, are_ordinary, end_of, is_laid_out, stand_in_words }
 import ./marks { Moves }
 import ./segments { SegmentPool }
 import ./words { Word, nil }
@@ -54,6 +54,15 @@ pub type Stack {
   // Popping a stand-in needs no barrier, since the frame beneath it is above the watermark.
   claim every index, frame in @layout {
     if frame.is_stand_in { @watermark <= max(@depth - @layout.size + index - 1, 0) }
+  }
+  // The frames beneath the watermark hold no young reference.
+  claim are_clean(@words, @layout, @watermark - (@depth - @layout.size))
+  claim every segment in @frozen {
+    are_clean(
+      segment.words,
+      segment.layout,
+      @watermark - (segment.total_frames - segment.layout.size),
+    )
   }
   // Only a scan raises the watermark, so a frame that has run stays above it until it's checked.
   claim every pub method except [scan] { @watermark <= old @watermark }
@@ -101,15 +110,14 @@ inline fn write_frame(edit frame: [Word], slots: Size, slot_at: fn(Int) -> Word)
 pub fn Stack.activate(edit self) {
   claim @depth == old @depth and @watermark == watermark_at(@depth, old @watermark)
 
-  @move_watermark(min(@watermark, max(@depth - 1, 0)))
+  @lower_watermark(max(@depth - 1, 0))
 }
 
 // Makes the next scan look at every frame.
-pub fn Stack.forget_watermark(edit self) { @move_watermark(0) }
+pub fn Stack.forget_watermark(edit self) { @lower_watermark(0) }
 
-inline fn Stack.move_watermark(edit self, watermark: Size) {
-  proved require watermark <= @watermark or (watermark <= @depth and @stand_ins == 0)
-
+inline fn Stack.lower_watermark(edit self, limit: Size) {
+  watermark = min(@watermark, limit)
   (@watermark, @barrier) = (watermark, max(watermark, @frozen_frames()))
 }
 
