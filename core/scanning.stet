@@ -5,8 +5,21 @@ part of stacks
 // Forwards the frames above the watermark, a segment at a time, and raises the watermark to the
 // lowest frame that still holds a young reference. Returns the number of frames scanned.
 pub fn Stack.scan(edit self, edit heap: Heap, oldest: Int) -> Int {
+  spec from = old heap.from_space.words
   require @stand_ins == 0
   claim result == @depth - old @watermark and @depth == old @depth
+
+  // It does just what scanning every frame would. Neither of these mentions the watermark.
+  claim every address in 0..from.size {
+    has_moved(heap.from_space.words, address)
+      == (has_moved(from, address) or (old self).refers_to(address))
+  }
+
+  claim every index in 0..@frozen.size + 1 {
+    are_forwarded(heap.from_space.words, (old self).words_of(index), @words_of(index))
+  }
+
+  claim keeps_copies(from, heap.from_space.words) and @has_shape_of(old self)
 
   // The watermark goes as high as it safely can.
   claim @watermark >= old @watermark
@@ -16,7 +29,18 @@ pub fn Stack.scan(edit self, edit heap: Heap, oldest: Int) -> Int {
   var index = @frozen.size, depth = @depth, lowest_young: Position? = none
   while depth > @watermark {
     invariant -1 <= index <= @frozen.size and depth == @frames_through(index)
-    invariant @has_shape_of(old self)
+    invariant @has_shape_of(old self) and keeps_copies(from, heap.from_space.words)
+    invariant every later in 0..index + 1 { @words_of(later) == (old self).words_of(later) }
+    invariant every done in index + 1..@frozen.size + 1 {
+      are_forwarded(heap.from_space.words, (old self).words_of(done), @words_of(done))
+    }
+
+    invariant every address in 0..from.size {
+      if has_moved(heap.from_space.words, address) {
+        has_moved(from, address) or (old self).refers_to(address)
+      }
+    }
+
     invariant if lowest_young is some(position) {
       position.index > index
         and @has_word(position)
@@ -96,6 +120,11 @@ pub spec fn Stack.holds_young(self, frame: Int) -> Bool {
     @layout_of(index).get(frame - @frames_through(index - 1)) is some(extent)
       and any at, word in @words_of(index) { extent.start <= at < extent.end and word.is_young() }
   }
+}
+
+// Whether any frame refers to the young object at an address.
+pub spec fn Stack.refers_to(self, address: Int) -> Bool {
+  any index in 0..@frozen.size + 1 { refers_to(@words_of(index), address) }
 }
 
 spec fn Stack.words_of(self, index: Int) -> [Word] {

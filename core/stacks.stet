@@ -13,7 +13,7 @@
 
 part returns, scanning
 
-import ./evacuation { forward_all }
+import ./evacuation { are_forwarded, forward_all, has_moved, keeps_copies, refers_to }
 import ./heaps { Heap }
 import ./layouts { Extent, Layout, are_clean, are_ordinary, end_of, is_laid_out, stand_in_words }
 import ./marks { Moves }
