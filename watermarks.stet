@@ -87,6 +87,7 @@ pub fn Runtime.new(options: Options = Options {}) -> Runtime {
 // Pushes a frame, which becomes the running one. Its slots start with the arguments, and then nils.
 pub inline fn Runtime.push_frame(edit self, slots: Size, arguments: [Value] = []) {
   require arguments.size <= slots
+  claim @depth() == old @depth() + 1 and @watermark() == old @watermark()
 
   @stacks.push(edit @heap, slots, slot => word_at(arguments, slot, @collections))
 }

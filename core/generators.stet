@@ -75,6 +75,9 @@ pub fn StackTable.running_watermark(self) -> Int {
 
 pub fn StackTable.active_frames(self) -> Int { @waiting_frames + @running.depth }
 
+// The same for claims, where the sum can't overflow.
+pub spec fn StackTable.active_depth(self) -> Int { @waiting_frames + @running.depth }
+
 // This counts a guest's first frame twice, so it's only for a collection.
 pub fn StackTable.total_frames(self) -> Int { @parked_frames + @running.depth }
 
@@ -125,13 +128,19 @@ inline fn StackTable.count_packed(edit self, header: Header, sign: Int) {
   @pool.add_idle(sign * (header.packed_slots() + 1))
 }
 
-// Gives a stack to a generator that has no frames.
-fn StackTable.adopt(edit self, edit heap: Heap, generator: Word, take stack: Stack) {
+// Gives a stack to a generator that has no frames, and returns its id.
+fn StackTable.adopt(
+  edit self,
+  edit heap: Heap,
+  generator: Word,
+  take stack: Stack,
+) -> ignorable Size {
   id = @vacant_ids.pop() else @stacks.size
   if id == @stacks.size { @stacks.push(stack) } else { @stacks[id] = stack }
   @pool.add_idle(@stacks[id].top)
   @parked_frames += @stacks[id].depth
   heap.hidden(generator)[stack_word] = Word.of_number(id)
+  id
 }
 
 // Moves a packed frame onto a stack of its own.
@@ -172,7 +181,7 @@ pub fn StackTable.resume(edit self, edit heap: Heap, generator: Word) {
 
   if @has_guest() { @evict_guests(edit heap) }
   if is_packed { @unpack(edit heap, generator) }
-  @switch_in(edit heap, generator)
+  @switch_in(edit heap, generator, heap.hidden(generator)[stack_word].number())
 }
 
 pub inline fn StackTable.pause(edit self, edit heap: Heap) {
@@ -197,6 +206,7 @@ pub inline fn StackTable.push(edit self, edit heap: Heap, slots: Size, slot_at: 
 // Makes room on the running stack for a frame with this many slots.
 fn StackTable.make_room(edit self, edit heap: Heap, slots: Size) {
   claim @running.has_room(slots + 1)
+  claim @running_watermark() == old @running_watermark() and @active_depth() == old @active_depth()
 
   needed = slots + 1
   if @has_guest() and @grow_for_guest(needed) { return }
@@ -311,11 +321,11 @@ fn StackTable.finish_stack(edit self, edit heap: Heap) {
 }
 
 // Resumes a generator that has a stack.
-fn StackTable.switch_in(edit self, edit heap: Heap, generator: Word) {
+fn StackTable.switch_in(edit self, edit heap: Heap, generator: Word, id: Int) {
   hidden = heap.header(generator).field_count()
   heap.store(generator, hidden + resumer_word, @running_owner)
   @waiting_frames += @running.depth
-  @switch_to(edit heap, generator, heap.load(generator, hidden + stack_word).number())
+  @switch_to(edit heap, generator, id)
 }
 
 // Pauses the generator that owns the running stack.
@@ -328,6 +338,8 @@ fn StackTable.switch_out(edit self, edit heap: Heap) {
 }
 
 inline fn StackTable.switch_to(edit self, edit heap: Heap, owner: Word, id: Int) {
+  require id != @running_id
+
   // Collections are paced by the words in use, so empty room in dead stacks would pile up unseen.
   @running.trim()
   @pool.add_idle(@running.top - @stacks[id].top)

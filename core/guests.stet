@@ -57,26 +57,56 @@ inline fn guest_slot(heap: Heap, running: Stack, guest: Word, slot: Int) -> edit
 
 fn no_such_slot() -> never { panic("the running frame has no such slot") }
 
-// Pauses the innermost guest, and gives it a stack of its own.
-fn StackTable.move_guest_out(edit self, edit heap: Heap) {
+// A generator that has no frames, and the stack that it's about to be given.
+type Evicted { generator: Word, stack: Stack }
+
+// Pauses the innermost guest, and takes its frames from its object and from the running stack.
+fn StackTable.evict_guest(edit self, edit heap: Heap) -> Evicted {
+  claim result.stack.watermark == 0 and result.stack.stand_ins == 0
+  claim @running.stand_ins == old @running.stand_ins - 1
+  claim @running.depth + result.stack.depth == old @running.depth
+
   generator = @guest
   stack = @running.split_at_stand_in(packed_frame(heap, generator))
   @dismiss_guest(edit heap)
   @drop_packed(edit heap, generator)
-  @adopt(edit heap, generator, stack)
+  Evicted { generator, stack }
+}
+
+// Pauses the innermost guest, and gives it a stack of its own.
+fn StackTable.move_guest_out(edit self, edit heap: Heap) {
+  evicted = @evict_guest(edit heap)
+  @adopt(edit heap, evicted.generator, take evicted.stack)
 }
 
 // Moves every guest to a stack of its own, where it stays active.
 pub fn StackTable.evict_guests(edit self, edit heap: Heap) {
-  var evicted = List<Word>()
+  claim not @has_guest()
+  claim @running_watermark() == old @running_watermark() and @active_depth() == old @active_depth()
+
+  var evicted = List<Evicted>()
   while @has_guest() {
     decreases @running.stand_ins
+    invariant every guest in evicted { guest.stack.watermark == 0 and guest.stack.stand_ins == 0 }
+    invariant @running.depth + evicted.sum(guest => guest.stack.depth) == old @running.depth
+    invariant if evicted.is_empty() { identical(self, old self) } else { (old self).has_guest() }
 
-    evicted.push(@guest)
-    @move_guest_out(edit heap)
+    evicted.push(@evict_guest(edit heap))
   }
 
-  for generator in reverse evicted { @switch_in(edit heap, generator) }
+  while evicted.pop() is some(outermost) {
+    invariant every guest in evicted { guest.stack.watermark == 0 and guest.stack.stand_ins == 0 }
+    invariant @active_depth() + evicted.sum(guest => guest.stack.depth) == old @active_depth()
+    invariant not @has_guest()
+    invariant if evicted.is_empty() {
+      @running_watermark() == old @running_watermark()
+    } else {
+      (old self).has_guest()
+    }
+
+    id = @adopt(edit heap, outermost.generator, take outermost.stack)
+    @switch_in(edit heap, outermost.generator, id)
+  }
 }
 
 // A segment may grow to twice the usual size for guests, so that they still have room when their

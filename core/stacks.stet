@@ -263,7 +263,7 @@ pub fn Stack.grow(edit self, needed: Size, limit: Int, edit pool: SegmentPool) -
 // than a segment gets one to itself.
 pub fn Stack.make_room(edit self, needed: Size, edit pool: SegmentPool) {
   require @stand_ins == 0
-  claim @has_room(needed)
+  claim @has_room(needed) and @depth == old @depth and @watermark == old @watermark
 
   limit = if @top == 0 { max(needed, pool.segment_words) } else { pool.segment_words }
   if @grow(needed, limit, edit pool) { return }
