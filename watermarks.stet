@@ -7,6 +7,8 @@
 
 pub module
 
+part proofs/runtime_unwinding
+
 import ./core/collector
 import ./core/generators { StackTable }
 import ./core/headers { Header, generator_flag }
@@ -97,6 +99,7 @@ pub inline fn Runtime.push_frame(edit self, slots: Size, arguments: [Value] = []
 pub inline fn Runtime.pop_frame(edit self) { @stacks.pop(edit @heap) }
 
 // Does the same as `count` calls of `pop_frame`, but drops whole segments at a time.
+// proved.stet has that claim.
 pub fn Runtime.unwind(edit self, count: Size) {
   require count <= @depth()
 

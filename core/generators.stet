@@ -8,7 +8,7 @@
 // active. So the stacks that wait for the running one are reached through the heap, and a young
 // collection needn't visit the old ones.
 
-part guests
+part guests, proofs/table_unwinding
 
 import bitset { BitSet }
 import ./headers { Header, dirty_flag, guest_flag, max_packed_slots, packed_flag }
@@ -16,7 +16,7 @@ import ./heaps { Heap }
 import ./layouts { stand_in_words }
 import ./marks { Moves }
 import ./segments { SegmentPool }
-import ./stacks { Stack }
+import ./stacks { Stack, watermark_at }
 import ./words { Word, nil }
 
 // An active generator is running, or is waiting for one that it resumed.
@@ -61,6 +61,10 @@ pub fn StackTable.new(segment_words: Int) -> StackTable {
 
 pub fn StackTable.get(self, id: Size) -> read Stack {
   if id == @running_id { @running } else { @stacks[id] }
+}
+
+spec fn StackTable.watermark_of(self, id: Int) -> Int {
+  if id == @running_id { @running.watermark } else { @stacks.get(id)?.watermark else 0 }
 }
 
 fn StackTable.is_off_main_stack(self) -> Bool { @running_id != main_id }
@@ -231,6 +235,11 @@ pub inline fn StackTable.set_slot(edit self, edit heap: Heap, slot: Int, word: W
 }
 
 pub inline fn StackTable.pop(edit self, edit heap: Heap) {
+  claim @active_depth() == old @active_depth() - 1
+
+  // Whichever stack gets control, its watermark goes beneath its top frame and no further.
+  claim @running.watermark == watermark_at(@running.depth, (old self).watermark_of(@running_id))
+
   if not @running.try_to_pop() { @pop_slowly(edit heap) }
 }
 
@@ -246,19 +255,31 @@ fn StackTable.pop_slowly(edit self, edit heap: Heap) {
 }
 
 pub fn StackTable.unwind(edit self, edit heap: Heap, count: Size) {
-  var left = count
-  while left > 0 and @has_guest() {
+  claim same as StackTable.pop_each
+
+  @unwind_by_stacks(edit heap, count)
+}
+
+// Takes a stack's frames at once, but for the last, whose return may finish a generator.
+fn StackTable.unwind_by_stacks(edit self, edit heap: Heap, count: Size) {
+  claim same as StackTable.pop_by_stacks
+
+  var done: Size = 0
+  while done < count {
+    frames = min(count - done, @running.depth) - 1
+    if frames > 0 and not @has_guest() {
+      @running.unwind(frames, edit @pool)
+      done += frames
+    }
+
     @pop(edit heap)
-    left -= 1
+    done += 1
   }
+}
 
-  if left == 0 { return }
-  while @is_off_main_stack() and left >= @running.depth {
-    left -= @running.depth
-    @finish_stack(edit heap)
-  }
-
-  @running.unwind(left, edit @pool)
+// The plain version of `unwind`, which is only for its proof.
+fn StackTable.pop_each(edit self, edit heap: Heap, count: Size) {
+  for _ in 0..count { @pop(edit heap) }
 }
 
 // A stack is dirty if it still holds a young reference.

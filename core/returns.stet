@@ -11,6 +11,11 @@ pub spec fn watermark_at(depth: Int, watermark: Int) -> Int {
 pub inline fn Stack.try_to_pop(edit self) -> Bool {
   claim @depth == old @depth - Int(result)
   claim @watermark == if result { watermark_at(@depth, old @watermark) } else { old @watermark }
+  claim if result {
+    @is_cut_from(old self, 1) and @layout.size > 0
+  } else {
+    identical(self, old self)
+  }
 
   if @depth > @barrier + 1 and @top > 0 {
     size = @words[@top - 1].number()
@@ -28,6 +33,11 @@ pub inline fn Stack.try_to_pop(edit self) -> Bool {
 pub fn Stack.pop(edit self, edit pool: SegmentPool) {
   require @depth > 0, not @is_at_stand_in()
   claim @depth == old @depth - 1 and @watermark == watermark_at(@depth, old @watermark)
+  claim if old @layout.size == 1 and @depth > 0 {
+    @is_thawed_from(old self) and pool.has_retired(old pool, old @words, @top)
+  } else {
+    @is_cut_from(old self, 1) and identical(pool, old pool)
+  }
 
   @pop_in_segment(1)
   if @top == 0 and @depth > 0 { @thaw(edit pool) }
@@ -39,6 +49,7 @@ pub fn Stack.pop(edit self, edit pool: SegmentPool) {
 // Pops `count` frames. Whole segments are dropped without a look at the frames in them.
 pub fn Stack.unwind(edit self, count: Size, edit pool: SegmentPool) {
   require count <= @depth, @stand_ins == 0
+  claim same as Stack.pop_each
   claim @depth == old @depth - count
   claim @watermark == if count == 0 { old @watermark } else { watermark_at(@depth, old @watermark) }
 
@@ -47,39 +58,60 @@ pub fn Stack.unwind(edit self, count: Size, edit pool: SegmentPool) {
 
   if count == 0 { return }
   target = @depth - count
+  prove every done in 0..count + 1 { Stack.pop_each.reaches(done) }
   while @frozen_frames() >= max(target, 1) {
-    invariant @stand_ins == 0 and @depth >= target
+    spec done = old @depth - @depth
+
+    decreases @frozen.size
+    invariant done == 0 or (@may_run() and @top > 0)
+    invariant @stand_ins == 0 and old @depth >= @depth >= target
+    invariant identical(self, Stack.pop_each.after(done).self)
+      and identical(pool, Stack.pop_each.after(done).pool)
     invariant watermark_at(target, @watermark) == watermark_at(target, old @watermark)
 
+    proof returns_through_segment(old self, count, old pool, self)
     @thaw(edit pool)
   }
 
+  proof returns_within_segment(old self, count, old pool, self, @depth - target)
   @pop_in_segment(@depth - target)
 }
 
-// Unwinding many frames at once moves the watermark just as single returns would.
-pub fn unwind_beside_returns(
-  edit unwound: Stack,
-  edit returned: Stack,
-  count: Size,
-  edit pool: SegmentPool,
-) {
-  require unwound.depth == returned.depth, unwound.watermark == returned.watermark
-  require count <= unwound.depth
-  claim unwound.depth == (old unwound).depth - count
-  claim unwound.depth == returned.depth and unwound.watermark == returned.watermark
+// The plain version of `unwind`, which is only for its proof.
+internal fn Stack.pop_each(edit self, count: Size, edit pool: SegmentPool) {
+  require count <= @depth, @stand_ins == 0
 
-  for done in 0..count {
-    invariant if done == 0 { returned.watermark == unwound.watermark }
-    invariant if done > 0 {
-      returned.watermark == watermark_at(returned.depth, unwound.watermark)
-    }
-
-    // A return tries the quick path first, as StackTable.pop does.
-    if not returned.try_to_pop() { returned.pop(edit pool) }
+  for _ in 0..count {
+    if not @try_to_pop() { @pop(edit pool) }
   }
+}
 
-  unwound.unwind(count, edit pool)
+// Whether this is `whole` without `count` frames of its top segment.
+spec fn Stack.is_cut_from(self, whole: Stack, count: Int) -> Bool {
+  kept = whole.layout.size - count
+  0 <= kept <= whole.layout.size
+    and @layout == whole.layout[..kept]
+    and @top == end_of(whole.layout, kept)
+    and @depth == whole.depth - count
+    and identical(@words, whole.words)
+    and identical(@frozen, whole.frozen)
+    and @stand_ins == whole.stand_ins
+    and @watermark
+      == (if count == 0 { whole.watermark } else { watermark_at(@depth, whole.watermark) })
+    and @barrier == max(@watermark, @depth - kept)
+}
+
+// Whether this is `whole` without its top segment.
+spec fn Stack.is_thawed_from(self, whole: Stack) -> Bool {
+  whole.frozen.last() is some(segment)
+    and @layout == segment.layout
+    and @top == segment.top
+    and @depth == segment.total_frames
+    and identical(@words, segment.words)
+    and identical(@frozen, whole.frozen[..whole.frozen.size - 1])
+    and @stand_ins == 0
+    and @watermark == watermark_at(@depth, whole.watermark)
+    and @barrier == max(@watermark, @depth - @layout.size)
 }
 
 // Pops frames that are in the top segment, which may leave that empty.
@@ -88,6 +120,7 @@ inline fn Stack.pop_in_segment(edit self, count: Int) {
   proved require are_ordinary(@layout, count)
 
   claim @depth == old @depth - count and @watermark == watermark_at(@depth, old @watermark)
+  claim if count > 0 or (old self).may_run() { @is_cut_from(old self, count) }
 
   beneath = @frozen_frames()
   if count > @depth - beneath { panic("the top segment has the top frame") }
@@ -106,6 +139,7 @@ inline fn Stack.pop_in_segment(edit self, count: Int) {
 // Discards the top segment with any frames in it, and gives control to the one beneath.
 fn Stack.thaw(edit self, edit pool: SegmentPool) {
   proved require @stand_ins == 0
+  claim @is_thawed_from(old self) and pool.has_retired(old pool, old @words, @top)
 
   FrozenSegment { words, top, total_frames, layout } =
     @frozen.pop() else panic("a frozen frame has a segment")

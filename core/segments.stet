@@ -36,6 +36,20 @@ pub fn SegmentPool.give_back(edit self, take segment: List<Word>) {
   if segment.size == @segment_words { @spare.push(segment) }
 }
 
+// Whether this is `before`, once it has a segment back and `resumed_words` are no longer idle.
+pub spec fn SegmentPool.has_retired(
+  self,
+  before: SegmentPool,
+  segment: [Word],
+  resumed_words: Int,
+) -> Bool {
+  @segment_words == before.segment_words
+    and @idle_words == before.idle_words - resumed_words
+    and @quiet_until == 0
+    and @spare
+      == if segment.size == @segment_words { before.spare + [segment] } else { before.spare }
+}
+
 pub fn SegmentPool.spare_segments(self) -> Size { @spare.size }
 
 // Frees the spare segments that are beyond this many words.

@@ -2,6 +2,7 @@ import ./headers { Header }
 import ./spaces { Space }
 
 type Small = Int where 0 <= it <= 12
+type Sizes = List<Small> where it.size <= 64
 
 fn Stack.call(edit self, slots: Size, word: Word, edit pool: SegmentPool) {
   @make_room(slots + 1, edit pool)
@@ -113,8 +114,8 @@ test "the watermark stops at the lowest young reference, until that is promoted"
 }
 
 test "unwinding leaves the stack as single returns do" (
-  scanned: List<Small>,
-  fresh: List<Small>,
+  scanned: Sizes,
+  fresh: Sizes,
   segment_words: Small,
 ) {
   var stack = Stack.new(), pool = SegmentPool.new(segment_words)

@@ -1,0 +1,35 @@
+// Why `StackTable.unwind` does just what `StackTable.pop_each` does.
+
+part of generators
+
+// This is `unwind`, with the loop of `Stack.pop_each` in place of `Stack.unwind`.
+fn StackTable.pop_by_stacks(edit self, edit heap: Heap, count: Size) {
+  claim same as StackTable.pop_each
+
+  var done: Size = 0
+  while done < count {
+    decreases count - done
+    invariant done <= count
+    invariant identical(self, StackTable.pop_each.after(done).self)
+    invariant identical(heap, StackTable.pop_each.after(done).heap)
+
+    frames = min(count - done, @running.depth) - 1
+    if frames > 0 and not @has_guest() {
+      for _more in 0..frames {
+        invariant @running.depth > frames - _more and not @has_guest()
+        invariant identical(self, StackTable.pop_each.after(done + _more).self)
+        invariant identical(heap, StackTable.pop_each.after(done + _more).heap)
+
+        prove StackTable.pop_each.reaches(done + _more + 1)
+        prove not @running.is_at_stand_in()
+        if not @running.try_to_pop() { @running.pop(edit @pool) }
+      }
+
+      done += frames
+    }
+
+    prove StackTable.pop_each.reaches(done + 1)
+    @pop(edit heap)
+    done += 1
+  }
+}
