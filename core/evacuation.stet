@@ -76,8 +76,8 @@ pub inline fn evacuate(edit heap: Heap, at: Int, oldest: Int) -> Word {
 
 // Being `simd` keeps this out of line.
 simd fn evacuate_any(edit heap: Heap, at: Int, oldest: Int) -> Word {
-  proved require not has_moved(heap.from_space.words, at)
-  claim has_evacuated(old heap.from_space.words, heap.from_space.words, at, result)
+  spec from = old heap.from_space.words
+  claim if not has_moved(from, at) { has_evacuated(from, heap.from_space.words, at, result) }
 
   header = Header.of(heap.from_space.words[at])
   edit object = heap.from_space.words[at..at + header.size_in_words()]
