@@ -31,6 +31,14 @@ test "a stack gives back its empty room when it resumes another" {
   expect table.get(main_id).top_segment_size() == 2
 }
 
+test "a stack that's mostly full keeps its room, so that a switch needn't copy it" {
+  var table = StackTable.new(4096), heap = Heap {}
+  for _ in 0..1000 { table.push(edit heap, 1, _ => nil) }
+  generator = table.spawn(edit heap, 0, max_packed_slots + 1, _ => nil)
+  table.resume(edit heap, generator)
+  expect table.get(main_id).top_segment_size() == 2048
+}
+
 type Ending = returns | is_unwound | dies
 
 test "a freed stack's memory is given back, and its place in the table is used again" {

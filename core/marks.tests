@@ -22,3 +22,12 @@ test "marked runs slide down in order, and references follow them" (runs: List<R
 
   expect moves.apply(Word.of_number(size)) == Word.of_number(size)
 }
+
+test "a run that starts or ends at the edge of a block marks just its own words" {
+  start = each(0, 1, 63, 64)
+  count = each(1, 63, 64, 65, 128)
+  var marks = Marks.new(200)
+  marks.add_run(start, count)
+  moves = marks.into_moves()
+  for at in 0..200 { expect moves.keeps(at) == (start <= at < start + count) }
+}

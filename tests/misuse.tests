@@ -15,6 +15,10 @@ type Mistake =
   | slot_of_first_frame
   | hidden_field
   | header_as_field
+  | read_past_object
+  | frames_of_plain_object
+  | too_many_arguments
+  | too_many_spawn_arguments
   | too_many_values
   | too_many_fields
   | pop_too_many
@@ -49,6 +53,13 @@ fn commit(mistake: Mistake?) {
     }
     :hidden_field => runtime.set_field(generator, 1, :nil)
     :header_as_field => runtime.set_field(generator, runtime.depth() - 3, :nil)
+    :read_past_object => _ = runtime.field(generator, runtime.depth() - 1)
+    :frames_of_plain_object => {
+      plain = runtime.allocate(1)
+      _ = runtime.generator_frames(plain)
+    }
+    :too_many_arguments => runtime.push_frame(runtime.depth(), [:nil, :nil, :nil])
+    :too_many_spawn_arguments => _ = runtime.spawn(runtime.depth(), [:nil, :nil, :nil])
     :too_many_values => _ = runtime.allocate(runtime.depth(), [:nil, :nil, :nil])
     :too_many_fields => _ = runtime.allocate(runtime.depth() << 46)
     :pop_too_many => for _ in 0..3 { runtime.pop_frame() }
