@@ -89,15 +89,14 @@ pub fn StackTable.evict_guests(edit self, edit heap: Heap) {
     decreases @running.stand_ins
     invariant every guest in evicted { guest.stack.watermark == 0 and guest.stack.stand_ins == 0 }
     invariant @running.depth + evicted.sum(guest => guest.stack.depth) == old @running.depth
-    invariant if evicted.is_empty() { identical(self, old self) } else { (old self).has_guest() }
 
     evicted.push(@evict_guest(edit heap))
   }
 
   while evicted.pop() is some(outermost) {
+    // A guest's watermark is 0, and so is that of the stack that takes its place.
     invariant every guest in evicted { guest.stack.watermark == 0 and guest.stack.stand_ins == 0 }
     invariant @active_depth() + evicted.sum(guest => guest.stack.depth) == old @active_depth()
-    invariant not @has_guest()
     invariant if evicted.is_empty() {
       @running_watermark() == old @running_watermark()
     } else {

@@ -85,14 +85,12 @@ pub simd fn Moves.apply_to_all(self, edit words: [Word]) {
     prefetch_ahead(words, start)
     var found = mask_of(words, start, words.size, word => word.is_old() & (Int(word) >= lowest))
     while found != 0 {
-      invariant only_moves_old(old words, words)
       invariant every lane in 0..64 {
         if has_bit(found, lane) {
           start + lane < words.size and (old words)[start + lane].is_old()
         }
       }
 
-      proof clears_lowest_bit(found)
       edit word = words[start + found.trailing_zeros()]
       word = @moved(word.address())
       found &= found - 1

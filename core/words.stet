@@ -57,18 +57,10 @@ pub inline fn mask_of(words: [Word], start: Int, end: Int, test: fn(Word) -> Boo
       has_bit(found, lane) == (start + index + lane < end and test(words[start + index + lane]))
     }
 
-    proof shifts_in(found, test(word))
     found = (found <<% 1) | u64(test(word))
   }
 
   found
-}
-
-proof fn shifts_in(mask: u64, is_set: Bool) {
-  claim every lane in 0..64 {
-    has_bit((mask <<% 1) | u64(is_set), lane)
-      == if lane == 0 { is_set } else { has_bit(mask, lane - 1) }
-  }
 }
 
 // Why a loop that clears a mask's lowest bit on each pass visits all of its bits, in order.

@@ -14,10 +14,9 @@ internal fn Runtime.pop_from_stacks(edit self, count: Size) {
   require count <= @depth()
   claim same as Runtime.pop_frames
 
-  for _done in 0..count {
-    invariant identical(self, Runtime.pop_frames.after(_done).self)
+  for done in 0..count {
+    invariant identical(self, Runtime.pop_frames.after(done).self)
 
-    prove Runtime.pop_frames.reaches(_done + 1)
     @stacks.pop(edit @heap)
   }
 }

@@ -15,12 +15,12 @@ fn StackTable.pop_by_stacks(edit self, edit heap: Heap, count: Size) {
 
     frames = min(count - done, @running.depth) - 1
     if frames > 0 and not @has_guest() {
-      for _more in 0..frames {
-        invariant @running.depth > frames - _more and not @has_guest()
-        invariant identical(self, StackTable.pop_each.after(done + _more).self)
-        invariant identical(heap, StackTable.pop_each.after(done + _more).heap)
+      for more in 0..frames {
+        invariant @running.depth > frames - more and not @has_guest()
+        invariant identical(self, StackTable.pop_each.after(done + more).self)
+        invariant identical(heap, StackTable.pop_each.after(done + more).heap)
 
-        prove StackTable.pop_each.reaches(done + _more + 1)
+        prove StackTable.pop_each.reaches(done + more + 1)
         prove not @running.is_at_stand_in()
         if not @running.try_to_pop() { @running.pop(edit @pool) }
       }
