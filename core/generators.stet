@@ -185,7 +185,8 @@ pub fn StackTable.resume(edit self, edit heap: Heap, generator: Word) {
 
   if @has_guest() { @evict_guests(edit heap) }
   if is_packed { @unpack(edit heap, generator) }
-  @switch_in(edit heap, generator, heap.hidden(generator)[stack_word].number())
+  id = heap.word(generator, heap.header(generator).hidden_offset() + stack_word).number()
+  @switch_in(edit heap, generator, id)
 }
 
 pub inline fn StackTable.pause(edit self, edit heap: Heap) {
@@ -342,7 +343,7 @@ fn StackTable.finish_stack(edit self, edit heap: Heap) {
 }
 
 // Resumes a generator that has a stack.
-fn StackTable.switch_in(edit self, edit heap: Heap, generator: Word, id: Int) {
+inline fn StackTable.switch_in(edit self, edit heap: Heap, generator: Word, id: Int) {
   hidden = heap.header(generator).field_count()
   heap.store(generator, hidden + resumer_word, @running_owner)
   @waiting_frames += @running.depth

@@ -61,7 +61,7 @@ fn no_such_slot() -> never { panic("the running frame has no such slot") }
 type Evicted { generator: Word, stack: Stack }
 
 // Pauses the innermost guest, and takes its frames from its object and from the running stack.
-fn StackTable.evict_guest(edit self, edit heap: Heap) -> Evicted {
+inline fn StackTable.evict_guest(edit self, edit heap: Heap) -> Evicted {
   claim result.stack.watermark == 0 and result.stack.stand_ins == 0
   claim @running.stand_ins == old @running.stand_ins - 1
   claim @running.depth + result.stack.depth == old @running.depth
@@ -85,6 +85,7 @@ pub fn StackTable.evict_guests(edit self, edit heap: Heap) {
   claim @running_watermark() == old @running_watermark() and @active_depth() == old @active_depth()
 
   var evicted = List<Evicted>()
+  evicted.reserve_exact(@running.stand_ins)
   while @has_guest() {
     decreases @running.stand_ins
     invariant every guest in evicted { guest.stack.watermark == 0 and guest.stack.stand_ins == 0 }

@@ -50,11 +50,16 @@ pub inline fn Heap.generator_copies(self, is_young: Bool) -> edit List<Size> {
 
 // The word at an offset from an object's header. This skips the barrier too.
 pub inline fn Heap.word(self, object: Word, offset: Int) -> edit Word {
-  edit words = @words(object.is_young())
+  // Testing the address in each branch is faster than choosing a space and then testing it.
   at = object.address() + offset
-  if not (0 <= at < words.size) { panic("this Ref is from another runtime") }
-  words[at]
+  if object.is_young() {
+    @young.words.get(at) else foreign_ref()
+  } else {
+    @tenured.words.get(at) else foreign_ref()
+  }
 }
+
+fn foreign_ref() -> never { panic("this Ref is from another runtime") }
 
 pub inline fn Heap.header(self, object: Word) -> Header { Header.of(@word(object, 0)) }
 
