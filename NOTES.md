@@ -30,3 +30,5 @@
   two more again. The old generation starts at one word.
 - Memory that returns or a collection have emptied is kept for reuse. A full collection frees spare
   segments beyond the size of the live stacks, and old space that's over four times all that's live.
+  Any collection frees young space that's over four times what was just in use.
+- A stack that's mostly empty room gives that back when control passes to another stack.

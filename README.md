@@ -71,23 +71,40 @@ pauses in its first frame, and that has at most 31 slots. It's then a single obj
 with its pause takes 6 ns. Any other has a stack of its own, and takes about ten times as long.
 
 ## What's proved, and what isn't
-Proved, of the frames that are on a single stack, and of calls that don't panic:
-- Unwinding leaves the depth and the watermark where the same number of returns would.
-- A return or an unwind lowers the watermark beneath the frame that gets control, and no further.
-  A call leaves it alone.
+**Proved,** of calls that don't panic:
 
-It's also proved that numbers and young and old references can be told apart in a slot, and come
-back unchanged from their encoding.
+| Rule | Where |
+|-|-|
+| The frames beneath a stack's watermark never hold a young reference. | `Stack` |
+| The running frame is always above its stack's watermark, and only a scan raises that. So a frame that's skipped hasn't run since it was checked, and no slot is written beneath the mark. | `StackTable`, `Stack`, `Stack.set` |
+| Scanning a stack copies exactly the young objects that any of its frames refers to, skipped or not, apart from those copied already. Each such slot then refers to the copy, and the others are unchanged. | `Stack.scan` |
+| A scan raises the watermark all the way to the lowest frame that still holds a young reference. | `Stack.scan` |
+| A call adds one frame and leaves `watermark()` alone, even if it starts a segment or moves its generator to a stack of its own. | `Runtime.push_frame` |
+| A return takes one frame, and lowers the watermark beneath the frame that gets control, and no further. That may be a finished generator's resumer. | `StackTable.pop` |
+| `unwind(n)` leaves the whole runtime just as n calls of `pop_frame` would, in and through generators. | proved.stet |
+| Numbers and young and old references can be told apart in a slot, and come back unchanged from their encoding. | core/words.stet |
 
-Only tested, against a plain model that scans every frame (tests/), and on five programs of a
+The proofs about collections stop at a stack's edge. They don't say that a collection finds every
+stack that needs a scan, that it copies, traces and compacts objects rightly, or that it skips the
+right generators among those that are a single object.
+
+**Only tested,** against a plain model that scans every frame (tests/), and on five programs of a
 million frames or objects (test/):
-- The survivors are exactly the model's, and every slot and field keeps its value.
-- A frame is skipped only if it holds no young reference and hasn't run since it was checked.
+- A whole collection's survivors are exactly the model's, and every slot and field keeps its value.
+- A generator is skipped only if it holds no young reference and hasn't run since it was checked.
+- Pausing or finishing a generator gives control to the right resumer.
 - Paused stacks die when nothing refers to them, and the statistics are exact.
-- Returns and unwinding move the watermark rightly in and through generators, including those that
-  run on their resumer's stack.
 - `collect_if_due` collects at just the points that NOTES.md gives.
 
-Checked on every call, with a panic: a Ref from before the last collection, a slot or a field that's
-out of range, popping more frames than there are, and pausing the main stack. Using a Ref with
-another runtime isn't detected.
+Examples also test that stacks and both generations give their memory back.
+
+**Checked on every call,** with a panic:
+- A Ref from before the last collection, a slot or a field that's out of range, more values than
+  there's room for, popping more frames than there are, and pausing the main stack. A Ref from
+  another runtime is only caught if it points outside this one's heap.
+- That a generator which is a single object is marked to be scanned, whenever one of its slots is
+  read or written. Only a bug in the package could break that.
+
+`stet check` gives a program that imports the package no warnings about it (test/importer.sh).
+`stet add` still counts about 160 guards and ten loops that aren't proved, in code that isn't
+inlined. Most of those guards check a heap address or a running total.
