@@ -113,6 +113,17 @@ test "a field of an old object is remembered by itself, and once however often i
   expect runtime.unboxed(runtime.field(object_in(runtime.global()), 700)) == :number(42)
 }
 
+test "objects with no fields stay distinct through collections" {
+  var runtime = Runtime.new()
+  empties: List<Value> = List.filled_by(3, _ => Value.object(runtime.allocate(0)))
+  runtime.push_frame(3, [empties[2], empties[0], empties[2]])
+  for is_full in [false, false, true] {
+    stats = if is_full { runtime.collect_full() } else { runtime.collect_young() }
+    expect stats.objects_kept == 2 and runtime.objects().size == 2
+    expect runtime.slot(0) == runtime.slot(2) and runtime.slot(0) != runtime.slot(1)
+  }
+}
+
 test "young garbage goes at once, and old garbage waits for a full collection" {
   var runtime = Runtime.new(Options { tenure_age: 1 })
   runtime.descend(10)

@@ -1,7 +1,7 @@
 // Runs the same steps on the package and on the plain model, and compares all that can be seen.
 
 import random
-import watermarks { GeneratorState, Options, Ref, Runtime, Stats, Value }
+import watermarks { GeneratorState, Number, Options, Ref, Runtime, Stats, Value }
 import ./model { Cell, Counts, Frame, Model, Object }
 
 // Each u8 is a pick among whatever there is to choose from at that point.
@@ -17,7 +17,7 @@ type Step =
   | collect_full
   | collect_if_due
 
-type Source = nil | number(i32) | existing(u8) | new_object(u8) | new_generator(u8)
+type Source = nil | number(Number) | existing(u8) | new_object(u8) | new_generator(u8, u8)
 type Target = slot(u8) | field(u8, u8) | global | nowhere
 
 // Field 0 of each object holds its id in the model, and is never overwritten.
@@ -39,8 +39,8 @@ fn size_from(pick: u8, usual: Int) -> Size {
 fn Pair.step(edit self, step: Step) {
   match step {
     :push(size, pick) => {
-      slots = List.filled(size_from(size, 4), @existing(pick))
-      @runtime.push_frame(slots.size, @values(slots))
+      slots = @mixed_cells(size_from(size, 4), pick)
+      @runtime.push_frame(slots.size, @arguments(slots))
       @model.running().push(Frame { slots })
     }
     :pop => if @model.depth() > 0 {
@@ -91,22 +91,22 @@ fn Pair.step(edit self, step: Step) {
 }
 
 fn Pair.make(edit self, source: Source) -> Cell {
-  id: Cell = :number(i32(@model.next_id))
+  id: Cell = :number(@model.next_id)
   match source {
     :nil => :nil
     :number(number) => :number(number)
     :existing(pick) => @existing(pick)
     :new_object(pick) => {
-      fields = [id] + List.filled(size_from(pick, 3), @existing(pick))
-      _ = @runtime.allocate(fields.size, @values(fields))
+      fields = [id] + @mixed_cells(size_from(pick, 3), pick)
+      _ = @runtime.allocate(fields.size, @arguments(fields))
       :object(@model.add(Object { fields }))
     }
-    :new_generator(pick) => {
-      slots = List.filled(size_from(pick, 3), @existing(pick))
-      generator = @runtime.spawn(slots.size, @values(slots), fields: 2)
+    :new_generator(pick, size) => {
+      slots = @mixed_cells(size_from(pick, 3), pick)
+      fields = [id] + List.filled(size_from(size, 3), Cell.nil)
+      generator = @runtime.spawn(slots.size, @arguments(slots), fields.size)
       @runtime.set_field(generator, 0, @value(id))
-      object = Object { fields: [id, :nil], is_generator: true, frames: [Frame { slots }] }
-      :object(@model.add(object))
+      :object(@model.add(Object { fields, is_generator: true, frames: [Frame { slots }] }))
     }
   }
 }
@@ -181,6 +181,15 @@ fn Pair.existing(self, pick: u8) -> Cell {
   if picked(@model.objects.keys(), pick) is some(id) { :object(id) } else { :nil }
 }
 
+// Neighbors differ, so that a value in the wrong place shows.
+fn Pair.mixed_cells(self, count: Size, pick: u8) -> List<Cell> {
+  List.filled_by(count, at => match (Int(pick) + at) % 7 {
+    5 => Cell.number(at)
+    6 => Cell.nil
+    else => @existing(pick +% u8.wrap(at))
+  })
+}
+
 fn Pair.id(self, object: Ref) -> Int {
   :number(id) = @runtime.field(object, 0) else panic("an object has lost its id")
   id
@@ -198,12 +207,16 @@ fn Pair.value(self, cell: Cell) -> Value {
   }
 }
 
-fn Pair.values(self, cells: [Cell]) -> List<Value> { cells.map(cell => @value(cell)) }
+// Leaves out the nils at the end, for the runtime to fill in.
+fn Pair.arguments(self, cells: [Cell]) -> List<Value> {
+  last = cells.find_last_where(cell => cell != :nil) else return []
+  cells[..last + 1].map(cell => @value(cell))
+}
 
 fn Pair.cell(self, value: Value) -> Cell {
   match value {
     :nil => :nil
-    :number(number) => :number(i32(number))
+    :number(number) => :number(number)
     :object(object) => :object(@id(object))
   }
 }
@@ -257,9 +270,9 @@ fn likely_step(edit rng: random.Rng) -> Step {
     24..=33 => :pop
     34..=36 => :unwind(if a < 16 { b } else { b % 6 })
     37..=52 => :put(:new_object(a), target)
-    53..=58 => :put(:new_generator(a), target)
+    53..=58 => :put(:new_generator(a, b), target)
     59..=63 => :put(:existing(a), target)
-    64..=66 => :put(:number(i32(a) - 128), target)
+    64..=66 => :put(:number((Int(a) - 128) * (1 << rng.below(56))), target)
     67..=76 => :resume(a)
     77..=84 => :pause
     85..=97 => :collect_young

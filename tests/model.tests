@@ -1,7 +1,7 @@
 // A plain runtime, written from SPEC.md. It has no segments, watermarks or barriers, its objects
 // never move, and each collection scans every frame. It uses nothing of the package's.
 
-pub type Cell = nil | number(i32) | object(Int)
+pub type Cell = nil | number(Int) | object(Int)
 
 pub data Frame { slots: List<Cell>, has_run: Bool = true }
 
