@@ -39,6 +39,32 @@ test "a stack that's mostly full keeps its room, so that a switch needn't copy i
   expect table.get(main_id).top_segment_size() == 2048
 }
 
+test "a generator that yields on its way back up is only copied a few times" {
+  var table = StackTable.new(1 << 20), heap = Heap {}, copied = 0
+  generator = table.start_generator(edit heap, 2000)
+  for _ in 0..2000 {
+    table.push(edit heap, 1, _ => nil)
+    for _ in 0..2 { table.pop(edit heap) }
+    room = table.running.top_segment_size()
+    table.pause(edit heap)
+    table.resume(edit heap, generator)
+    if table.running.top_segment_size() != room { copied += table.running.top }
+  }
+
+  expect copied < 3 * 4000
+}
+
+test "a call at the end of a segment needs no new one, just because the last call paused" {
+  var table = StackTable.new(4096), heap = Heap {}
+  generator = table.spawn(edit heap, 0, 4095, _ => nil)
+  table.resume(edit heap, generator)
+  table.push(edit heap, 1, _ => nil)
+  table.pause(edit heap)
+  table.resume(edit heap, generator)
+  table.pop(edit heap)
+  expect table.pool.spare_segments() == 1
+}
+
 type Ending = returns | is_unwound | dies
 
 test "a freed stack's memory is given back, and its place in the table is used again" {
