@@ -141,3 +141,48 @@ test "trimming gives back the room of calls that have returned, and keeps the fr
   stack.trim()
   expect stack.is_same_as(numbered_stack(2, 200))
 }
+
+// What can change the room that a stack has. The numbers count frames.
+type Action = call(Small) | back(Small) | lose_control | host_guest
+type Cycle = List<Action> where it.size <= 8
+
+// Adds up the words of the frames that are pushed, and of the room that's made for them.
+type Meter { stack: Stack, pool: SegmentPool, pushed: Int = 0, made: Int = 0 }
+
+fn Meter.room(self) -> Int {
+  @stack.words.size
+    + @stack.frozen.sum(segment => segment.words.size)
+    + @pool.spare_segments() * @pool.segment_words
+}
+
+fn Meter.act(edit self, action: Action) {
+  before = @room()
+  match action {
+    :call(frames) => {
+      for _ in 0..frames { @stack.call(15, nil, edit @pool) }
+      @pushed += 16 * frames
+    }
+    :back(frames) => for _ in 0..min(frames, @stack.depth) { @stack.pop(edit @pool) }
+    :lose_control => @stack.trim()
+    :host_guest => {
+      _ = @stack.grow(stand_in_words, 2 * @pool.segment_words, edit @pool)
+      @pushed += stand_in_words
+    }
+  }
+
+  @made += max(@room() - before, 0)
+}
+
+// Room is filled as it's made and copied as it's trimmed, so this limits the time for both.
+test "a loop makes room in proportion to what it pushes, at any depth" (cycle: Cycle) {
+  // A segment holds 256 of these frames.
+  var meter = Meter { stack: Stack.new(), pool: SegmentPool.new(4096) }
+  depth = each(0, 100, 256, 400)
+  for _ in 0..depth { meter.act(:call(1)) }
+  for _ in 0..50 {
+    for action in cycle { meter.act(action) }
+    while meter.stack.depth > depth { meter.act(:back(1)) }
+  }
+
+  expect meter.made <= 8 * meter.pushed
+}
