@@ -31,4 +31,4 @@
 - Memory that returns or a collection have emptied is kept for reuse. A full collection frees spare
   segments beyond the size of the live stacks, and old space that's over four times all that's live.
   Any collection frees young space that's over four times what was just in use.
-- A stack that's mostly empty room gives that back when control passes to another stack.
+- When control passes to another stack, a stack gives back room that's over four times what it uses.

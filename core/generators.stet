@@ -363,7 +363,7 @@ inline fn StackTable.switch_to(edit self, edit heap: Heap, owner: Word, id: Int)
   require id != @running_id
 
   // Collections are paced by the words in use, so empty room in dead stacks would pile up unseen.
-  @running.trim()
+  @running.trim(edit @pool)
   @pool.add_idle(@running.top - @stacks[id].top)
   @parked_frames += @running.depth - @stacks[id].depth
   swap(edit @running, edit @stacks[@running_id])

@@ -121,11 +121,15 @@ inline fn Stack.lower_watermark(edit self, limit: Size) {
   (@watermark, @barrier) = (watermark, max(watermark, @frozen_frames()))
 }
 
-// Gives back the room that deeper calls left behind, if most of it is empty. It doesn't go to the
-// pool, which would pile up buffers that nothing takes out again.
-pub fn Stack.trim(edit self) {
-  if @words.size <= 2 * @top + min_trim_words { return }
-  @words = copy @words[..@top]
+// Gives back the room that deeper calls left behind, if under a quarter of it is in use. A segment
+// that has just grown is half empty, so trimming at a half would copy it again and again.
+pub fn Stack.trim(edit self, edit pool: SegmentPool) {
+  if @words.size > 4 * @top + min_trim_words {
+    segment = replace(edit @words, copy @words[..@top])
+
+    // One spare serves a loop that calls and pauses at the end of a segment. More would pile up.
+    if pool.spare_segments() == 0 { pool.give_back(segment) }
+  }
 }
 
 pub inline fn Stack.has_slot(self, slot: Int) -> Bool {

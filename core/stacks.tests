@@ -135,10 +135,10 @@ test "unwinding leaves the stack as single returns do" (
 
 test "trimming gives back the room of calls that have returned, and keeps the frames" {
   var stack = numbered_stack(300, 200), pool = SegmentPool.new(200)
-  stack.trim()
+  stack.trim(edit pool)
   expect stack.words.size == 200
   stack.unwind(298, edit pool)
-  stack.trim()
+  stack.trim(edit pool)
   expect stack.is_same_as(numbered_stack(2, 200))
 }
 
@@ -163,7 +163,7 @@ fn Meter.act(edit self, action: Action) {
       @pushed += 16 * frames
     }
     :back(frames) => for _ in 0..min(frames, @stack.depth) { @stack.pop(edit @pool) }
-    :lose_control => @stack.trim()
+    :lose_control => @stack.trim(edit @pool)
     :host_guest => {
       _ = @stack.grow(stand_in_words, 2 * @pool.segment_words, edit @pool)
       @pushed += stand_in_words
