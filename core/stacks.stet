@@ -45,6 +45,8 @@ pub type Stack {
   // watermark and the bottom of the top segment, so that one comparison watches both.
   barrier: Size = 0,
   frozen: List<FrozenSegment> = [],
+  // The longest that `frozen` has been since it was trimmed, as a list doesn't tell its capacity.
+  most_frozen: Size = 0,
   layout: Layout = proof_only([]),
 } where top <= words.size
   claim is_laid_out(@words, @top, @layout) and are_counted(@frozen)
@@ -129,6 +131,11 @@ pub fn Stack.trim(edit self, edit pool: SegmentPool) {
 
     // One spare serves a loop that calls and pauses at the end of a segment. More would pile up.
     if pool.spare_segments() == 0 { pool.give_back(segment) }
+  }
+
+  if @most_frozen > 4 * @frozen.size {
+    @frozen.shrink_to_fit()
+    @most_frozen = @frozen.size
   }
 }
 
@@ -275,6 +282,7 @@ pub fn Stack.make_room(edit self, needed: Size, edit pool: SegmentPool) {
   words = replace(edit @words, pool.get(needed))
   pool.add_idle(@top)
   @frozen.push(FrozenSegment { words, top: @top, total_frames: @depth, layout: @layout })
+  @most_frozen = max(@most_frozen, @frozen.size)
   @top = 0
   @layout = proof_only([])
   @barrier = max(@watermark, @depth)

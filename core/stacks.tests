@@ -14,6 +14,7 @@ fn Stack.is_same_as(self, other: Stack) -> Bool {
   (@top, @depth, @watermark, @stand_ins, @barrier)
       == (other.top, other.depth, other.watermark, other.stand_ins, other.barrier)
     and @words == other.words
+    and @most_frozen == other.most_frozen
     and @frozen.map(parts_of) == other.frozen.map(parts_of)
 }
 
