@@ -1,4 +1,5 @@
-// Checks the time that collections take, which their statistics don't show.
+// Checks the time that collections take, which their statistics don't show. A young one mustn't pay
+// for what's old and idle, and none may pay for what has been freed.
 
 import watermarks { Runtime }
 
@@ -8,42 +9,73 @@ const burst_size = 300_000
 // for a busy machine.
 const allowed_ratio = 20
 
+type Burst = frames | objects | packed_generators | deep_generators | nested_generators
+type Collection = young | young_without_watermarks | full
+
+data TooSlow { burst: Burst, collection: Collection, small: Duration, large: Duration }
+
 fn main() {
-  var small = after_burst(1), large = after_burst(burst_size)
-  verify("a full collection", time_full(edit small), time_full(edit large))
+  for burst in Burst.all {
+    var small = holding(burst, 1), large = holding(burst, burst_size)
+    compare(burst, :young, edit small, edit large)
+
+    free_burst(edit small)
+    free_burst(edit large)
+    for collection in Collection.all { compare(burst, collection, edit small, edit large) }
+  }
 }
 
-fn after_burst(size: Size) -> Runtime {
+fn holding(burst: Burst, size: Size) -> Runtime {
   var runtime = Runtime.new()
-  for _ in 0..size {
-    generator = runtime.spawn(0)
-    runtime.resume(generator)
-    runtime.push_frame(0)
-    runtime.pause()
+  holder = runtime.allocate(size)
+  runtime.set_global(:object(holder))
+  for index in 0..size {
+    object = if burst is :frames | :objects { runtime.allocate(1) } else { runtime.spawn(1) }
+    runtime.set_field(holder, index, :object(object))
+    match burst {
+      :objects | :packed_generators => {}
+      :frames => runtime.push_frame(1, [:object(object)])
+      :nested_generators => runtime.resume(object)
+      :deep_generators => {
+        runtime.resume(object)
+        runtime.push_frame(1)
+        runtime.pause()
+      }
+    }
   }
 
   runtime.collect_full()
   runtime
 }
 
-fn time_full(edit runtime: Runtime) -> Duration {
-  best_time(() => { runtime.collect_full() })
+// Keeps only a generator with a stack, which is made last so that it lies beyond all that's freed.
+fn free_burst(edit runtime: Runtime) {
+  survivor = runtime.spawn(32)
+  runtime.set_global(:object(survivor))
+  runtime.unwind(runtime.depth())
+  runtime.collect_full()
 }
 
-// Times batches of a hundred runs. The quickest is the one that was least disturbed.
-fn best_time(run: fn()) -> Duration {
+fn compare(burst: Burst, collection: Collection, edit small: Runtime, edit large: Runtime) {
+  small_time = best_time(edit small, collection)
+  large_time = best_time(edit large, collection)
+  if large_time > small_time * allowed_ratio {
+    fail TooSlow { burst, collection, small: small_time, large: large_time }
+  }
+}
+
+// Times batches of a hundred collections. The quickest is the one that was least disturbed.
+fn best_time(edit runtime: Runtime, collection: Collection) -> Duration {
   var best = forever
   for _ in 0..20 {
     start = Clock.monotonic()
-    for _ in 0..100 { run() }
+    for _ in 0..100 {
+      if collection is :young_without_watermarks { runtime.forget_watermarks() }
+      if collection is :full { runtime.collect_full() } else { runtime.collect_young() }
+    }
+
     best = min(best, Clock.monotonic() - start)
   }
 
   best
-}
-
-data TooSlow { what: Text, small: Duration, large: Duration }
-
-fn verify(what: Str, small: Duration, large: Duration) {
-  if large > small * allowed_ratio { fail TooSlow { what, small, large } }
 }
