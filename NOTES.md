@@ -16,6 +16,9 @@
 5. A collection never changes what my program reads from a slot or a field.
 6. A paused stack that nothing refers to dies, along with whatever only it held.
 7. Frames scanned and frames skipped add up to the frames of the stacks that survive.
+8. What has been freed doesn't slow later collections.
+9. Over a run, calls, returns and pauses take time in proportion to their number and to the words
+   that are pushed, whatever the size of a segment.
 
 ## Other rules
 - A generator finishes when its last frame is popped. Its stack is freed then, and isn't counted in
@@ -29,6 +32,7 @@
 - For that, a frame or an object counts a word for each slot or field and one more, and a generator
   two more again. The old generation starts at one word.
 - Memory that returns or a collection have emptied is kept for reuse. A full collection frees spare
-  segments beyond the size of the live stacks, and old space that's over four times all that's live.
+  segments beyond the size of the live stacks, old space that's over four times all that's live, and
+  the places of freed stacks if they're over three quarters of the table.
   Any collection frees young space that's over four times what was just in use.
 - When control passes to another stack, a stack gives back room that's over four times what it uses.

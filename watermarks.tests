@@ -387,3 +387,24 @@ test "emptied segments are used again, and a full collection keeps as many as th
   runtime.collect_full()
   expect runtime.stacks.pool.spare_segments() == 3
 }
+
+test "generators keep their stacks when a full collection closes up the table" {
+  var runtime = Runtime.new(), kept = List<Value>()
+  for number in 0..3 {
+    for _ in 0..10 { _ = runtime.deep_generator(2) }
+    kept.push(:object(runtime.spawn(32, [:number(number)])))
+  }
+
+  runtime.push_frame(1, [kept[0]])
+  runtime.resume(object_in(kept[2]))
+  runtime.resume(object_in(kept[1]))
+  expect runtime.collect_full().stacks_freed == 30
+
+  _ = runtime.deep_generator(2)
+  expect runtime.slot(0) == :number(1)
+  runtime.pause()
+  expect runtime.slot(0) == :number(2)
+  runtime.pause()
+  runtime.resume(object_in(runtime.slot(0)))
+  expect runtime.slot(0) == :number(0)
+}

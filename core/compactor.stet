@@ -36,6 +36,7 @@ pub fn compact(
   stacks.follow(moves)
   heap.tenured.top = moves.compact(edit heap.tenured.words)
   heap.tenured.trim(heap.tenured.top + stacks.total_words())
+  stacks.trim(edit heap)
   stats.frames_scanned = stacks.total_frames()
 }
 

@@ -313,6 +313,25 @@ pub fn StackTable.follow(edit self, moves: Moves) {
   for edit stack in @stacks { stack.follow(moves) }
 }
 
+// Closes up the vacant places if under a quarter of the table is in use, since a full collection
+// visits every place. That gives the stacks new ids.
+pub fn StackTable.trim(edit self, edit heap: Heap) {
+  require @young_owners.is_empty()
+
+  if @stacks.size <= 4 * (@stacks.size - @vacant_ids.size) { return }
+  var kept: List<Stack> = [replace(edit @stacks[main_id], Stack.new())]
+  for at in @old_owners.iter() {
+    owner = Word.old_at(at)
+    id = stack_id(heap, owner) else continue
+    heap.hidden(owner)[stack_word] = Word.of_number(kept.size)
+    if owner == @running_owner { @running_id = kept.size }
+    kept.push(replace(edit @stacks[id], Stack.new()))
+  }
+
+  @stacks = kept
+  @vacant_ids = []
+}
+
 // Frees the frames of a dead generator at an address in `space`, and returns how many there were.
 pub fn StackTable.free_frames(edit self, space: [Word], at: Int) -> Int {
   header = Header.of(space[at])
