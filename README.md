@@ -79,14 +79,17 @@ with its pause takes 6 ns. Any other has a stack of its own, and takes about ten
 | The running frame is always above its stack's watermark, and only a scan raises that. So a frame that's skipped hasn't run since it was checked, and no slot is written beneath the mark. | `StackTable`, `Stack`, `Stack.set` |
 | Scanning a stack copies exactly the young objects that any of its frames refers to, skipped or not, apart from those copied already. Each such slot then refers to the copy, and the others are unchanged. | `Stack.scan` |
 | A scan raises the watermark all the way to the lowest frame that still holds a young reference. | `Stack.scan` |
+| A scan reports a stack as dirty exactly if it still holds a young reference. | `StackTable.scan` |
+| Switching to a generator's stack, or running a generator on its resumer's, marks it dirty. If it was old and clean, it's listed for the next collection. | `StackTable.switch_to`, `StackTable.try_to_host` |
 | A call adds one frame and leaves `watermark()` alone, even if it starts a segment or moves its generator to a stack of its own. | `Runtime.push_frame` |
 | A return takes one frame, and lowers the watermark beneath the frame that gets control, and no further. That may be a finished generator's resumer. | `StackTable.pop` |
 | `unwind(n)` leaves the whole runtime just as n calls of `pop_frame` would, in and through generators. | proved.stet |
 | Numbers and young and old references can be told apart in a slot, and come back unchanged from their encoding. | core/words.stet |
 
-The proofs about collections stop at a stack's edge. They don't say that a collection finds every
-stack that needs a scan, that it copies, traces and compacts objects rightly, or that it skips the
-right generators among those that are a single object.
+The proofs about collections stop at a stack's edge. They don't say that a collection scans every
+dirty generator and keeps it listed while it's dirty, that it copies, traces and compacts objects
+rightly, or that it skips the right generators among those that are a single object. Nor do the
+proofs about calls and returns say what the slots hold.
 
 **Only tested,** against a plain model that scans every frame (tests/), and on five programs of a
 million frames or objects (test/):

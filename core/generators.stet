@@ -288,6 +288,9 @@ pub data Scan { frames: Int, is_dirty: Bool }
 
 // Does a `Stack.scan`, after which the running frame goes back above the watermark.
 pub fn StackTable.scan(edit self, edit heap: Heap, id: Size, oldest: Int) -> Scan {
+  // The next collection may pass over a stack that isn't dirty.
+  claim result.is_dirty == @get(id).holds_any_young()
+
   is_running = id == @running_id
   edit stack = if is_running { @running } else { @stacks[id] }
   scan = Scan { frames: stack.scan(edit heap, oldest), is_dirty: stack.watermark < stack.depth }
@@ -380,6 +383,9 @@ fn StackTable.switch_out(edit self, edit heap: Heap) {
 
 inline fn StackTable.switch_to(edit self, edit heap: Heap, owner: Word, id: Int) {
   require id != @running_id
+
+  // Its top frame is about to run, so the next collection has to find it, even if it's old.
+  claim id == main_id or heap.has_marked(owner, old heap)
 
   // Collections are paced by the words in use, so empty room in dead stacks would pile up unseen.
   @running.trim(edit @pool)

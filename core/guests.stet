@@ -14,13 +14,8 @@ pub inline fn StackTable.has_guest(self) -> Bool { @running.stand_ins > 0 }
 
 // Resumes a generator as a guest, if it's packed and paused and there's room, and says if it did.
 pub inline fn StackTable.try_to_host(edit self, edit heap: Heap, generator: Word) -> Bool {
-  spec was_dirty = (old heap).header(generator).has(dirty_flag)
-
   // Its frame is about to run, so the next collection has to find it, even if it's old.
-  claim if result { heap.header(generator).has(dirty_flag) }
-  claim if result {
-    was_dirty or generator.is_young() or heap.remembered_generators.has(generator)
-  }
+  claim if result { heap.has_marked(generator, old heap) }
 
   header = heap.header(generator)
   if not header.is_packed_and_paused() or not @running.has_room(stand_in_words) { return false }

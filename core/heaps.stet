@@ -88,6 +88,14 @@ pub inline fn Heap.mark_dirty(edit self, generator: Word) {
   if not generator.is_young() { @remembered_generators.push(generator) }
 }
 
+// Whether a generator is dirty, and has been remembered if it's old and wasn't dirty `before`.
+pub spec fn Heap.has_marked(self, generator: Word, before: Heap) -> Bool {
+  @header(generator).has(dirty_flag)
+    and (before.header(generator).has(dirty_flag)
+      or generator.is_young()
+      or @remembered_generators.has(generator))
+}
+
 // A generator's hidden words. They're a packed frame, which needs no barrier, or else are stored
 // as fields are.
 pub inline fn Heap.hidden(self, generator: Word) -> edit [Word] {

@@ -122,6 +122,12 @@ pub spec fn Stack.holds_young(self, frame: Int) -> Bool {
   }
 }
 
+pub spec fn Stack.holds_any_young(self) -> Bool {
+  any index in 0..@frozen.size + 1 {
+    any word in @words_of(index) { word.is_young() }
+  }
+}
+
 // Whether any frame refers to the young object at an address.
 pub spec fn Stack.refers_to(self, address: Int) -> Bool {
   any index in 0..@frozen.size + 1 { refers_to(@words_of(index), address) }
