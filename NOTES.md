@@ -6,6 +6,9 @@
   holds survives until the next full collection, as it would for any other old object.
 - Has a frame "run" if control came back to it, but it wrote nothing? We say yes, so it's scanned.
   For the same reason, the running frame is scanned by every collection.
+- Should a Ref from another runtime be refused? It isn't, and can silently corrupt the heap. Each
+  runtime would need an id, either from its caller or from the Random port, which every importer
+  would have to grant. Neither would tell a runtime from its copy.
 
 ## Rules that must always hold
 1. The survivors of a collection are exactly those that scanning every frame would find.
@@ -33,6 +36,6 @@
   two more again. The old generation starts at one word.
 - Memory that returns or a collection have emptied is kept for reuse. A full collection frees spare
   segments beyond the size of the live stacks, old space that's over four times all that's live, and
-  the places of freed stacks if they're over three quarters of the table.
-  Any collection frees young space that's over four times what was just in use.
+  the places of freed stacks if they're over three quarters of the table. Any collection frees young
+  space that's over four times what was just in use.
 - When control passes to another stack, a stack gives back room that's over four times what it uses.

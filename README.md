@@ -36,6 +36,9 @@ A slot or a field holds `:nil`, a `:number` of 63 bits, or an `:object` with a `
 move objects, so a Ref is only good until the next one.** Keep what you need in a slot, a field or
 the global, and read it again afterward. Nothing collects unless its name begins with `collect`.
 
+**Use a Ref only with the runtime that gave it to you.** That isn't checked. In another runtime it
+may read or overwrite some other object, or make a later collection panic or corrupt the heap.
+
 | For | Call |
 |-|-|
 | Frames | `push_frame`, `pop_frame`, `unwind`, and `slot` and `set_slot` on the running frame |
@@ -99,12 +102,14 @@ million frames or objects (test/):
 - Paused stacks die when nothing refers to them, and the statistics are exact.
 - `collect_if_due` collects at just the points that NOTES.md gives.
 
-Examples also test that stacks and both generations give their memory back.
+Other tests check that stacks and both generations give their memory back, that a loop of calls and
+pauses doesn't keep making room, and that a young collection takes no time for what's old and idle,
+nor any collection for what has been freed.
 
 **Checked on every call,** with a panic:
 - A Ref from before the last collection, a slot or a field that's out of range, more values than
-  there's room for, popping more frames than there are, and pausing the main stack. A Ref from
-  another runtime is only caught if it points outside this one's heap.
+  there's room for, popping more frames than there are, and pausing the main stack. `==` makes no
+  check, and finds a Ref from before a collection unequal to any from after it.
 - That a generator which is a single object is marked to be scanned, whenever one of its slots is
   read or written. Only a bug in the package could break that.
 

@@ -22,8 +22,8 @@ pub type Number = words.Number
 // What a slot or a field holds.
 pub type Value = nil | number(Number) | object(Ref)
 
-// Refers to an object until the next collection, and using it after that panics. Nothing ties it to
-// one runtime, so use it only with the one that it came from.
+// Refers to an object until the next collection. After that, passing it to the runtime panics, and
+// it equals no newer Ref. Nothing ties it to one runtime, and it can corrupt any other.
 pub type Ref { word: Word, collections: Int }
 
 pub Ref is Equal
