@@ -1,14 +1,8 @@
 # Notes
 
 ## Open questions
-- Does "scanning every frame" include the frames of an old paused stack that nothing refers to any
-  more? We say yes. A young collection can't know that an old object is dead, so what such a stack
-  holds survives until the next full collection, as it would for any other old object.
-- Has a frame "run" if control came back to it, but it wrote nothing? We say yes, so it's scanned.
-  For the same reason, the running frame is scanned by every collection.
-- Should a Ref from another runtime be refused? It isn't, and can silently corrupt the heap. Each
-  runtime would need an id, either from its caller or from the Random port, which every importer
-  would have to grant. Neither would tell a runtime from its copy.
+- Is the cost of a cancel meant for each call, or over a run? We say over a run. It begins with a
+  resume, which now and then copies the top segment of the stack that cancels.
 
 ## Rules that must always hold
 1. The survivors of a collection are exactly those that scanning every frame would find.
@@ -22,8 +16,37 @@
 8. What has been freed doesn't slow later collections.
 9. Over a run, calls, returns and pauses take time in proportion to their number and to the words
    that are pushed, whatever the size of a segment.
+10. A throw lands at the newest handler of the nearest active frame that has one, and never at one
+    that was removed, used up, or left by a frame that has gone.
+11. A throw leaves frames, generators and watermarks just as that many single returns would.
+12. What a handler holds survives, unchanged, for as long as its frame has that handler, and is kept
+    by it no longer.
+13. Over a run, adding or removing a handler takes constant time. A throw or a cancel takes time at
+    most for what it removes, and a backtrace for what it lists. A failed throw takes no longer under
+    a million frames or nested generators than under one.
+14. Handlers in skipped frames cost a young collection nothing, and a program that uses no
+    exceptions pays for them in neither time nor memory.
 
 ## Other rules
+- "Every frame" includes those of a dead old generator, so what it holds survives until a full
+  collection.
+- A frame that got control has run, even if it wrote nothing. So every collection scans the running
+  frame.
+- A Ref from another runtime isn't checked, and can corrupt the heap. README.md has to warn of that.
+- The running frame may add any number of handlers, each with one value, and may remove its own
+  newest. Adding one with no frame panics, and so does removing one from a frame that has none.
+- A frame's handlers go when it returns or is unwound. They stay with a paused generator, and catch
+  nothing until it's resumed.
+- For collections, watermarks and pacing, a handler is one more slot of its frame. It can't be read
+  or written as a slot, and only a backtrace lists it.
+- A throw looks at the running frame, its callers and then its resumers' frames. It uses up the
+  handler that it lands at, and answers with its value and the number of frames removed. With no
+  handler, it fails and changes nothing.
+- Cancelling resumes a paused generator and throws, but never past that generator. One with no
+  handler finishes, and the answer says so. It fails just where resuming does, and changes nothing.
+- A backtrace lists up to a given number of frames, in the order that a throw looks at them, each
+  with its slots, its handlers (oldest first) and its generator. Looking doesn't count as running.
+- None of the calls for exceptions collects, so Refs stay good.
 - A generator finishes when its last frame is popped. Its stack is freed then, and isn't counted in
   any collection's `stacks_freed`. Its object keeps room for up to 31 slots until it dies.
 - Unwinding past a generator's last frame finishes it, and goes on in whoever resumed it.
