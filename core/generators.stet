@@ -41,8 +41,9 @@ pub type StackTable {
   parked_frames: Int = 0,
   // Of those frames, the ones in stacks that are waiting for the running one.
   waiting_frames: Int = 0,
-  // The innermost guest on the running stack, or nil.
+  // The innermost guest on the running stack, or nil, and how many there are.
   guest: Word = nil,
+  guests: Int = 0,
   // The generator that owns the running stack, or `main_owner`. It's a root.
   pub running_owner: Word = main_owner,
   // The young generators, and the addresses of the old ones. These aren't roots: a collection looks
@@ -54,6 +55,7 @@ pub type StackTable {
 }
   // The frame that has control is never one that a collection would skip.
   claim @running.may_run()
+  claim @guests == @running.stand_ins and every stack in @stacks { stack.stand_ins == 0 }
 
 pub fn StackTable.new(segment_words: Int) -> StackTable {
   StackTable { running: Stack.new(), pool: SegmentPool.new(segment_words), stacks: [Stack.new()] }
@@ -87,7 +89,7 @@ pub fn StackTable.total_frames(self) -> Int { @parked_frames + @running.depth }
 
 // A guest's first frame is among the idle words, so its stand-in doesn't count.
 pub fn StackTable.total_words(self) -> Int {
-  @pool.idle_words + @running.top - stand_in_words * @running.stand_ins
+  @pool.idle_words + @running.top - stand_in_words * @guests
 }
 
 // The most that the total can become before the pool hears of it.
@@ -120,6 +122,8 @@ fn StackTable.spawn_with_stack(
   fields: Size,
   take stack: Stack,
 ) -> Word {
+  proved require stack.stand_ins == 0
+
   generator = heap.allocate(Header.for_generator(fields, 0), _ => nil)
   @adopt(edit heap, generator, stack)
   @young_owners.push(generator)
@@ -139,6 +143,8 @@ fn StackTable.adopt(
   generator: Word,
   take stack: Stack,
 ) -> ignorable Size {
+  proved require stack.stand_ins == 0
+
   id = @vacant_ids.pop() else @stacks.size
   if id == @stacks.size { @stacks.push(stack) } else { @stacks[id] = stack }
   @pool.add_idle(@stacks[id].top)
@@ -288,6 +294,8 @@ pub data Scan { frames: Int, is_dirty: Bool }
 
 // Does a `Stack.scan`, after which the running frame goes back above the watermark.
 pub fn StackTable.scan(edit self, edit heap: Heap, id: Size, oldest: Int) -> Scan {
+  require not @has_guest()
+
   // The next collection may pass over a stack that isn't dirty.
   claim result.is_dirty == @get(id).holds_any_young()
 
@@ -358,6 +366,8 @@ fn StackTable.free(edit self, id: Size) {
 }
 
 fn StackTable.finish_stack(edit self, edit heap: Heap) {
+  proved require not @has_guest()
+
   (generator, id) = (@running_owner, @running_id)
   @switch_out(edit heap)
   heap.hidden(generator)[stack_word] = nil
@@ -366,6 +376,8 @@ fn StackTable.finish_stack(edit self, edit heap: Heap) {
 
 // Resumes a generator that has a stack.
 inline fn StackTable.switch_in(edit self, edit heap: Heap, generator: Word, id: Int) {
+  proved require not @has_guest()
+
   hidden = heap.header(generator).field_count()
   heap.store(generator, hidden + resumer_word, @running_owner)
   @waiting_frames += @running.depth
@@ -374,6 +386,8 @@ inline fn StackTable.switch_in(edit self, edit heap: Heap, generator: Word, id: 
 
 // Pauses the generator that owns the running stack.
 fn StackTable.switch_out(edit self, edit heap: Heap) {
+  proved require not @has_guest()
+
   offset = heap.header(@running_owner).hidden_offset() + resumer_word
   resumer = replace(edit heap.word(@running_owner, offset), nil)
   id = stack_id(heap, resumer) else panic("a resumer has a stack")
@@ -383,6 +397,7 @@ fn StackTable.switch_out(edit self, edit heap: Heap) {
 
 inline fn StackTable.switch_to(edit self, edit heap: Heap, owner: Word, id: Int) {
   require id != @running_id
+  proved require not @has_guest()
 
   // Its top frame is about to run, so the next collection has to find it, even if it's old.
   claim id == main_id or heap.has_marked(owner, old heap)

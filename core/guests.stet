@@ -10,7 +10,7 @@
 
 part of generators
 
-pub inline fn StackTable.has_guest(self) -> Bool { @running.stand_ins > 0 }
+pub inline fn StackTable.has_guest(self) -> Bool { @guests > 0 }
 
 // Resumes a generator as a guest, if it's packed and paused and there's room, and says if it did.
 pub inline fn StackTable.try_to_host(edit self, edit heap: Heap, generator: Word) -> Bool {
@@ -27,6 +27,7 @@ pub inline fn StackTable.try_to_host(edit self, edit heap: Heap, generator: Word
 
   @running.push_stand_in(@guest)
   @guest = generator
+  @guests += 1
   true
 }
 
@@ -37,6 +38,7 @@ inline fn StackTable.dismiss_guest(edit self, edit heap: Heap) {
   edit header = heap.word(@guest, 0)
   header = Header.of(header).removing(guest_flag).word()
   @guest = @running.pop_stand_in()
+  @guests -= 1
 }
 
 // A slot of the running frame, given that it isn't one of those on the stack.
@@ -80,9 +82,9 @@ pub fn StackTable.evict_guests(edit self, edit heap: Heap) {
   claim @running_watermark() == old @running_watermark() and @active_depth() == old @active_depth()
 
   var evicted = List<Evicted>()
-  evicted.reserve_exact(@running.stand_ins)
+  evicted.reserve_exact(@guests)
   while @has_guest() {
-    decreases @running.stand_ins
+    decreases @guests
     invariant every guest in evicted { guest.stack.watermark == 0 and guest.stack.stand_ins == 0 }
     invariant @running.depth + evicted.sum(guest => guest.stack.depth) == old @running.depth
 

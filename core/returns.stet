@@ -48,7 +48,8 @@ pub fn Stack.pop(edit self, edit pool: SegmentPool) {
 
 // Pops `count` frames. Whole segments are dropped without a look at the frames in them.
 pub fn Stack.unwind(edit self, count: Size, edit pool: SegmentPool) {
-  require count <= @depth, @stand_ins == 0
+  require count <= @depth
+  proved require @stand_ins == 0
   claim same as Stack.pop_each
   claim @depth == old @depth - count
   claim @watermark == if count == 0 { old @watermark } else { watermark_at(@depth, old @watermark) }
@@ -79,7 +80,8 @@ pub fn Stack.unwind(edit self, count: Size, edit pool: SegmentPool) {
 
 // The plain version of `unwind`, which is only for its proof.
 internal fn Stack.pop_each(edit self, count: Size, edit pool: SegmentPool) {
-  require count <= @depth, @stand_ins == 0
+  require count <= @depth
+  proved require @stand_ins == 0
 
   for _ in 0..count {
     if not @try_to_pop() { @pop(edit pool) }

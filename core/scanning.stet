@@ -6,7 +6,7 @@ part of stacks
 // lowest frame that still holds a young reference. Returns the number of frames scanned.
 pub fn Stack.scan(edit self, edit heap: Heap, oldest: Int) -> Int {
   spec from = old heap.from_space.words
-  require @stand_ins == 0
+  proved require @stand_ins == 0
   claim result == @depth - old @watermark and @depth == old @depth
 
   // It does just what scanning every frame would. Neither of these mentions the watermark.

@@ -39,8 +39,9 @@ pub type Stack {
   pub readonly top: Size = 0,
   pub readonly depth: Int = 0,
   pub readonly watermark: Size = 0,
-  // How many of the frames are stand-ins.
-  pub readonly stand_ins: Int = 0,
+  // How many of the frames are stand-ins. Only the running stack has any, so the code keeps that
+  // count in the table of stacks.
+  pub readonly stand_ins: ProofOnly<Int> = proof_only(0),
   // The return barrier: a return to this depth or less takes the slow path. It's the higher of the
   // watermark and the bottom of the top segment, so that one comparison watches both.
   barrier: Size = 0,
@@ -168,7 +169,7 @@ internal inline fn Stack.push_stand_in(edit self, link: Word) {
   start = @top
   @top = start + stand_in_words
   @depth += 1
-  @stand_ins += 1
+  @stand_ins = proof_only(@stand_ins + 1)
   @layout = proof_only(@layout + [Extent { start, end: @top, is_stand_in: true }])
   edit stand_in = @words[start..start + stand_in_words]
   (stand_in[0], stand_in[1]) = (link, nil)
@@ -182,7 +183,7 @@ pub inline fn Stack.pop_stand_in(edit self) -> Word {
 
   @top -= stand_in_words
   @depth -= 1
-  @stand_ins -= 1
+  @stand_ins = proof_only(@stand_ins - 1)
   @layout = proof_only(@layout[..@layout.size - 1])
   @words[@top]
 }
@@ -273,7 +274,7 @@ pub fn Stack.grow(edit self, needed: Size, limit: Int, edit pool: SegmentPool) -
 // Grows the top segment, or else freezes it and starts an empty one above it. A frame that's larger
 // than a segment gets one to itself.
 pub fn Stack.make_room(edit self, needed: Size, edit pool: SegmentPool) {
-  require @stand_ins == 0
+  proved require @stand_ins == 0
   claim @has_room(needed) and @depth == old @depth and @watermark == old @watermark
 
   limit = if @top == 0 { max(needed, pool.segment_words) } else { pool.segment_words }

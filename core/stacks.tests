@@ -9,10 +9,9 @@ fn Stack.call(edit self, slots: Size, word: Word, edit pool: SegmentPool) {
   @push(slots, _ => word)
 }
 
-// Compares every field but the layouts, which a run doesn't have.
+// Compares every field but those for proofs, which a run doesn't have.
 fn Stack.is_same_as(self, other: Stack) -> Bool {
-  (@top, @depth, @watermark, @stand_ins, @barrier)
-      == (other.top, other.depth, other.watermark, other.stand_ins, other.barrier)
+  (@top, @depth, @watermark, @barrier) == (other.top, other.depth, other.watermark, other.barrier)
     and @words == other.words
     and @most_frozen == other.most_frozen
     and @frozen.map(parts_of) == other.frozen.map(parts_of)
