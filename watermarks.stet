@@ -125,6 +125,23 @@ pub fn Runtime.main_frames(self) -> List<List<Value>> {
   @decode_frames(@stacks.get(generators.main_id).frames())
 }
 
+// Exceptions
+
+// Gives the running frame one more handler. Its value is kept alive as a slot's is, until the
+// handler is removed or used up, or the frame goes.
+pub fn Runtime.add_handler(edit self, value: Value) {
+  require @depth() > 0
+
+  word = @encode(value)
+  @stacks.add_handler(edit @heap, word)
+}
+
+// Removes the running frame's newest handler. It panics if that frame has none.
+pub fn Runtime.remove_handler(edit self) {
+  if not @stacks.has_handler() { panic("the running frame has no handler") }
+  @stacks.remove_handler()
+}
+
 // Objects
 
 // Makes an object whose fields start with `values`, and then nils. It never collects.

@@ -408,3 +408,48 @@ test "generators keep their stacks when a full collection closes up the table" {
   runtime.resume(object_in(runtime.slot(0)))
   expect runtime.slot(0) == :number(0)
 }
+
+test "a handler keeps its object until it's removed, or its frame goes" {
+  var runtime = Runtime.new(Options { segment_words: each(1, 4096) })
+  runtime.push_frame(0)
+  runtime.push_frame(1)
+  box = runtime.boxed(42)
+  runtime.add_handler(box)
+  runtime.push_frame(0)
+  for _ in 0..3 { expect runtime.collect_young().objects_kept == 1 }
+  expect runtime.collect_full().objects_kept == 1 and runtime.main_frames() == [[], [:nil], []]
+
+  match each(0..3) {
+    0 => runtime.unwind(2)
+    1 => for _ in 0..2 { runtime.pop_frame() }
+    else => {
+      runtime.pop_frame()
+      runtime.remove_handler()
+    }
+  }
+
+  runtime.push_frame(1)
+  expect runtime.collect_full().objects_freed == 1
+}
+
+test "handlers make a collection due, as slots do" {
+  var runtime = Runtime.new(Options { nursery_words: 100 })
+  runtime.push_frame(0)
+  for words in 2..=300 {
+    runtime.add_handler(:nil)
+    expect (runtime.collect_if_due() is not none) == (words % 100 == 0)
+  }
+}
+
+test "a generator is packed again once its first frame has no handler" {
+  var runtime = Runtime.new()
+  generator = runtime.spawn(2)
+  runtime.set_global(:object(generator))
+  for has_handler in [true, false] {
+    runtime.resume(object_in(runtime.global()))
+    if has_handler { runtime.add_handler(:nil) } else { runtime.remove_handler() }
+    runtime.pause()
+    runtime.collect_young()
+    expect runtime.heap.header(runtime.global_word).is_packed_and_paused() == not has_handler
+  }
+}

@@ -89,11 +89,13 @@ pub fn StackTable.total_frames(self) -> Int { @parked_frames + @running.depth }
 
 // A guest's first frame is among the idle words, so its stand-in doesn't count.
 pub fn StackTable.total_words(self) -> Int {
-  @pool.idle_words + @running.top - stand_in_words * @guests
+  @pool.idle_words + @running.unfrozen_words() - stand_in_words * @guests
 }
 
 // The most that the total can become before the pool hears of it.
-pub fn StackTable.possible_words(self) -> Int { @pool.idle_words + @running.top_segment_size() }
+pub fn StackTable.possible_words(self) -> Int {
+  @pool.idle_words + @running.top_segment_size() + @running.handlers.count()
+}
 
 // Makes a paused generator with one frame, whose slots are what `slot_at` gives. That has to give
 // nil past the last of them.
@@ -169,12 +171,13 @@ fn StackTable.drop_packed(edit self, edit heap: Heap, generator: Word) {
   heap.word(generator, 0) = header.removing(packed_flag).word()
 }
 
-// Packs a generator again, if it's paused in its first frame and has room for that. Only a
-// collection may do so, when it has scanned the frame and no hidden word is remembered as a field.
+// Packs a generator again, if it's paused in its first frame and has room for that, which a
+// handler rules out. Only a collection may do so, when it has scanned the frame and no hidden word
+// is remembered as a field.
 pub fn StackTable.try_to_pack(edit self, edit heap: Heap, generator: Word, id: Size) {
   header = heap.header(generator)
   if @get(id).depth != 1 or state(heap, generator) is not :paused { return }
-  if @get(id).top != header.packed_slots() + 1 { return }
+  if @get(id).top != header.packed_slots() + 1 or @get(id).has_handler() { return }
 
   edit hidden = heap.hidden(generator)
   hidden.fill(nil)
@@ -239,6 +242,23 @@ pub inline fn StackTable.set_slot(edit self, edit heap: Heap, slot: Int, word: W
   } else {
     guest_slot(edit heap, @running, @guest, slot) = word
   }
+}
+
+// A packed frame has no room for a handler, so guests move to stacks of their own first.
+pub fn StackTable.add_handler(edit self, edit heap: Heap, value: Word) {
+  if @has_guest() { @evict_guests(edit heap) }
+  @running.add_handler(value)
+  @pool.add_idle(0)
+}
+
+// Whether the running frame has a handler.
+pub fn StackTable.has_handler(self) -> Bool { @running.has_handler() }
+
+// Removes the running frame's newest handler, and returns its value.
+pub fn StackTable.remove_handler(edit self) -> ignorable Word {
+  require @has_handler()
+
+  @running.remove_handler()
 }
 
 pub inline fn StackTable.pop(edit self, edit heap: Heap) {
@@ -329,6 +349,8 @@ pub fn StackTable.follow(edit self, moves: Moves) {
 pub fn StackTable.trim(edit self, edit heap: Heap) {
   require @young_owners.is_empty()
 
+  // The other stacks were trimmed when they lost control, but this one may never do so.
+  @running.trim_handlers()
   if @stacks.size <= 4 * (@stacks.size - @vacant_ids.size) { return }
   var kept: List<Stack> = [replace(edit @stacks[main_id], Stack.new())]
   for at in @old_owners.iter() {
@@ -359,7 +381,7 @@ pub fn StackTable.free_frames(edit self, space: [Word], at: Int) -> Int {
 
 // Frees a stack that isn't running.
 fn StackTable.free(edit self, id: Size) {
-  @pool.add_idle(-@stacks[id].top - @stacks[id].frozen_words())
+  @pool.add_idle(-@stacks[id].unfrozen_words() - @stacks[id].frozen_words())
   @parked_frames -= @stacks[id].depth
   @stacks[id] = Stack.new()
   @vacant_ids.push(id)
@@ -404,7 +426,7 @@ inline fn StackTable.switch_to(edit self, edit heap: Heap, owner: Word, id: Int)
 
   // Collections are paced by the words in use, so empty room in dead stacks would pile up unseen.
   @running.trim(edit @pool)
-  @pool.add_idle(@running.top - @stacks[id].top)
+  @pool.add_idle(@running.unfrozen_words() - @stacks[id].unfrozen_words())
   @parked_frames += @running.depth - @stacks[id].depth
   swap(edit @running, edit @stacks[@running_id])
   swap(edit @running, edit @stacks[id])

@@ -1,4 +1,5 @@
-// Takes frames off a stack, singly or many at once, and lowers the watermark to match.
+// Takes frames off a stack, singly or many at once, with their handlers, and lowers the watermark
+// to match.
 
 part of stacks
 
@@ -101,7 +102,7 @@ spec fn Stack.is_cut_from(self, whole: Stack, count: Int) -> Bool {
     and @stand_ins == whole.stand_ins
     and @watermark
       == (if count == 0 { whole.watermark } else { watermark_at(@depth, whole.watermark) })
-    and @barrier == max(@watermark, @depth - kept)
+    and @barrier == barrier_at(@watermark, @depth - kept, @handlers)
 }
 
 // Whether this is `whole` without its top segment.
@@ -115,7 +116,7 @@ spec fn Stack.is_thawed_from(self, whole: Stack) -> Bool {
     and @most_frozen == whole.most_frozen
     and @stand_ins == 0
     and @watermark == watermark_at(@depth, whole.watermark)
-    and @barrier == max(@watermark, @depth - @layout.size)
+    and @barrier == barrier_at(@watermark, @depth - @layout.size, @handlers)
 }
 
 // Pops frames that are in the top segment, which may leave that empty.
@@ -136,8 +137,9 @@ inline fn Stack.pop_in_segment(edit self, count: Int) {
 
   @depth -= count
   @layout = proof_only(@layout[..@layout.size - count])
+  @handlers.cut(@depth)
   @watermark = min(@watermark, max(@depth - 1, 0))
-  @barrier = max(@watermark, beneath)
+  @barrier = barrier_at(@watermark, beneath, @handlers)
 }
 
 // Discards the top segment with any frames in it, and gives control to the one beneath.
@@ -149,7 +151,8 @@ fn Stack.thaw(edit self, edit pool: SegmentPool) {
     @frozen.pop() else panic("a frozen frame has a segment")
   pool.add_idle(-top)
   (@top, @depth, @layout) = (top, total_frames, layout)
+  @handlers.cut(@depth)
   @watermark = min(@watermark, @depth - 1)
-  @barrier = max(@watermark, frames_under(@frozen, @frozen.size))
+  @barrier = barrier_at(@watermark, frames_under(@frozen, @frozen.size), @handlers)
   pool.give_back(replace(edit @words, words))
 }

@@ -67,8 +67,10 @@ pub fn Stack.scan(edit self, edit heap: Heap, oldest: Int) -> Int {
     index -= 1
   }
 
-  watermark = if lowest_young is some(position) { @frames_beneath(position) } else { @depth }
-  (@watermark, @barrier) = (watermark, max(watermark, @frozen_frames()))
+  by_slots = if lowest_young is some(position) { @frames_beneath(position) } else { @depth }
+  by_handlers = @handlers.scan(edit heap, @watermark, oldest) else @depth
+  watermark = min(by_slots, by_handlers)
+  (@watermark, @barrier) = (watermark, barrier_at(watermark, @frozen_frames(), @handlers))
   scanned
 }
 
@@ -100,10 +102,12 @@ fn Stack.segment(self, index: Int) -> edit [Word] {
   if index == @frozen.size { @words[..@top] } else { @frozen[index].words[..@frozen[index].top] }
 }
 
-// Shows all the frames a segment at a time. The sizes of frames look like numbers.
+// Shows all the frames a segment at a time, and then their handlers. The sizes of frames look like
+// numbers.
 pub fn Stack.each_segment(self, visit: fn([Word])) {
   for segment in @frozen { visit(segment.words[..segment.top]) }
   visit(@words[..@top])
+  if @handlers.count() > 0 { visit(@handlers.values()) }
 }
 
 // Points the references to old objects at where compacting is moving those.
@@ -112,6 +116,7 @@ pub fn Stack.follow(edit self, moves: Moves) {
 
   for edit segment in @frozen { moves.apply_to_all(edit segment.words[..segment.top]) }
   moves.apply_to_all(edit @words[..@top])
+  @handlers.follow(moves)
 }
 
 // Whether a frame holds a young reference. Frames count from 0 at the bottom of the stack.

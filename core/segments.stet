@@ -6,8 +6,8 @@ import ./words { Word, nil }
 
 pub type SegmentPool {
   pub readonly segment_words: Int,
-  // The words of all the frames that aren't in the running stack's top segment, so that calls and
-  // returns needn't keep a total.
+  // The words of all the frames and handlers, but for the running stack's top segment and its
+  // handlers, so that calls and returns needn't keep a total.
   pub readonly idle_words: Int = 0,
   // No collection can be due until the young space reaches this size, however full the running
   // segment gets. It goes back to 0 whenever the stacks might outgrow what it allowed for.
@@ -18,7 +18,8 @@ pub type SegmentPool {
 
 pub fn SegmentPool.new(segment_words: Int) -> SegmentPool { SegmentPool { segment_words } }
 
-// Every change of the running segment has to come through here, even if it adds no words.
+// Every change of the running segment, and every new handler, has to come through here, even if it
+// adds no idle words.
 pub inline fn SegmentPool.add_idle(edit self, words: Int) {
   @idle_words += words
   @quiet_until = 0

@@ -6,7 +6,7 @@
 //
 // The watermark counts the frames at the bottom that hold no young reference, and haven't run since
 // a scan saw that. Only `scan` raises it. It's lowered when control reaches a frame beneath it, so
-// writing to a slot needs no barrier.
+// writing to a slot needs no barrier. A frame's handlers count as part of it in all of that.
 //
 // The top segment may also hold *stand-ins*, for frames that are kept elsewhere (guests.stet). One
 // is a link followed by nil, which reads as a size too small for any slot.
@@ -14,6 +14,7 @@
 part returns, scanning, proofs/stack_unwinding
 
 import ./evacuation { are_forwarded, forward_all, has_moved, keeps_copies, refers_to }
+import ./handlers { Handlers }
 import ./heaps { Heap }
 import ./layouts { Extent, Layout, are_clean, are_ordinary, end_of, is_laid_out, stand_in_words }
 import ./marks { Moves }
@@ -42,9 +43,11 @@ pub type Stack {
   // How many of the frames are stand-ins. Only the running stack has any, so the code keeps that
   // count in the table of stacks.
   pub readonly stand_ins: ProofOnly<Int> = proof_only(0),
-  // The return barrier: a return to this depth or less takes the slow path. It's the higher of the
-  // watermark and the bottom of the top segment, so that one comparison watches both.
+  // The return barrier: a return to this depth or less takes the slow path. It's the highest of the
+  // watermark, the bottom of the top segment and the bottom of the newest handler's frame, so that
+  // one comparison watches all three.
   barrier: Size = 0,
+  pub readonly handlers: Handlers = Handlers.new(),
   frozen: List<FrozenSegment> = [],
   // The longest that `frozen` has been since it was trimmed, as a list doesn't tell its capacity.
   most_frozen: Size = 0,
@@ -53,7 +56,8 @@ pub type Stack {
   claim is_laid_out(@words, @top, @layout) and are_counted(@frozen)
   claim @depth == frames_under(@frozen, @frozen.size) + @layout.size
   claim @stand_ins == @layout.count(frame => frame.is_stand_in)
-  claim @watermark <= @depth and @barrier == max(@watermark, frames_under(@frozen, @frozen.size))
+  claim @watermark <= @depth
+  claim @barrier == barrier_at(@watermark, frames_under(@frozen, @frozen.size), @handlers)
   // Popping a stand-in needs no barrier, since the frame beneath it is above the watermark.
   claim every index, frame in @layout {
     if frame.is_stand_in { @watermark <= max(@depth - @layout.size + index - 1, 0) }
@@ -73,6 +77,10 @@ pub type Stack {
 // Whether the top frame is above the watermark, if there is one.
 pub spec fn Stack.may_run(self) -> Bool { @depth == 0 or @watermark < @depth }
 
+inline fn barrier_at(watermark: Size, frozen_frames: Int, handlers: Handlers) -> Size {
+  max(max(watermark, frozen_frames), handlers.reach() - 1)
+}
+
 pub fn Stack.new() -> Stack { Stack {} }
 
 pub fn Stack.of_frame(slots: Size, slot_at: fn(Int) -> Word) -> Stack {
@@ -87,6 +95,9 @@ pub fn Stack.of_frame(slots: Size, slot_at: fn(Int) -> Word) -> Stack {
 }
 
 pub fn Stack.frozen_words(self) -> Int { @frozen.sum(segment => Int(segment.top)) }
+
+// The words that are in use, but for the frozen ones. A handler counts as one.
+pub inline fn Stack.unfrozen_words(self) -> Int { @top + @handlers.count() }
 
 pub fn Stack.top_segment_size(self) -> Size { @words.size }
 
@@ -121,7 +132,7 @@ pub fn Stack.forget_watermark(edit self) { @lower_watermark(0) }
 
 inline fn Stack.lower_watermark(edit self, limit: Size) {
   watermark = min(@watermark, limit)
-  (@watermark, @barrier) = (watermark, max(watermark, @frozen_frames()))
+  (@watermark, @barrier) = (watermark, barrier_at(watermark, @frozen_frames(), @handlers))
 }
 
 // Gives back the room that deeper calls left behind, if under a quarter of it is in use. A segment
@@ -138,7 +149,11 @@ pub fn Stack.trim(edit self, edit pool: SegmentPool) {
     @frozen.shrink_to_fit()
     @most_frozen = @frozen.size
   }
+
+  @handlers.trim()
 }
+
+pub fn Stack.trim_handlers(edit self) { @handlers.trim() }
 
 pub inline fn Stack.has_slot(self, slot: Int) -> Bool {
   0 <= slot < @top - 1 and Int(@words[@top - 1]) > Int(Word.of_number(slot + 1))
@@ -155,6 +170,25 @@ internal inline fn Stack.set(edit self, slot: Int, word: Word) {
   proved require @watermark < @depth
 
   @words[@top - 2 - slot] = word
+}
+
+// Whether the top frame has a handler.
+pub fn Stack.has_handler(self) -> Bool { 0 < @depth == @handlers.reach() }
+
+pub fn Stack.add_handler(edit self, value: Word) {
+  require @depth > 0
+
+  @handlers.add(@depth, value)
+  @barrier = max(@barrier, @depth - 1)
+}
+
+// Removes the top frame's newest handler, and returns its value.
+pub fn Stack.remove_handler(edit self) -> Word {
+  require @has_handler()
+
+  value = @handlers.remove()
+  @barrier = barrier_at(@watermark, @frozen_frames(), @handlers)
+  value
 }
 
 pub inline fn Stack.is_at_stand_in(self) -> Bool {

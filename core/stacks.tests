@@ -14,6 +14,7 @@ fn Stack.is_same_as(self, other: Stack) -> Bool {
   (@top, @depth, @watermark, @barrier) == (other.top, other.depth, other.watermark, other.barrier)
     and @words == other.words
     and @most_frozen == other.most_frozen
+    and @handlers == other.handlers
     and @frozen.map(parts_of) == other.frozen.map(parts_of)
 }
 
@@ -119,10 +120,17 @@ test "unwinding leaves the stack as single returns do" (
   segment_words: Small,
 ) {
   var stack = Stack.new(), pool = SegmentPool.new(segment_words)
-  for size in scanned { stack.call(size, Word.of_number(1), edit pool) }
+  for size in scanned {
+    stack.call(size, Word.of_number(1), edit pool)
+    for _ in 0..size % 3 { stack.add_handler(Word.of_number(size)) }
+  }
+
   var heap = Heap {}
   _ = stack.collect(edit heap, 0)
-  for size in fresh { stack.call(size, nil, edit pool) }
+  for size in fresh {
+    stack.call(size, nil, edit pool)
+    if size % 4 == 1 { stack.add_handler(nil) }
+  }
 
   var returned = copy stack
   for count in 0..=stack.depth {

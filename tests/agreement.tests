@@ -10,6 +10,7 @@ type Step =
   | pop
   | unwind(u8)
   | put(Source, Target)
+  | remove_handler
   | resume(u8)
   | pause
   | forget_watermarks
@@ -18,7 +19,7 @@ type Step =
   | collect_if_due
 
 type Source = nil | number(Number) | existing(u8) | new_object(u8) | new_generator(u8, u8)
-type Target = slot(u8) | field(u8, u8) | global | nowhere
+type Target = slot(u8) | field(u8, u8) | global | new_handler | nowhere
 
 // Field 0 of each object holds its id in the model, and is never overwritten.
 type Pair { runtime: Runtime, model: Model, nursery_words: Int }
@@ -55,6 +56,10 @@ fn Pair.step(edit self, step: Step) {
     :put(source, target) => {
       cell = @make(source)
       @put(cell, target)
+    }
+    :remove_handler => if @model.depth() > 0 and not @model.running_frame().handlers.is_empty() {
+      @runtime.remove_handler()
+      @model.running_frame().handlers.pop()
     }
     :resume(pick) => @resume(pick)
     :pause => if not @model.active.is_empty() {
@@ -134,6 +139,10 @@ fn Pair.put(edit self, cell: Cell, target: Target) {
     :global => {
       @runtime.set_global(value)
       @model.global = cell
+    }
+    :new_handler => if @model.depth() > 0 {
+      @runtime.add_handler(value)
+      @model.running_frame().handlers.push(cell)
     }
     :nowhere => {}
   }
@@ -305,5 +314,41 @@ test "long runs agree on when a collection is due" {
     step = likely_step(edit rng)
     if step is :collect_young { pair.compare_contents() } else { pair.step(step) }
     pair.step(:collect_if_due)
+  }
+}
+
+// One step in four is about exceptions. Handlers are rare in some runs, and crowded in others.
+fn likely_step_with_exceptions(edit rng: random.Rng, handler_odds: Int) -> Step {
+  if rng.below(4) > 0 { return likely_step(edit rng) }
+  a = u8(rng.below(256))
+  if rng.below(10) < handler_odds {
+    source: Source = match rng.below(6) {
+      0..=2 => :new_object(a)
+      3 => :new_generator(a, a)
+      4 => :existing(a)
+      else => :number(Int(a))
+    }
+
+    return :put(source, :new_handler)
+  }
+
+  :remove_handler
+}
+
+test "long runs with exceptions agree" {
+  set_time_limit(120s)
+  seed = each(0..120)
+  var rng = random.new(2000 + seed)
+  var pair = Pair.new(Options {
+    segment_words: [1, 5, 16, 4096][seed % 4],
+    tenure_age: 1 + seed % 3,
+    nursery_words: [1, 10, 40, 150, 600][seed % 5],
+  })
+
+  is_paced = seed >= 60
+  for _ in 0..1500 {
+    step = likely_step_with_exceptions(edit rng, 2 + seed % 7)
+    if is_paced and step is :collect_young { pair.compare_contents() } else { pair.step(step) }
+    if is_paced { pair.step(:collect_if_due) }
   }
 }

@@ -24,6 +24,14 @@ type Mistake =
   | pop_too_many
   | unwind_too_many
   | pause_main_stack
+  | stale_ref_in_handler
+  | handler_without_frame
+  | handler_as_slot
+  | remove_without_frame
+  | remove_twice
+  | remove_callers_handler
+  | remove_resumers_handler
+  | remove_returned_frames_handler
 
 fn commit(mistake: Mistake?) {
   var runtime = Runtime.new()
@@ -65,6 +73,39 @@ fn commit(mistake: Mistake?) {
     :pop_too_many => for _ in 0..3 { runtime.pop_frame() }
     :unwind_too_many => runtime.unwind(3)
     :pause_main_stack => runtime.pause()
+    :stale_ref_in_handler => runtime.add_handler(:object(stale))
+    :handler_without_frame | :remove_without_frame => {
+      runtime.unwind(2)
+      if chosen is :handler_without_frame {
+        runtime.add_handler(:nil)
+      } else {
+        runtime.remove_handler()
+      }
+    }
+    :handler_as_slot => {
+      runtime.add_handler(:nil)
+      _ = runtime.slot(1)
+    }
+    :remove_twice => {
+      runtime.add_handler(:nil)
+      for _ in 0..2 { runtime.remove_handler() }
+    }
+    :remove_callers_handler => {
+      runtime.add_handler(:nil)
+      runtime.push_frame(0)
+      runtime.remove_handler()
+    }
+    :remove_resumers_handler => {
+      runtime.add_handler(:nil)
+      runtime.resume(generator) catch _ { return }
+      runtime.remove_handler()
+    }
+    :remove_returned_frames_handler => {
+      runtime.add_handler(:nil)
+      runtime.pop_frame()
+      runtime.push_frame(1)
+      runtime.remove_handler()
+    }
   }
 }
 

@@ -3,7 +3,10 @@
 
 pub type Cell = nil | number(Int) | object(Int)
 
-pub data Frame { slots: List<Cell>, has_run: Bool = true }
+pub data Frame { slots: List<Cell>, handlers: List<Cell> = [], has_run: Bool = true }
+
+// For collections, watermarks and pacing, a handler counts as one more slot.
+fn Frame.cells(self) -> List<Cell> { @slots + @handlers }
 
 pub data Object {
   fields: List<Cell>,
@@ -44,6 +47,11 @@ pub fn Model.running(self) -> edit List<Frame> {
   if @active.last() is some(id) { @object(id).frames } else { @main }
 }
 
+pub fn Model.running_frame(self) -> edit Frame {
+  edit frames = @running()
+  frames[frames.size - 1]
+}
+
 pub fn Model.depth(self) -> Int { @main.size + @active.sum(id => @object(id).frames.size) }
 
 pub fn Model.add(edit self, take object: Object) -> Int {
@@ -82,7 +90,7 @@ pub fn Model.forget_checks(edit self) {
 
 // The frames at the bottom that hold no young reference, and haven't run since they were checked.
 pub fn Model.skippable(self, frames: [Frame]) -> Int {
-  frames.find_where(frame => frame.has_run or frame.slots.any(cell => @is_young(cell)))
+  frames.find_where(frame => frame.has_run or frame.cells().any(cell => @is_young(cell)))
     else frames.size
 }
 
@@ -131,11 +139,11 @@ pub fn Model.due(self, nursery_words: Int) -> Bool? {
 
 // The sizes are those in NOTES.md.
 fn Model.usage(self) -> Usage {
-  var usage = Usage { tenured: 1, stacks: @main.sum(frame => frame.slots.size + 1) }
+  var usage = Usage { tenured: 1, stacks: @main.sum(frame => frame.cells().size + 1) }
   for _, object in @objects {
     words = object.fields.size + (if object.is_generator { 3 } else { 1 })
     if object.is_old { usage.tenured += words } else { usage.young += words }
-    usage.stacks += object.frames.sum(frame => frame.slots.size + 1)
+    usage.stacks += object.frames.sum(frame => frame.cells().size + 1)
   }
 
   usage
@@ -149,7 +157,7 @@ fn Model.count_frames(self, frames: [Frame], is_full: Bool, edit counts: Counts)
 
 fn Model.survivors(self, is_full: Bool) -> Set<Int> {
   var pending: List<Cell> = [@global], found = Set<Int>()
-  for frame in @main { pending.extend(frame.slots) }
+  for frame in @main { pending.extend(frame.cells()) }
   for id in @active { pending.push(:object(id)) }
   for id, object in @objects {
     if object.is_old and not is_full { pending.push(:object(id)) }
@@ -159,7 +167,7 @@ fn Model.survivors(self, is_full: Bool) -> Set<Int> {
     if cell is :object(id) and not found.has(id) {
       found.add(id)
       pending.extend(@object(id).fields)
-      for frame in @object(id).frames { pending.extend(frame.slots) }
+      for frame in @object(id).frames { pending.extend(frame.cells()) }
     }
   }
 
