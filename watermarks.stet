@@ -48,6 +48,15 @@ ResumeError is Shown {
   }
 }
 
+// Where a throw landed: the value of the handler that it used up, and how many frames it took off.
+pub data Catch { handler: Value, frames_removed: Int }
+
+pub data NoHandler {}
+
+NoHandler is Shown {
+  fn text(self) -> Text { "no active frame has a handler" }
+}
+
 // From 1 to 32.
 pub type TenureAge = collector.TenureAge
 
@@ -140,6 +149,16 @@ pub fn Runtime.add_handler(edit self, value: Value) {
 pub fn Runtime.remove_handler(edit self) {
   if not @stacks.has_handler() { panic("the running frame has no handler") }
   @stacks.remove_handler()
+}
+
+// Unwinds to the nearest frame that has a handler, through callers and then resumers, and uses up
+// its newest one. If it fails, nothing has changed. It never collects, so keep the exception
+// yourself.
+pub fn Runtime.throw(edit self) -> Catch fails NoHandler {
+  frames_removed = @stacks.frames_above_handler(@heap) else fail NoHandler {}
+  @unwind(frames_removed)
+  word = @stacks.remove_handler()
+  Catch { handler: @decode(word), frames_removed }
 }
 
 // Objects

@@ -8,7 +8,7 @@
 // active. So the stacks that wait for the running one are reached through the heap, and a young
 // collection needn't visit the old ones.
 
-part guests, proofs/table_unwinding
+part exceptions, guests, proofs/table_unwinding
 
 import bitset { BitSet }
 import ./headers { Header, dirty_flag, guest_flag, max_packed_slots, packed_flag }
@@ -41,6 +41,8 @@ pub type StackTable {
   parked_frames: Int = 0,
   // Of those frames, the ones in stacks that are waiting for the running one.
   waiting_frames: Int = 0,
+  // Their handlers, so that a throw needn't visit them to learn that there are none.
+  waiting_handlers: Int = 0,
   // The innermost guest on the running stack, or nil, and how many there are.
   guest: Word = nil,
   guests: Int = 0,
@@ -244,23 +246,6 @@ pub inline fn StackTable.set_slot(edit self, edit heap: Heap, slot: Int, word: W
   }
 }
 
-// A packed frame has no room for a handler, so guests move to stacks of their own first.
-pub fn StackTable.add_handler(edit self, edit heap: Heap, value: Word) {
-  if @has_guest() { @evict_guests(edit heap) }
-  @running.add_handler(value)
-  @pool.add_idle(0)
-}
-
-// Whether the running frame has a handler.
-pub fn StackTable.has_handler(self) -> Bool { @running.has_handler() }
-
-// Removes the running frame's newest handler, and returns its value.
-pub fn StackTable.remove_handler(edit self) -> ignorable Word {
-  require @has_handler()
-
-  @running.remove_handler()
-}
-
 pub inline fn StackTable.pop(edit self, edit heap: Heap) {
   claim @active_depth() == old @active_depth() - 1
 
@@ -403,6 +388,7 @@ inline fn StackTable.switch_in(edit self, edit heap: Heap, generator: Word, id: 
   hidden = heap.header(generator).field_count()
   heap.store(generator, hidden + resumer_word, @running_owner)
   @waiting_frames += @running.depth
+  @waiting_handlers += @running.handlers.count()
   @switch_to(edit heap, generator, id)
 }
 
@@ -415,6 +401,7 @@ fn StackTable.switch_out(edit self, edit heap: Heap) {
   id = stack_id(heap, resumer) else panic("a resumer has a stack")
   @switch_to(edit heap, resumer, id)
   @waiting_frames -= @running.depth
+  @waiting_handlers -= @running.handlers.count()
 }
 
 inline fn StackTable.switch_to(edit self, edit heap: Heap, owner: Word, id: Int) {

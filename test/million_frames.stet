@@ -1,11 +1,12 @@
 // Checks the statistics and the survivors at the size that SPEC.md speaks of.
 
-import watermarks { Ref, Runtime, Stats, Value }
+import watermarks { Catch, Ref, Runtime, Stats, Value }
 
 const million = 1_000_000
 
 fn main() {
   deep_recursion()
+  deep_throw()
   deep_generator()
   nested_generators()
   table_of_generators()
@@ -26,6 +27,19 @@ fn deep_recursion() {
     if runtime.field(box, 0) != :number(level) { panic("a box has lost its number") }
     runtime.pop_frame()
   }
+}
+
+fn deep_throw() {
+  var runtime = Runtime.new()
+  for depth in 1..=million {
+    runtime.push_frame(0)
+    if depth == 600_000 { runtime.add_handler(:number(7)) }
+  }
+
+  runtime.collect_full()
+  verify_catch(runtime.throw(), 7, 400_000)
+  verify("watermark", runtime.watermark(), 599_999)
+  verify_frames(runtime.collect_young(), 1, 599_999)
 }
 
 fn deep_generator() {
@@ -138,6 +152,12 @@ fn settle(edit runtime: Runtime) -> Stats {
 fn verify_frames(stats: Stats, scanned: Int, skipped: Int) {
   verify("frames scanned", stats.frames_scanned, scanned)
   verify("frames skipped", stats.frames_skipped, skipped)
+}
+
+fn verify_catch(caught: Catch, handler: Int, frames_removed: Int) {
+  :number(number) = caught.handler else panic("a handler has lost its number")
+  verify("handler", number, handler)
+  verify("frames removed", caught.frames_removed, frames_removed)
 }
 
 data Mismatch { what: Text, found: Int, expected: Int }

@@ -1,7 +1,7 @@
 // Runs the same steps on the package and on the plain model, and compares all that can be seen.
 
 import random
-import watermarks { GeneratorState, Number, Options, Ref, Runtime, Stats, Value }
+import watermarks { Catch, GeneratorState, NoHandler, Number, Options, Ref, Runtime, Stats, Value }
 import ./model { Cell, Counts, Frame, Model, Object }
 
 // Each u8 is a pick among whatever there is to choose from at that point.
@@ -11,6 +11,7 @@ type Step =
   | unwind(u8)
   | put(Source, Target)
   | remove_handler
+  | throw
   | resume(u8)
   | pause
   | forget_watermarks
@@ -60,6 +61,12 @@ fn Pair.step(edit self, step: Step) {
     :remove_handler => if @model.depth() > 0 and not @model.running_frame().handlers.is_empty() {
       @runtime.remove_handler()
       @model.running_frame().handlers.pop()
+    }
+    :throw => if @model.throw() is some(expected) {
+      caught = @runtime.throw()
+      expect @landing(caught) == expected
+    } else {
+      expect @runtime.throw() fails NoHandler {}
     }
     :resume(pick) => @resume(pick)
     :pause => if not @model.active.is_empty() {
@@ -234,6 +241,10 @@ fn Pair.cells(self, frames: [List<Value>]) -> List<List<Cell>> {
   frames.map(frame => frame.map(value => @cell(value)))
 }
 
+fn Pair.landing(self, caught: Catch) -> (Cell, Int) {
+  (@cell(caught.handler), caught.frames_removed)
+}
+
 fn counts(stats: Stats) -> Counts {
   Counts {
     frames_scanned: stats.frames_scanned,
@@ -332,7 +343,7 @@ fn likely_step_with_exceptions(edit rng: random.Rng, handler_odds: Int) -> Step 
     return :put(source, :new_handler)
   }
 
-  :remove_handler
+  if a < 128 { :remove_handler } else { :throw }
 }
 
 test "long runs with exceptions agree" {

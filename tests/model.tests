@@ -76,6 +76,22 @@ pub fn Model.pause(edit self) {
   @run()
 }
 
+// Returns the handler's value and the number of frames removed, or none if there's no handler.
+pub fn Model.throw(edit self) -> (Cell, Int)? {
+  if not has_handler(@main) and not @active.any(id => has_handler(@object(id).frames)) {
+    return none
+  }
+
+  var removed = 0
+  loop {
+    if @running_frame().handlers.pop() is some(value) { return (value, removed) }
+    @pop_frame()
+    removed += 1
+  }
+}
+
+fn has_handler(frames: [Frame]) -> Bool { frames.any(frame => not frame.handlers.is_empty()) }
+
 fn Model.run(edit self) {
   edit frames = @running()
   if not frames.is_empty() { frames[frames.size - 1].has_run = true }

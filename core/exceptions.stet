@@ -1,0 +1,42 @@
+// Handlers across all the active stacks: the running one, and those that wait for it.
+
+part of generators
+
+// A packed frame has no room for a handler, so guests move to stacks of their own first.
+pub fn StackTable.add_handler(edit self, edit heap: Heap, value: Word) {
+  if @has_guest() { @evict_guests(edit heap) }
+  @running.add_handler(value)
+  @pool.add_idle(0)
+}
+
+// Whether the running frame has a handler.
+pub fn StackTable.has_handler(self) -> Bool { @running.has_handler() }
+
+// Removes the running frame's newest handler, and returns its value.
+pub fn StackTable.remove_handler(edit self) -> ignorable Word {
+  require @has_handler()
+
+  @running.remove_handler()
+}
+
+// How many frames lie above the nearest active one that has a handler. It only visits the stacks
+// that those are in, and none at all if there's no handler.
+pub fn StackTable.frames_above_handler(self, heap: Heap) -> Size? {
+  if @running.handlers.count() == 0 and @waiting_handlers == 0 { return none }
+  var owner = @running_owner, frames = 0
+  loop {
+    stack = @stack_of(heap, owner)
+    frames += stack.depth - stack.handlers.reach()
+    if stack.handlers.count() > 0 { return frames }
+    owner = resumer_of(heap, owner) else panic("a waiting stack has a handler")
+  }
+}
+
+fn StackTable.stack_of(self, heap: Heap, owner: Word) -> read Stack {
+  @get(stack_id(heap, owner) else panic("an active generator that isn't a guest has a stack"))
+}
+
+// The owner of the stack that waits for this one's. None does for the main stack.
+fn resumer_of(heap: Heap, owner: Word) -> Word? {
+  if owner == main_owner { none } else { heap.hidden(owner)[resumer_word] }
+}

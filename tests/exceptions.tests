@@ -1,0 +1,108 @@
+// Examples of exceptions, with the default options. agreement.tests tries them against the model.
+
+import watermarks { Catch, NoHandler, Number, Ref, Runtime, Stats, Value }
+
+fn caught(handler: Number, frames_removed: Int) -> Catch {
+  Catch { handler: :number(handler), frames_removed }
+}
+
+fn object_in(value: Value) -> Ref {
+  :object(object) = value else panic("expected an object")
+  object
+}
+
+fn scanned_and_skipped(stats: Stats) -> (Int, Int) { (stats.frames_scanned, stats.frames_skipped) }
+
+test "throws use up a frame's handlers, newest first, and then fail" {
+  var runtime = Runtime.new()
+  runtime.push_frame(0)
+  for handler in [1, 2] { runtime.add_handler(:number(handler)) }
+  for _ in 0..2 { runtime.push_frame(0) }
+  runtime.add_handler(:number(3))
+  runtime.remove_handler()
+
+  expect runtime.throw() == caught(2, 2) and runtime.depth() == 1
+  expect runtime.throw() == caught(1, 0)
+  expect runtime.throw() fails NoHandler {}
+  expect runtime.depth() == 1
+}
+
+test "a frame doesn't inherit the handlers of one that was in its place" {
+  var runtime = Runtime.new()
+  for handler in [1, 2] {
+    runtime.push_frame(0)
+    runtime.add_handler(:number(handler))
+  }
+
+  runtime.pop_frame()
+  runtime.push_frame(0)
+  expect runtime.throw() == caught(1, 1)
+}
+
+test "a handler's object holds the watermark down until it's old, and dies once it's thrown to" {
+  var runtime = Runtime.new()
+  for _ in 0..2 { runtime.push_frame(0) }
+  box = runtime.allocate(1, [:number(42)])
+  runtime.add_handler(:object(box))
+  for _ in 0..2 { runtime.push_frame(0) }
+  for expected in [(4, 0), (3, 1), (1, 3)] {
+    expect scanned_and_skipped(runtime.collect_young()) == expected
+  }
+
+  landing = runtime.throw()
+  expect runtime.field(object_in(landing.handler), 0) == :number(42) and landing.frames_removed == 2
+  expect runtime.collect_full().objects_freed == 1
+}
+
+// The main frame has handler 1, and a paused generator in the global has handler 9. Returns the two
+// active generators, outermost first.
+fn nest_generators(edit runtime: Runtime) -> (Ref, Ref) {
+  runtime.push_frame(1, [:number(10)])
+  runtime.add_handler(:number(1))
+  paused = runtime.spawn(0)
+  runtime.set_global(:object(paused))
+  runtime.resume(paused)
+  runtime.add_handler(:number(9))
+  runtime.pause()
+
+  outer = runtime.spawn(1, [:number(20)])
+  runtime.resume(outer)
+  runtime.push_frame(1, [:number(21)])
+  inner = runtime.spawn(1, [:number(30)])
+  runtime.resume(inner)
+  (outer, inner)
+}
+
+test "a throw finishes the generators that it passes through, and ignores a paused one" {
+  var runtime = Runtime.new()
+  (outer, inner) = nest_generators(edit runtime)
+  expect runtime.throw() == caught(1, 3)
+  expect [outer, inner].all(generator => runtime.generator_state(generator) == :finished)
+  expect runtime.generator_state(object_in(runtime.global())) == :paused
+
+  stats = runtime.collect_full()
+  expect stats.objects_freed == 2 and stats.stacks_freed == 0
+}
+
+test "a paused generator's handler catches nothing, and dies with it" {
+  var runtime = Runtime.new()
+  runtime.push_frame(0)
+  generator = runtime.spawn(0)
+  runtime.set_global(:object(generator))
+  runtime.resume(generator)
+  box = runtime.allocate(1)
+  runtime.add_handler(:object(box))
+  runtime.pause()
+  expect runtime.throw() fails NoHandler {}
+  expect runtime.collect_full().objects_kept == 2
+  expect scanned_and_skipped(runtime.collect_young()) == (1, 1)
+
+  runtime.set_global(:nil)
+  stats = runtime.collect_full()
+  expect stats.stacks_freed == 1 and stats.frames_freed == 1 and stats.objects_freed == 2
+}
+
+test "a throw with no frames fails" {
+  var runtime = Runtime.new()
+  expect runtime.throw() fails NoHandler {}
+}
