@@ -51,6 +51,9 @@ ResumeError is Shown {
 // Where a throw landed: the value of the handler that it used up, and how many frames it took off.
 pub data Catch { handler: Value, frames_removed: Int }
 
+// A cancelled generator either is running at one of its handlers, or had none and has finished.
+pub type Cancellation = caught(Catch) | finished
+
 pub data NoHandler {}
 
 NoHandler is Shown {
@@ -155,7 +158,22 @@ pub fn Runtime.remove_handler(edit self) {
 // its newest one. If it fails, nothing has changed. It never collects, so keep the exception
 // yourself.
 pub fn Runtime.throw(edit self) -> Catch fails NoHandler {
-  frames_removed = @stacks.frames_above_handler(@heap) else fail NoHandler {}
+  frames = @stacks.frames_above_handler(@heap) else fail NoHandler {}
+  @land(frames)
+}
+
+// Resumes a paused generator and throws, but never past that generator. It fails just where
+// `resume` does, and then nothing has changed.
+pub fn Runtime.cancel(edit self, generator: Ref) -> Cancellation fails ResumeError {
+  own_depth = @depth()
+  @resume(generator)
+  if @stacks.frames_above_own_handler() is some(frames) { return :caught(@land(frames)) }
+  @unwind(@depth() - own_depth)
+  :finished
+}
+
+// Gives control to the handler that's beneath this many frames.
+fn Runtime.land(edit self, frames_removed: Size) -> Catch {
   @unwind(frames_removed)
   word = @stacks.remove_handler()
   Catch { handler: @decode(word), frames_removed }

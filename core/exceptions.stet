@@ -32,6 +32,13 @@ pub fn StackTable.frames_above_handler(self, heap: Heap) -> Size? {
   }
 }
 
+// Like `frames_above_handler`, among just the running generator's frames. A guest has no handlers,
+// and those on the running stack are its resumer's.
+pub fn StackTable.frames_above_own_handler(self) -> Size? {
+  if @has_guest() or @running.handlers.count() == 0 { return none }
+  @running.depth - @running.handlers.reach()
+}
+
 fn StackTable.stack_of(self, heap: Heap, owner: Word) -> read Stack {
   @get(stack_id(heap, owner) else panic("an active generator that isn't a guest has a stack"))
 }

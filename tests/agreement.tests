@@ -12,6 +12,7 @@ type Step =
   | put(Source, Target)
   | remove_handler
   | throw
+  | cancel(u8)
   | resume(u8)
   | pause
   | forget_watermarks
@@ -68,6 +69,7 @@ fn Pair.step(edit self, step: Step) {
     } else {
       expect @runtime.throw() fails NoHandler {}
     }
+    :cancel(pick) => @cancel(pick)
     :resume(pick) => @resume(pick)
     :pause => if not @model.active.is_empty() {
       @runtime.pause()
@@ -167,6 +169,24 @@ fn Pair.resume(edit self, pick: u8) {
     :active => expect @runtime.resume(generator) fails :already_active
     :finished => expect @runtime.resume(generator) fails :finished
   }
+}
+
+fn Pair.cancel(edit self, pick: u8) {
+  // Most objects can't be cancelled, so an even pick chooses among those that can.
+  ids = @model.objects.keys().filter(id => pick % 2 == 1 or @state(id) == :paused)
+  id = picked(ids, pick / 2) else return
+  generator = @ref(id)
+  match @state(id) {
+    :paused => match @runtime.cancel(generator) {
+      :caught(caught) => expect @model.cancel(id) == @landing(caught)
+      :finished => expect @model.cancel(id) is none
+    }
+    :active => expect @runtime.cancel(generator) fails :already_active
+    :finished => expect @runtime.cancel(generator) fails :finished
+    none => expect @runtime.cancel(generator) fails :not_a_generator
+  }
+
+  expect @runtime.generator_state(generator) == @state(id)
 }
 
 fn Pair.compare_contents(self) {
@@ -343,7 +363,13 @@ fn likely_step_with_exceptions(edit rng: random.Rng, handler_odds: Int) -> Step 
     return :put(source, :new_handler)
   }
 
-  if a < 128 { :remove_handler } else { :throw }
+  match rng.below(8) {
+    0..=1 => :remove_handler
+    2..=4 => :throw
+    5 => :cancel(a)
+    6 => :resume(a)
+    else => :pause
+  }
 }
 
 test "long runs with exceptions agree" {

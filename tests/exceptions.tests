@@ -106,3 +106,31 @@ test "a throw with no frames fails" {
   var runtime = Runtime.new()
   expect runtime.throw() fails NoHandler {}
 }
+
+test "a cancelled generator runs its handler, and finishes when it has no more" {
+  var runtime = Runtime.new()
+  runtime.push_frame(0)
+  runtime.add_handler(:number(1))
+  generator = runtime.spawn(0)
+  runtime.resume(generator)
+  runtime.add_handler(:number(5))
+  for _ in 0..2 { runtime.push_frame(0) }
+  runtime.pause()
+
+  expect runtime.cancel(generator) == :caught(caught(5, 2))
+  expect runtime.running_generator() == generator and runtime.depth() == 2
+  expect runtime.cancel(generator) fails :already_active
+  runtime.pause()
+  expect runtime.cancel(generator) == :finished and runtime.depth() == 1
+  expect runtime.cancel(generator) fails :finished
+  expect runtime.throw() == caught(1, 0)
+}
+
+test "cancelling a generator that has never run leaves its canceller's handler alone" {
+  var runtime = Runtime.new()
+  runtime.push_frame(0)
+  runtime.add_handler(:number(1))
+  generator = runtime.spawn(each(0, 31, 32))
+  expect runtime.cancel(generator) == :finished and runtime.generator_state(generator) == :finished
+  expect runtime.throw() == caught(1, 0)
+}

@@ -25,6 +25,7 @@ type Mistake =
   | unwind_too_many
   | pause_main_stack
   | stale_ref_in_handler
+  | cancel_stale_ref
   | handler_without_frame
   | handler_as_slot
   | remove_without_frame
@@ -82,6 +83,7 @@ fn commit(mistake: Mistake?) {
         runtime.remove_handler()
       }
     }
+    :cancel_stale_ref => _ = runtime.cancel(stale) catch _ { return }
     :handler_as_slot => {
       runtime.add_handler(:nil)
       _ = runtime.slot(1)

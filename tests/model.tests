@@ -90,6 +90,14 @@ pub fn Model.throw(edit self) -> (Cell, Int)? {
   }
 }
 
+// Returns none if the generator had no handler, and so has finished.
+pub fn Model.cancel(edit self, id: Int) -> (Cell, Int)? {
+  @resume(id)
+  if has_handler(@object(id).frames) { return @throw() }
+  while @active.has(id) { @pop_frame() }
+  none
+}
+
 fn has_handler(frames: [Frame]) -> Bool { frames.any(frame => not frame.handlers.is_empty()) }
 
 fn Model.run(edit self) {
