@@ -54,6 +54,9 @@ pub data Catch { handler: Value, frames_removed: Int }
 // A cancelled generator either is running at one of its handlers, or had none and has finished.
 pub type Cancellation = caught(Catch) | finished
 
+// A frame in a backtrace. Its handlers are oldest first, and it has no generator on the main stack.
+pub data TracedFrame { slots: List<Value>, handlers: List<Value>, generator: Ref? }
+
 pub data NoHandler {}
 
 NoHandler is Shown {
@@ -170,6 +173,16 @@ pub fn Runtime.cancel(edit self, generator: Ref) -> Cancellation fails ResumeErr
   if @stacks.frames_above_own_handler() is some(frames) { return :caught(@land(frames)) }
   @unwind(@depth() - own_depth)
   :finished
+}
+
+// Copies up to `count` frames, in the order that a throw looks at them. It takes no time for those
+// beneath, and looking doesn't count as running.
+pub fn Runtime.backtrace(self, count: Size) -> List<TracedFrame> {
+  @stacks.backtrace(@heap, count).map(frame => TracedFrame {
+    slots: frame.slots.map(word => @decode(word)),
+    handlers: frame.handlers.map(word => @decode(word)),
+    generator: frame.generator.map(word => @ref_to(word)),
+  })
 }
 
 // Gives control to the handler that's beneath this many frames.

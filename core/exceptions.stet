@@ -1,4 +1,5 @@
-// Handlers across all the active stacks: the running one, and those that wait for it.
+// Handlers and backtraces, across all the active stacks: the running one, and those that wait for
+// it.
 
 part of generators
 
@@ -37,6 +38,37 @@ pub fn StackTable.frames_above_handler(self, heap: Heap) -> Size? {
 pub fn StackTable.frames_above_own_handler(self) -> Size? {
   if @has_guest() or @running.handlers.count() == 0 { return none }
   @running.depth - @running.handlers.reach()
+}
+
+// A frame in a backtrace. One on the main stack has no generator.
+pub data Trace { slots: List<Word>, handlers: List<Word>, generator: Word? }
+
+// Copies up to `count` of the active frames, from the running one down.
+pub fn StackTable.backtrace(self, heap: Heap, count: Size) -> List<Trace> {
+  var traces = List<Trace>(), owner = @running_owner, guest = @guest
+  while traces.size < count {
+    for frame in take @stack_of(heap, owner).top_frames(count - traces.size) {
+      generator: Word? = if guest != nil {
+        guest
+      } else if owner != main_owner {
+        owner
+      } else {
+        none
+      }
+
+      match take frame {
+        :ordinary(slots, handlers) => traces.push(Trace { slots, handlers, generator })
+        :stand_in(link) => {
+          traces.push(Trace { slots: copy packed_frame(heap, guest), handlers: [], generator })
+          guest = link
+        }
+      }
+    }
+
+    owner = resumer_of(heap, owner) else break
+  }
+
+  traces
 }
 
 fn StackTable.stack_of(self, heap: Heap, owner: Word) -> read Stack {

@@ -55,7 +55,7 @@ pub fn Handlers.remove(edit self) -> Word {
 
 // Removes the handlers of the frames above a depth.
 pub inline fn Handlers.cut(edit self, depth: Int) {
-  if @reach() > depth { @truncate(@count_through(depth)) }
+  if @reach() > depth { @truncate(count_through(@depths(), depth)) }
 }
 
 fn Handlers.truncate(edit self, count: Size) {
@@ -64,9 +64,8 @@ fn Handlers.truncate(edit self, count: Size) {
   lists.values.truncate(count)
 }
 
-// How many handlers the frames up to a depth have. It only takes time for those above.
-fn Handlers.count_through(self, depth: Int) -> Size {
-  depths = @depths()
+// How many of these handlers belong to frames up to a depth. It only takes time for the others.
+pub fn count_through(depths: [Size], depth: Int) -> Size {
   var count = depths.size
   while count > 0 and depths[count - 1] > depth { count -= 1 }
   count
@@ -76,7 +75,7 @@ fn Handlers.count_through(self, depth: Int) -> Size {
 // many frames are beneath the lowest such one.
 pub inline fn Handlers.scan(edit self, edit heap: Heap, watermark: Int, oldest: Int) -> Size? {
   if @reach() <= watermark { return none }
-  start = @count_through(watermark)
+  start = count_through(@depths(), watermark)
   edit lists = try @lists
   at = start + forward_all(edit heap, edit lists.values[start..], oldest)
   if at < lists.depths.size { lists.depths[at] - 1 } else { none }

@@ -14,7 +14,7 @@
 part returns, scanning, proofs/stack_unwinding
 
 import ./evacuation { are_forwarded, forward_all, has_moved, keeps_copies, refers_to }
-import ./handlers { Handlers }
+import ./handlers { Handlers, count_through }
 import ./heaps { Heap }
 import ./layouts { Extent, Layout, are_clean, are_ordinary, end_of, is_laid_out, stand_in_words }
 import ./marks { Moves }
@@ -281,6 +281,33 @@ pub fn Stack.frames_of(self, layer: Layer) -> List<List<Word>> {
 pub fn Stack.frames(self) -> List<List<Word>> {
   end = if @layers().last() is some(layer) { layer.start - stand_in_words } else { @top }
   @frozen.flat_map(segment => frames_in(segment.words[..segment.top])) + frames_in(@words[..end])
+}
+
+// A copy of a frame's slots and of its handlers' values, or else a stand-in's link.
+pub type FrameCopy = ordinary(List<Word>, List<Word>) | stand_in(Word)
+
+// Copies up to `count` frames from the top down, with no look at those beneath.
+pub fn Stack.top_frames(self, count: Size) -> List<FrameCopy> {
+  var copies = List<FrameCopy>(), handlers_end = @handlers.count()
+  for index in reverse 0..=@frozen.size {
+    words = @segment(index)
+    var end = words.size
+    while end > 0 {
+      if copies.size == count { return copies }
+      if words[end - 1] == nil {
+        end -= stand_in_words
+        copies.push(:stand_in(words[end]))
+      } else {
+        start = frame_start(words, end)
+        handlers_start = count_through(@handlers.depths()[..handlers_end], @depth - copies.size - 1)
+        handlers = copy @handlers.values()[handlers_start..handlers_end]
+        copies.push(:ordinary(words[start..end - 1].reversed(), handlers))
+        (end, handlers_end) = (start, handlers_start)
+      }
+    }
+  }
+
+  copies
 }
 
 fn Stack.frozen_frames(self) -> Size { frames_under(@frozen, @frozen.size) }

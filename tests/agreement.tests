@@ -13,6 +13,7 @@ type Step =
   | remove_handler
   | throw
   | cancel(u8)
+  | backtrace(u8)
   | resume(u8)
   | pause
   | forget_watermarks
@@ -70,6 +71,7 @@ fn Pair.step(edit self, step: Step) {
       expect @runtime.throw() fails NoHandler {}
     }
     :cancel(pick) => @cancel(pick)
+    :backtrace(pick) => @compare_backtrace(Int(pick) % (@model.depth() + 2))
     :resume(pick) => @resume(pick)
     :pause => if not @model.active.is_empty() {
       @runtime.pause()
@@ -193,6 +195,7 @@ fn Pair.compare_contents(self) {
   expect @runtime.objects().map(object => @id(object)).sorted() == @model.objects.keys()
   expect @cell(@runtime.global()) == @model.global
   expect @cells(@runtime.main_frames()) == @model.main.map(frame => frame.slots)
+  @compare_backtrace(@model.depth())
   for object in @runtime.objects() {
     expected = @model.object(@id(object))
     fields = List.filled_by(@runtime.field_count(object), at => @cell(@runtime.field(object, at)))
@@ -201,6 +204,18 @@ fn Pair.compare_contents(self) {
       expect @cells(@runtime.generator_frames(object)) == expected.frames.map(frame => frame.slots)
     }
   }
+}
+
+fn Pair.compare_backtrace(self, count: Size) {
+  traced = @runtime.backtrace(count).map(
+    frame => (
+      frame.slots.map(value => @cell(value)),
+      frame.handlers.map(value => @cell(value)),
+      frame.generator.map(generator => @id(generator)),
+    )
+  )
+
+  expect traced == @model.backtrace(count)
 }
 
 fn Pair.state(self, id: Int) -> GeneratorState? {
@@ -363,12 +378,13 @@ fn likely_step_with_exceptions(edit rng: random.Rng, handler_odds: Int) -> Step 
     return :put(source, :new_handler)
   }
 
-  match rng.below(8) {
+  match rng.below(10) {
     0..=1 => :remove_handler
     2..=4 => :throw
     5 => :cancel(a)
     6 => :resume(a)
-    else => :pause
+    7 => :pause
+    else => :backtrace(a)
   }
 }
 

@@ -1,6 +1,6 @@
 // Examples of exceptions, with the default options. agreement.tests tries them against the model.
 
-import watermarks { Catch, NoHandler, Number, Ref, Runtime, Stats, Value }
+import watermarks { Catch, NoHandler, Number, Ref, Runtime, Stats, TracedFrame, Value }
 
 fn caught(handler: Number, frames_removed: Int) -> Catch {
   Catch { handler: :number(handler), frames_removed }
@@ -73,6 +73,20 @@ fn nest_generators(edit runtime: Runtime) -> (Ref, Ref) {
   (outer, inner)
 }
 
+test "a backtrace lists callers and then resumers, up to its count" {
+  var runtime = Runtime.new()
+  (outer, inner) = nest_generators(edit runtime)
+  frames = [
+    TracedFrame { slots: [:number(30)], handlers: [], generator: inner },
+    TracedFrame { slots: [:number(21)], handlers: [], generator: outer },
+    TracedFrame { slots: [:number(20)], handlers: [], generator: outer },
+    TracedFrame { slots: [:number(10)], handlers: [:number(1)], generator: none },
+  ]
+
+  count = each(0, 1, 2, 3, 4, 10, 1 << 56)
+  expect runtime.backtrace(count) == frames.first_items(count)
+}
+
 test "a throw finishes the generators that it passes through, and ignores a paused one" {
   var runtime = Runtime.new()
   (outer, inner) = nest_generators(edit runtime)
@@ -102,8 +116,9 @@ test "a paused generator's handler catches nothing, and dies with it" {
   expect stats.stacks_freed == 1 and stats.frames_freed == 1 and stats.objects_freed == 2
 }
 
-test "a throw with no frames fails" {
+test "with no frames, a throw fails and a backtrace is empty" {
   var runtime = Runtime.new()
+  expect runtime.backtrace(10).is_empty()
   expect runtime.throw() fails NoHandler {}
 }
 

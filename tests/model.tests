@@ -98,6 +98,17 @@ pub fn Model.cancel(edit self, id: Int) -> (Cell, Int)? {
   none
 }
 
+// Each frame's slots, handlers and generator, in the order that a throw looks at them.
+pub fn Model.backtrace(self, count: Size) -> List<(List<Cell>, List<Cell>, Int?)> {
+  var all = List<(List<Cell>, List<Cell>, Int?)>()
+  for frame in @main { all.push((frame.slots, frame.handlers, none)) }
+  for id in @active {
+    for frame in @object(id).frames { all.push((frame.slots, frame.handlers, id)) }
+  }
+
+  all.last_items(count).reversed()
+}
+
 fn has_handler(frames: [Frame]) -> Bool { frames.any(frame => not frame.handlers.is_empty()) }
 
 fn Model.run(edit self) {
