@@ -7,6 +7,8 @@ const million = 1_000_000
 fn main() {
   deep_recursion()
   deep_throw()
+  crowded_frame()
+  nested_handlers()
   deep_generator()
   nested_generators()
   table_of_generators()
@@ -40,6 +42,45 @@ fn deep_throw() {
   verify_catch(runtime.throw(), 7, 400_000)
   verify("watermark", runtime.watermark(), 599_999)
   verify_frames(runtime.collect_young(), 1, 599_999)
+}
+
+// One frame of a generator has all the handlers, and the generator pauses after adding each.
+fn crowded_frame() {
+  var runtime = Runtime.new()
+  generator = runtime.spawn(million)
+  runtime.set_global(:object(generator))
+  for number in 0..million {
+    runtime.resume(generator)
+    box = runtime.allocate(1, [:number(number)])
+    runtime.add_handler(:object(box))
+    runtime.pause()
+  }
+
+  verify_frames(settle(edit runtime), 0, 1)
+  verify("objects kept", runtime.collect_full().objects_kept, million + 1)
+  for number in reverse 0..million {
+    :caught(caught) = runtime.cancel(object_in(runtime.global())) else panic("a handler has gone")
+    if runtime.field(object_in(caught.handler), 0) != :number(number) { panic("a box has changed") }
+    runtime.pause()
+  }
+
+  verify("objects freed", runtime.collect_full().objects_freed, million)
+}
+
+// Every thousandth of a million nested generators has a handler.
+fn nested_handlers() {
+  var runtime = Runtime.new()
+  for level in 0..million {
+    generator = runtime.spawn(0)
+    runtime.resume(generator)
+    if level % 1000 == 0 { runtime.add_handler(:number(level)) }
+    runtime.collect_if_due()
+  }
+
+  verify("frames listed", runtime.backtrace(2 * million).size, million)
+  verify_catch(runtime.throw(), 999_000, 999)
+  for thousands in reverse 0..999 { verify_catch(runtime.throw(), 1000 * thousands, 1000) }
+  verify("objects kept", runtime.collect_full().objects_kept, 1)
 }
 
 fn deep_generator() {

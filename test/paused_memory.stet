@@ -1,5 +1,5 @@
-// Checks that a generator gives back the memory of calls that have returned. Pacing only counts the
-// frames that it still has, so any more would pile up unseen.
+// Checks that a generator gives back the memory of calls that have returned, and of their handlers.
+// Pacing only counts the frames that it still has, so any more would pile up unseen.
 
 import tasks
 import watermarks { Options, Runtime }
@@ -13,12 +13,16 @@ const memory_limit = 5_000_000
 // A generator that doesn't pause loses control by resuming the next one.
 type Ending = unwind_and_pause | return_and_pause | unwind_and_wait
 
-data History { segment_words: Int, slots: Size, ending: Ending }
+data History { segment_words: Int, slots: Size, ending: Ending, has_handlers: Bool }
 
 fn main() {
   for segment_words in [1, 16, 4096, 1 << 20] {
     for slots in [0, 3, words_of_calls - 1] {
-      for ending in Ending.all { verify(History { segment_words, slots, ending }) }
+      for ending in Ending.all {
+        for has_handlers in [false, true] {
+          verify(History { segment_words, slots, ending, has_handlers })
+        }
+      }
     }
   }
 }
@@ -37,7 +41,11 @@ fn repeat(history: History) {
     // This is too many slots to pack, so the generator has a stack of its own.
     generator = runtime.spawn(32)
     runtime.resume(generator)
-    for _ in 0..calls { runtime.push_frame(history.slots) }
+    for _ in 0..calls {
+      runtime.push_frame(history.slots)
+      if history.has_handlers { runtime.add_handler(:nil) }
+    }
+
     if history.ending is :return_and_pause {
       for _ in 0..calls { runtime.pop_frame() }
     } else {
