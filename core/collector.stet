@@ -41,7 +41,7 @@ pub fn collect(
   kind: Kind,
   tenure_age: TenureAge,
 ) -> Stats {
-  stacks.evict_guests(edit heap)
+  if stacks.has_guest() { stacks.evict_guests(edit heap) }
   (objects_before, old_before) = (heap.object_count(), heap.tenured.objects)
   (young_words, promoted_from) = (heap.young.top, heap.tenured.top)
   var stats = Stats { kind }

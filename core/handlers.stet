@@ -4,6 +4,7 @@
 // They're kept beside the frames and not in them, so that adding one moves no slots. A stack that
 // has none pays one word for that.
 
+import hint
 import ./evacuation { forward_all }
 import ./heaps { Heap }
 import ./marks { Moves }
@@ -22,6 +23,9 @@ type Lists {
 pub type Handlers { lists: Box<Lists>? = none }
 
 pub fn Handlers.new() -> Handlers { Handlers {} }
+
+// Whether a handler has ever been added. Calls, returns and switches test this before all else.
+pub inline fn Handlers.is_in_use(self) -> Bool { @lists is not none }
 
 pub inline fn Handlers.depths(self) -> [Size] {
   if @lists is some(lists) { lists.depths[..] } else { [] }
@@ -55,7 +59,12 @@ pub fn Handlers.remove(edit self) -> Word {
 
 // Removes the handlers of the frames above a depth.
 pub inline fn Handlers.cut(edit self, depth: Int) {
-  if @reach() > depth { @truncate(count_through(@depths(), depth)) }
+  if @is_in_use() { @cut_slowly(depth) }
+}
+
+fn Handlers.cut_slowly(edit self, depth: Int) {
+  hint.no_inline()
+  @truncate(count_through(@depths(), depth))
 }
 
 fn Handlers.truncate(edit self, count: Size) {

@@ -78,7 +78,8 @@ pub type Stack {
 pub spec fn Stack.may_run(self) -> Bool { @depth == 0 or @watermark < @depth }
 
 inline fn barrier_at(watermark: Size, frozen_frames: Int, handlers: Handlers) -> Size {
-  max(max(watermark, frozen_frames), handlers.reach() - 1)
+  barrier = max(watermark, frozen_frames)
+  if handlers.is_in_use() { max(barrier, handlers.reach() - 1) } else { barrier }
 }
 
 pub fn Stack.new() -> Stack { Stack {} }
@@ -137,13 +138,8 @@ inline fn Stack.lower_watermark(edit self, limit: Size) {
 
 // Gives back the room that deeper calls left behind, if under a quarter of it is in use. A segment
 // that has just grown is half empty, so trimming at a half would copy it again and again.
-pub fn Stack.trim(edit self, edit pool: SegmentPool) {
-  if @words.size > 4 * @top + min_trim_words {
-    segment = replace(edit @words, copy @words[..@top])
-
-    // One spare serves a loop that calls and pauses at the end of a segment. More would pile up.
-    if pool.spare_segments() == 0 { pool.give_back(segment) }
-  }
+pub inline fn Stack.trim(edit self, edit pool: SegmentPool) {
+  if @words.size > 4 * @top + min_trim_words { @trim_words(edit pool) }
 
   if @most_frozen > 4 * @frozen.size {
     @frozen.shrink_to_fit()
@@ -151,6 +147,13 @@ pub fn Stack.trim(edit self, edit pool: SegmentPool) {
   }
 
   @handlers.trim()
+}
+
+fn Stack.trim_words(edit self, edit pool: SegmentPool) {
+  segment = replace(edit @words, copy @words[..@top])
+
+  // One spare serves a loop that calls and pauses at the end of a segment. More would pile up.
+  if pool.spare_segments() == 0 { pool.give_back(segment) }
 }
 
 pub fn Stack.trim_handlers(edit self) { @handlers.trim() }
