@@ -98,6 +98,7 @@ spec fn Stack.is_cut_from(self, whole: Stack, count: Int) -> Bool {
     and @depth == whole.depth - count
     and identical(@words, whole.words)
     and identical(@frozen, whole.frozen)
+    and @handlers.are_cut_from(whole.handlers, @depth)
     and @most_frozen == whole.most_frozen
     and @stand_ins == whole.stand_ins
     and @watermark
@@ -113,6 +114,7 @@ spec fn Stack.is_thawed_from(self, whole: Stack) -> Bool {
     and @depth == segment.total_frames
     and identical(@words, segment.words)
     and identical(@frozen, whole.frozen[..whole.frozen.size - 1])
+    and @handlers.are_cut_from(whole.handlers, @depth)
     and @most_frozen == whole.most_frozen
     and @stand_ins == 0
     and @watermark == watermark_at(@depth, whole.watermark)

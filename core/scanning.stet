@@ -19,6 +19,7 @@ pub fn Stack.scan(edit self, edit heap: Heap, oldest: Int) -> Int {
     are_forwarded(heap.from_space.words, (old self).words_of(index), @words_of(index))
   }
 
+  claim are_forwarded(heap.from_space.words, old @handlers.values(), @handlers.values())
   claim keeps_copies(from, heap.from_space.words) and @has_shape_of(old self)
 
   // The watermark goes as high as it safely can.
@@ -30,6 +31,7 @@ pub fn Stack.scan(edit self, edit heap: Heap, oldest: Int) -> Int {
   while depth > @watermark {
     invariant -1 <= index <= @frozen.size and depth == @frames_through(index)
     invariant @has_shape_of(old self) and keeps_copies(from, heap.from_space.words)
+    invariant identical(@handlers, old @handlers)
     invariant every later in 0..index + 1 { @words_of(later) == (old self).words_of(later) }
     invariant every done in index + 1..@frozen.size + 1 {
       are_forwarded(heap.from_space.words, (old self).words_of(done), @words_of(done))
@@ -121,21 +123,22 @@ pub fn Stack.follow(edit self, moves: Moves) {
 
 // Whether a frame holds a young reference. Frames count from 0 at the bottom of the stack.
 pub spec fn Stack.holds_young(self, frame: Int) -> Bool {
-  any index in 0..@frozen.size + 1 {
+  @handlers.holds_young(frame + 1) or any index in 0..@frozen.size + 1 {
     @layout_of(index).get(frame - @frames_through(index - 1)) is some(extent)
       and any at, word in @words_of(index) { extent.start <= at < extent.end and word.is_young() }
   }
 }
 
 pub spec fn Stack.holds_any_young(self) -> Bool {
-  any index in 0..@frozen.size + 1 {
+  (any value in @handlers.values() { value.is_young() }) or any index in 0..@frozen.size + 1 {
     any word in @words_of(index) { word.is_young() }
   }
 }
 
 // Whether any frame refers to the young object at an address.
 pub spec fn Stack.refers_to(self, address: Int) -> Bool {
-  any index in 0..@frozen.size + 1 { refers_to(@words_of(index), address) }
+  refers_to(@handlers.values(), address)
+    or any index in 0..@frozen.size + 1 { refers_to(@words_of(index), address) }
 }
 
 spec fn Stack.words_of(self, index: Int) -> [Word] {
@@ -167,6 +170,7 @@ spec fn Stack.has_shape_of(self, other: Stack) -> Bool {
   @frozen.size == other.frozen.size
     and @layout == other.layout
     and @depth == other.depth
+    and @handlers.depths() == other.handlers.depths()
     and every index, segment in @frozen {
       segment.layout == other.frozen[index].layout
         and segment.total_frames == other.frozen[index].total_frames

@@ -62,7 +62,13 @@ pub type Stack {
   claim every index, frame in @layout {
     if frame.is_stand_in { @watermark <= max(@depth - @layout.size + index - 1, 0) }
   }
+  // No handler outlives its frame, and neither a stand-in nor a frame above one has any.
+  claim @handlers.reach() <= @depth
+  claim every index, frame in @layout {
+    if frame.is_stand_in { @handlers.reach() <= @depth - @layout.size + index }
+  }
   // The frames beneath the watermark hold no young reference.
+  claim @handlers.are_clean(@watermark)
   claim are_clean(@words, @layout, @watermark - (@depth - @layout.size))
   claim every segment in @frozen {
     are_clean(
@@ -108,6 +114,7 @@ pub inline fn Stack.has_room(self, needed: Int) -> Bool { @top + needed <= @word
 pub inline fn Stack.push(edit self, slots: Size, slot_at: fn(Int) -> Word) {
   require @has_room(slots + 1)
   claim @depth == old @depth + 1 and @watermark == old @watermark
+  claim identical(@handlers, old @handlers) and not @has_handler()
 
   start = @top
   @top = start + slots + 1
@@ -180,6 +187,9 @@ pub fn Stack.has_handler(self) -> Bool { 0 < @depth == @handlers.reach() }
 
 pub fn Stack.add_handler(edit self, value: Word) {
   require @depth > 0
+  proved require @stand_ins == 0 and @may_run()
+  claim @handlers.depths() == old @handlers.depths() + [@depth]
+  claim @handlers.values() == old @handlers.values() + [value]
 
   @handlers.add(@depth, value)
   @barrier = max(@barrier, @depth - 1)
@@ -188,9 +198,11 @@ pub fn Stack.add_handler(edit self, value: Word) {
 // Removes the top frame's newest handler, and returns its value.
 pub fn Stack.remove_handler(edit self) -> Word {
   require @has_handler()
+  claim @handlers.are_first_of(old @handlers, old @handlers.count() - 1)
+  claim result == (old @handlers).values()[@handlers.count()]
 
   value = @handlers.remove()
-  @barrier = barrier_at(@watermark, @frozen_frames(), @handlers)
+  @barrier = barrier_at(@watermark, frames_under(@frozen, @frozen.size), @handlers)
   value
 }
 
