@@ -161,6 +161,17 @@ pub fn Runtime.remove_handler(edit self) {
 // its newest one. If it fails, nothing has changed. It never collects, so keep the exception
 // yourself.
 pub fn Runtime.throw(edit self) -> Catch fails NoHandler {
+  spec handlers = (old @stacks).running_handlers()
+  claim if fails { identical(self, old self) }
+
+  // If the running stack has a handler, its newest one answers, and only that one is used up.
+  claim if (old @stacks).frames_above_newest() is some(above) {
+    succeeds
+      and result.frames_removed == above
+      and result.handler == @decode(handlers.values()[handlers.count() - 1])
+      and @stacks.running_handlers().are_first_of(handlers, handlers.count() - 1)
+  }
+
   frames = @stacks.frames_above_handler(@heap) else fail NoHandler {}
   @land(frames)
 }
@@ -168,6 +179,8 @@ pub fn Runtime.throw(edit self) -> Catch fails NoHandler {
 // Resumes a paused generator and throws, but never past that generator. It fails just where
 // `resume` does, and then nothing has changed.
 pub fn Runtime.cancel(edit self, generator: Ref) -> Cancellation fails ResumeError {
+  claim if fails { identical(self, old self) }
+
   own_depth = @depth()
   @resume(generator)
   if @stacks.frames_above_own_handler() is some(frames) { return :caught(@land(frames)) }

@@ -20,16 +20,36 @@ pub fn StackTable.remove_handler(edit self) -> ignorable Word {
   @running.remove_handler()
 }
 
+// The running stack's handlers, for claims.
+pub spec fn StackTable.running_handlers(self) -> Handlers { @running.handlers }
+
+// How many of the running stack's frames lie above its newest handler, if it has one.
+pub spec fn StackTable.frames_above_newest(self) -> Int? {
+  if @running.handlers.count() == 0 { none } else { @running.depth - @running.handlers.reach() }
+}
+
+// Whether `count` returns from `before` have left the handlers alone, if none of those frames had
+// any.
+spec fn StackTable.keeps_handlers(self, before: StackTable, count: Int) -> Bool {
+  if before.frames_above_newest() is some(frames) and count <= frames {
+    @running.depth == before.running.depth - count
+      and @running.handlers.are_first_of(before.running.handlers, before.running.handlers.count())
+  }
+}
+
 // How many frames lie above the nearest active one that has a handler. It only visits the stacks
 // that those are in, and none at all if there's no handler.
 pub fn StackTable.frames_above_handler(self, heap: Heap) -> Size? {
-  if @running.handlers.count() == 0 and @waiting_handlers == 0 { return none }
-  var owner = @running_owner, frames = 0
+  claim if @frames_above_newest() is some(frames) { result == frames }
+
+  if @running.handlers.count() > 0 { return @running.depth - @running.handlers.reach() }
+  if @waiting_handlers == 0 { return none }
+  var owner = @running_owner, frames = @running.depth
   loop {
+    owner = resumer_of(heap, owner) else panic("a waiting stack has a handler")
     stack = @stack_of(heap, owner)
     frames += stack.depth - stack.handlers.reach()
     if stack.handlers.count() > 0 { return frames }
-    owner = resumer_of(heap, owner) else panic("a waiting stack has a handler")
   }
 }
 

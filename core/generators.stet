@@ -11,6 +11,7 @@
 part exceptions, guests, proofs/table_unwinding
 
 import bitset { BitSet }
+import ./handlers { Handlers }
 import ./headers { Header, dirty_flag, guest_flag, max_packed_slots, packed_flag }
 import ./heaps { Heap }
 import ./layouts { stand_in_words }
@@ -252,6 +253,12 @@ pub inline fn StackTable.pop(edit self, edit heap: Heap) {
   // Whichever stack gets control, its watermark goes beneath its top frame and no further.
   claim @running.watermark == watermark_at(@running.depth, (old self).watermark_of(@running_id))
 
+  // Unless the stack is left empty, just the handlers of the frame that returns are gone.
+  claim if old @running.depth > 1 {
+    @running.depth == old @running.depth - 1
+      and @running.handlers.are_cut_from(old @running.handlers, @running.depth)
+  }
+
   if not @running.try_to_pop() { @pop_slowly(edit heap) }
 }
 
@@ -268,6 +275,7 @@ fn StackTable.pop_slowly(edit self, edit heap: Heap) {
 
 pub fn StackTable.unwind(edit self, edit heap: Heap, count: Size) {
   claim same as StackTable.pop_each
+  claim @keeps_handlers(old self, count)
 
   @unwind_by_stacks(edit heap, count)
 }
@@ -275,9 +283,12 @@ pub fn StackTable.unwind(edit self, edit heap: Heap, count: Size) {
 // Takes a stack's frames at once, but for the last, whose return may finish a generator.
 fn StackTable.unwind_by_stacks(edit self, edit heap: Heap, count: Size) {
   claim same as StackTable.pop_by_stacks
+  claim @keeps_handlers(old self, count)
 
   var done: Size = 0
   while done < count {
+    invariant done <= count and @keeps_handlers(old self, done)
+
     frames = min(count - done, @running.depth) - 1
     if frames > 0 and not @has_guest() {
       @running.unwind(frames, edit @pool)

@@ -52,7 +52,7 @@ pub fn Stack.unwind(edit self, count: Size, edit pool: SegmentPool) {
   require count <= @depth
   proved require @stand_ins == 0
   claim same as Stack.pop_each
-  claim @depth == old @depth - count
+  claim @depth == old @depth - count and @handlers.are_cut_from(old @handlers, @depth)
   claim @watermark == if count == 0 { old @watermark } else { watermark_at(@depth, old @watermark) }
 
   // The frame that gets control is never left where a scan would skip it.
@@ -67,6 +67,7 @@ pub fn Stack.unwind(edit self, count: Size, edit pool: SegmentPool) {
     decreases @frozen.size
     invariant done == 0 or (@may_run() and @top > 0)
     invariant @stand_ins == 0 and old @depth >= @depth >= target
+    invariant @handlers.are_cut_from(old @handlers, @depth)
     invariant identical(self, Stack.pop_each.after(done).self)
       and identical(pool, Stack.pop_each.after(done).pool)
     invariant watermark_at(target, @watermark) == watermark_at(target, old @watermark)
