@@ -59,6 +59,8 @@
   two more again. The old generation starts at one word.
 - Memory that returns or a collection have emptied is kept for reuse. A full collection frees spare
   segments beyond the size of the live stacks, old space that's over four times all that's live, and
-  the places of freed stacks if they're over three quarters of the table. Any collection frees young
+  the places of freed stacks if they're over three quarters of the table. It also frees the running
+  stack's room for handlers, if that's over four times what it uses. Any collection frees young
   space that's over four times what was just in use.
-- When control passes to another stack, a stack gives back room that's over four times what it uses.
+- When control passes to another stack, a stack gives back room that's over four times what it uses,
+  for frames or for handlers.

@@ -44,12 +44,43 @@ may read or overwrite some other object, or make a later collection panic or cor
 | Frames | `push_frame`, `pop_frame`, `unwind`, and `slot` and `set_slot` on the running frame |
 | Objects | `allocate`, `field`, `set_field`, `field_count`, `global`, `set_global` |
 | Generators | `spawn`, `resume`, `pause`, `running_generator`, `generator_state` |
+| Exceptions | `add_handler`, `remove_handler`, `throw`, `cancel`, `backtrace` |
 | Collecting | `collect_if_due`, `collect_young`, `collect_full`, which return that collection's `Stats` |
 | Looking inside | `depth`, `watermark`, `main_frames`, `generator_frames`, `objects` |
 | Comparing | `forget_watermarks`, which makes the next collection scan every frame |
 
 watermarks.stet describes each call, and the `Options`. To see generators in use, and a picture of
 each collection, build the demo with `stet build demo/main.stet -o tmp/demo` and run `tmp/demo`.
+
+## Exceptions
+A handler belongs to the frame that added it, and holds any value, such as a place to jump to. Your
+program carries the exception itself. None of these calls collects, so its Refs stay good.
+
+```stet
+import gc/watermarks { Runtime }
+
+fn main() {
+  var runtime = Runtime.new()
+  runtime.push_frame(0)
+  runtime.add_handler(:number(7))
+  for level in 0..1000 { runtime.push_frame(1, [:number(level)]) }
+
+  caught = runtime.throw() catch _ { return Console.print("nothing caught it") }
+  if caught.handler is :number(place) {
+    Console.print("jump to {place}, {caught.frames_removed} frames down")
+  }
+}
+```
+This prints `jump to 7, 1000 frames down`.
+
+- `throw` looks through callers and then resumers, and uses up the handler that it lands at. With no
+  handler it fails with `NoHandler`, and changes nothing.
+- `cancel` resumes a paused generator and throws, but never past it. It answers `:caught` if the
+  generator is now running at one of its handlers, and `:finished` if it had none.
+- `backtrace(count)` lists frames from the running one down, with their slots, handlers and
+  generators.
+
+Over a run, none of them takes time for the frames beneath those that it removes or lists.
 
 ## Speed
 These are from bench/main.stet and bench/load.stet, which are built as the demo is. They were taken
@@ -72,6 +103,10 @@ on a busy shared machine, where those that wait for memory vary by up to 4x betw
 A call with its return takes about 6 ns, and a short-lived object 5 ns. A generator is cheapest if it
 pauses in its first frame, and that has at most 31 slots. It's then a single object, and a resume
 with its pause takes 6 ns. Any other has a stack of its own, and takes about ten times as long.
+Adding a handler gives a generator a stack too, until a collection finds that it needs none.
+
+Adding a handler, pushing three frames, listing five, throwing and doing a young collection take
+0.4 µs in all, on ten frames or on a million. A failed throw takes 2 ns.
 
 ## What's proved, and what isn't
 **Proved,** of calls that don't panic:
@@ -87,32 +122,47 @@ with its pause takes 6 ns. Any other has a stack of its own, and takes about ten
 | A call adds one frame and leaves `watermark()` alone, even if it starts a segment or moves its generator to a stack of its own. | `Runtime.push_frame` |
 | A return takes one frame, and lowers the watermark beneath the frame that gets control, and no further. That may be a finished generator's resumer. | `StackTable.pop` |
 | `unwind(n)` leaves the whole runtime just as n calls of `pop_frame` would, in and through generators. | proved.stet |
+| No handler outlives its frame, and a frame that's pushed has none. A return or an unwinding takes just the handlers of the frames that go. | `Stack`, `Stack.push`, `Stack.pop`, `Stack.unwind` |
+| Adding a handler puts it last on its stack, and removing one takes the last. The others are unchanged. | `Stack.add_handler`, `Stack.remove_handler` |
+| If the running stack has a handler, a throw lands at the newest, answers with its value and the number of frames above it, and uses up only that one. | `Runtime.throw` |
+| A throw leaves the whole runtime just as that many calls of `pop_frame` and the removal of one handler would, in and through generators. | proved.stet |
+| A throw or a cancel that fails changes nothing. | `Runtime.throw`, `Runtime.cancel` |
 | Numbers and young and old references can be told apart in a slot, and come back unchanged from their encoding. | core/words.stet |
+
+In the rules about watermarks and scans, a frame's handlers count among its slots.
 
 The proofs about collections stop at a stack's edge. They don't say that a collection scans every
 dirty generator and keeps it listed while it's dirty, that it copies, traces and compacts objects
 rightly, or that it skips the right generators among those that are a single object. Nor do the
 proofs about calls and returns say what the slots hold.
 
-**Only tested,** against a plain model that scans every frame (tests/), and on five programs of a
+**Only tested,** against a plain model that scans every frame (tests/), and on eight programs of a
 million frames or objects (test/):
-- A whole collection's survivors are exactly the model's, and every slot and field keeps its value.
+- A whole collection's survivors are exactly the model's, and every slot, field and handler keeps its
+  value.
 - A generator is skipped only if it holds no young reference and hasn't run since it was checked.
 - Pausing or finishing a generator gives control to the right resumer.
+- A throw finds the nearest handler among the stacks that wait for the running one, and fails just
+  when there's none.
+- A cancel lands in its own generator or finishes it, and fails just where a resume does.
+- A backtrace lists the right frames, handlers and generators.
 - Paused stacks die when nothing refers to them, and the statistics are exact.
 - `collect_if_due` collects at just the points that NOTES.md gives.
 
 Other tests check that stacks and both generations give their memory back, that a loop of calls and
 pauses doesn't keep making room, and that a young collection takes no time for what's old and idle,
-nor any collection for what has been freed.
+nor any collection for what has been freed. They also check that exceptions take no time for what's
+beneath them, and that handlers give their memory back.
 
 **Checked on every call,** with a panic:
 - A Ref from before the last collection, a slot or a field that's out of range, more values than
   there's room for, popping more frames than there are, and pausing the main stack. `==` makes no
   check, and finds a Ref from before a collection unequal to any from after it.
+- Adding a handler with no frame, and removing one from a frame that has none.
 - That a generator which is a single object is marked to be scanned, whenever one of its slots is
   read or written. Only a bug in the package could break that.
+- That the frame where a throw or a cancel lands has a handler. That too would be a bug here.
 
 `stet check` gives a program that imports the package no warnings about it (test/importer.sh).
-`stet add` still counts about 160 guards and ten loops that aren't proved, in code that isn't
+`stet add` still counts about 190 guards and twelve loops that aren't proved, in code that isn't
 inlined. Most of those guards check a heap address or a running total.

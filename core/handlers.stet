@@ -31,7 +31,7 @@ pub type Handlers { lists: Box<Lists>? = none }
 
 pub fn Handlers.new() -> Handlers { Handlers {} }
 
-// Whether a handler has ever been added. Calls, returns and switches test this before all else.
+// Whether a handler has ever been added. Testing this first keeps other stacks' returns short.
 pub inline fn Handlers.is_in_use(self) -> Bool { @lists is not none }
 
 pub inline fn Handlers.depths(self) -> [Size] {
