@@ -4,7 +4,6 @@
 // They're kept beside the frames and not in them, so that adding one moves no slots. A stack that
 // has none pays one word for that.
 
-import hint
 import ./evacuation { are_forwarded, forward_all, has_moved, keeps_copies, refers_to }
 import ./heaps { Heap }
 import ./marks { Moves }
@@ -99,10 +98,8 @@ pub inline fn Handlers.cut(edit self, depth: Int) {
   if @is_in_use() { @cut_slowly(depth) }
 }
 
-fn Handlers.cut_slowly(edit self, depth: Int) {
-  hint.no_inline()
-  @truncate(count_through(@depths(), depth))
-}
+// Being `simd` keeps this out of line, where it doesn't crowd the code that returns.
+simd fn Handlers.cut_slowly(edit self, depth: Int) { @truncate(count_through(@depths(), depth)) }
 
 fn Handlers.truncate(edit self, count: Size) {
   edit lists = @lists else return
