@@ -1,8 +1,9 @@
 # Notes
 
 ## Open questions
-- Is the cost of a cancel meant for each call, or over a run? We say over a run. It begins with a
-  resume, which now and then copies the top segment of the stack that cancels.
+- Does a frame still have to be scanned (rule 3) if `set_frame_slot` overwrites its last young
+  reference? We say yes, once. To raise the watermark at that point, every program's returns would
+  have to record which of the frames above it have run.
 
 ## Rules that must always hold
 1. The survivors of a collection are exactly those that scanning every frame would find.
@@ -26,6 +27,11 @@
     a million frames or nested generators than under one.
 14. Handlers in skipped frames cost a young collection nothing, and a program that uses no
     exceptions pays for them in neither time nor memory.
+15. What I write at a place is what I read back there, what a backtrace lists, and what that frame
+    reads when it next runs.
+16. A write changes no other slot and no handler.
+17. Reading or writing at a place takes time at most for the frames above it, and none for those
+    beneath. A program that does neither pays for them in neither time nor memory.
 
 ## Other rules
 - "Every frame" includes those of a dead old generator, so what it holds survives until a full
@@ -47,6 +53,11 @@
 - A backtrace lists up to a given number of frames, in the order that a throw looks at them, each
   with its slots, its handlers (oldest first) and its generator. Looking doesn't count as running.
 - None of the calls for exceptions collects, so Refs stay good.
+- A frame's place is its position in a backtrace, from 0 for the running one. A paused generator's
+  frames have none. A place or a slot that doesn't exist panics, and so does a stale Ref.
+- Reading or writing at a place doesn't count as running that frame, and never collects.
+- Writing a young reference at a place lowers its stack's watermark to that frame, if it was higher.
+  No other write moves a watermark.
 - A generator finishes when its last frame is popped. Its stack is freed then, and isn't counted in
   any collection's `stacks_freed`. Its object keeps room for up to 31 slots until it dies.
 - Unwinding past a generator's last frame finishes it, and goes on in whoever resumed it.
