@@ -135,6 +135,15 @@ pub inline fn Runtime.set_slot(edit self, slot: Int, value: Value) {
   @stacks.set_slot(edit @heap, slot, word)
 }
 
+// Reads a slot of the frame at a place in a backtrace: 0 for the running frame, 1 for its caller,
+// and so on through resumers. It panics if there's no such place or slot. It takes no time for the
+// frames beneath, and looking doesn't count as running.
+pub fn Runtime.frame_slot(self, place: Int, slot: Int) -> Value {
+  require 0 <= place < @depth()
+
+  @decode(@stacks.frame_slot(@heap, place, slot))
+}
+
 // Copies the slots of the main stack's frames, outermost first. Looking doesn't count as running.
 pub fn Runtime.main_frames(self) -> List<List<Value>> {
   @decode_frames(@stacks.get(generators.main_id).frames())

@@ -8,7 +8,7 @@
 // active. So the stacks that wait for the running one are reached through the heap, and a young
 // collection needn't visit the old ones.
 
-part exceptions, guests, proofs/table_unwinding
+part exceptions, guests, places, proofs/table_unwinding
 
 import bitset { BitSet }
 import ./handlers { Handlers }
@@ -17,7 +17,7 @@ import ./heaps { Heap }
 import ./layouts { stand_in_words }
 import ./marks { Moves }
 import ./segments { SegmentPool }
-import ./stacks { Stack, watermark_at }
+import ./stacks { Stack, no_slot_there, watermark_at }
 import ./words { Word, nil }
 
 // An active generator is running, or is waiting for one that it resumed.

@@ -11,7 +11,7 @@
 // The top segment may also hold *stand-ins*, for frames that are kept elsewhere (guests.stet). One
 // is a link followed by nil, which reads as a size too small for any slot.
 
-part returns, scanning, proofs/stack_unwinding
+part returns, scanning, sites, proofs/stack_unwinding
 
 import ./evacuation { are_forwarded, forward_all, has_moved, keeps_copies, refers_to }
 import ./handlers { Handlers, count_through }

@@ -14,6 +14,7 @@ type Step =
   | throw
   | cancel(u8)
   | backtrace(u8)
+  | read_frame(u8)
   | resume(u8)
   | pause
   | forget_watermarks
@@ -72,6 +73,7 @@ fn Pair.step(edit self, step: Step) {
     }
     :cancel(pick) => @cancel(pick)
     :backtrace(pick) => @compare_backtrace(Int(pick) % (@model.depth() + 2))
+    :read_frame(pick) => if @model.depth() > 0 { @compare_frame(Int(pick) % @model.depth()) }
     :resume(pick) => @resume(pick)
     :pause => if not @model.active.is_empty() {
       @runtime.pause()
@@ -216,6 +218,11 @@ fn Pair.compare_backtrace(self, count: Size) {
   )
 
   expect traced == @model.backtrace(count)
+}
+
+fn Pair.compare_frame(self, place: Int) {
+  slots = @model.frame_at(place).slots
+  expect List.filled_by(slots.size, slot => @cell(@runtime.frame_slot(place, slot))) == slots
 }
 
 fn Pair.state(self, id: Int) -> GeneratorState? {
@@ -401,6 +408,41 @@ test "long runs with exceptions agree" {
   is_paced = seed >= 60
   for _ in 0..1500 {
     step = likely_step_with_exceptions(edit rng, 2 + seed % 7)
+    if is_paced and step is :collect_young { pair.compare_contents() } else { pair.step(step) }
+    if is_paced { pair.step(:collect_if_due) }
+  }
+}
+
+// One step in four is about places. Half the runs have no handlers, which would evict their guests.
+fn likely_step_with_places(edit rng: random.Rng, has_exceptions: Bool) -> Step {
+  if rng.below(4) > 0 {
+    return if has_exceptions {
+      likely_step_with_exceptions(edit rng, 4)
+    } else {
+      likely_step(edit rng)
+    }
+  }
+
+  a = u8(rng.below(256))
+  match rng.below(4) {
+    0 => :resume(a)
+    else => :read_frame(a)
+  }
+}
+
+test "long runs with callers' slots agree" {
+  set_time_limit(120s)
+  seed = each(0..120)
+  var rng = random.new(3000 + seed)
+  var pair = Pair.new(Options {
+    segment_words: [1, 5, 16, 4096][seed % 4],
+    tenure_age: 1 + seed % 3,
+    nursery_words: [1, 10, 40, 150, 600][seed % 5],
+  })
+
+  is_paced = seed >= 60
+  for _ in 0..1500 {
+    step = likely_step_with_places(edit rng, seed % 8 >= 4)
     if is_paced and step is :collect_young { pair.compare_contents() } else { pair.step(step) }
     if is_paced { pair.step(:collect_if_due) }
   }

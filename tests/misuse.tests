@@ -117,3 +117,42 @@ test "each mistake panics" {
   sim.allow_panics(1)
   expect tasks.isolated(() => commit(mistake)) fails tasks.StopReport { .. }
 }
+
+// Where the lower of two frames of one slot is. It has a handler, unless it's packed.
+type Caller = on_main_stack | in_stack_of_generator | in_packed_generator
+
+fn with_caller(caller: Caller) -> Runtime {
+  var runtime = Runtime.new()
+  if caller is :on_main_stack {
+    runtime.push_frame(1)
+  } else {
+    generator = runtime.spawn(1)
+    runtime.resume(generator) catch _ { panic("a new generator is paused") }
+  }
+
+  if caller is not :in_packed_generator { runtime.add_handler(:number(4)) }
+  runtime.push_frame(1)
+  runtime
+}
+
+const missing_slots: List<(Int, Int)> = [
+  (2, 0),
+  (-1, 0),
+  (Int.max_value(), 0),
+  (Int.min_value(), 0),
+  (0, 1),
+  (0, -1),
+  (1, 1),
+  (1, -1),
+  (1, -2),
+  (1, Int.max_value()),
+  (1, Int.min_value()),
+]
+
+test "reading a place or a slot that doesn't exist panics" {
+  runtime = with_caller(each(Caller.all))
+  expect runtime.frame_slot(1, 0) == :nil
+  (place, slot) = each(missing_slots)
+  sim.allow_panics(1)
+  expect tasks.isolated(() => runtime.frame_slot(place, slot)) fails tasks.StopReport { .. }
+}

@@ -54,6 +54,18 @@ pub fn Model.running_frame(self) -> edit Frame {
 
 pub fn Model.depth(self) -> Int { @main.size + @active.sum(id => @object(id).frames.size) }
 
+// The frame at a place in a backtrace.
+pub fn Model.frame_at(self, place: Int) -> edit Frame {
+  var rest = place
+  for id in reverse @active {
+    size = @object(id).frames.size
+    if rest < size { return @object(id).frames[size - 1 - rest] }
+    rest -= size
+  }
+
+  @main[@main.size - 1 - rest]
+}
+
 pub fn Model.add(edit self, take object: Object) -> Int {
   @objects[@next_id] = object
   @next_id += 1

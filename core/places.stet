@@ -1,0 +1,30 @@
+// The slots of any active frame, which is named by its *place*: the number of frames above it, in
+// its own stack and in those that its stack waits for.
+
+part of generators
+
+pub fn StackTable.frame_slot(self, heap: Heap, place: Int, slot: Int) -> Word {
+  (owner, frame) = @locate(heap, place)
+  stack = @stack_of(heap, owner)
+  match stack.find(frame, @guest) {
+    :on_stack(site) => stack.get_at(site, slot)
+    :in_guest(guest) => first_frame_slot(heap, guest, slot)
+  }
+}
+
+// The owner of the stack that has a place's frame, and how many frames are beneath it there. It
+// only visits that stack and those above it.
+fn StackTable.locate(self, heap: Heap, place: Int) -> (Word, Int) {
+  var owner = @running_owner, frames = @running.depth
+  while frames <= place {
+    owner = resumer_of(heap, owner) else panic("an active frame has a stack")
+    frames += @stack_of(heap, owner).depth
+  }
+
+  (owner, frames - 1 - place)
+}
+
+fn first_frame_slot(heap: Heap, guest: Word, slot: Int) -> edit Word {
+  if not (0 <= slot < heap.header(guest).packed_slots()) { no_slot_there() }
+  packed_slot(edit heap, guest, slot)
+}
