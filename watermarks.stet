@@ -144,6 +144,15 @@ pub fn Runtime.frame_slot(self, place: Int, slot: Int) -> Value {
   @decode(@stacks.frame_slot(@heap, place, slot))
 }
 
+// Writes the slot that `frame_slot` reads. That doesn't count as running either, but a young object
+// lowers the watermark to its frame, so young collections scan from there until the object is old.
+pub fn Runtime.set_frame_slot(edit self, place: Int, slot: Int, value: Value) {
+  require 0 <= place < @depth()
+
+  word = @encode(value)
+  @stacks.set_frame_slot(edit @heap, place, slot, word)
+}
+
 // Copies the slots of the main stack's frames, outermost first. Looking doesn't count as running.
 pub fn Runtime.main_frames(self) -> List<List<Value>> {
   @decode_frames(@stacks.get(generators.main_id).frames())

@@ -12,6 +12,19 @@ pub fn StackTable.frame_slot(self, heap: Heap, place: Int, slot: Int) -> Word {
   }
 }
 
+pub fn StackTable.set_frame_slot(edit self, edit heap: Heap, place: Int, slot: Int, word: Word) {
+  (owner, frame) = @locate(heap, place)
+  id = active_id(heap, owner)
+  edit stack = if id == @running_id { @running } else { @stacks[id] }
+  match stack.find(frame, @guest) {
+    :on_stack(site) => stack.set_at(site, slot, word)
+    :in_guest(guest) => first_frame_slot(edit heap, guest, slot) = word
+  }
+
+  // A young collection passes over an old generator that's waiting, unless it's dirty.
+  if word.is_young() and owner != main_owner { heap.mark_dirty(owner) }
+}
+
 // The owner of the stack that has a place's frame, and how many frames are beneath it there. It
 // only visits that stack and those above it.
 fn StackTable.locate(self, heap: Heap, place: Int) -> (Word, Int) {

@@ -37,6 +37,13 @@ pub fn Stack.get_at(self, site: Site, slot: Int) -> Word {
   @segment(site.index)[@slot_position(site, slot)]
 }
 
+// The frame doesn't run, so only a young reference brings it above the watermark.
+pub fn Stack.set_at(edit self, site: Site, slot: Int, word: Word) {
+  at = @slot_position(site, slot)
+  if word.is_young() { @lower_watermark(site.frame) }
+  @segment(site.index)[at] = word
+}
+
 // Where a slot is in its frame's segment.
 fn Stack.slot_position(self, site: Site, slot: Int) -> Int {
   slots = @segment(site.index)[site.end - 1].number() - 1

@@ -1,12 +1,13 @@
 // A call stack that's kept in segments, so that growing it never copies more than one of them.
 //
 // A frame is its slots, last one first, followed by a number that's its size in words. So a slot of
-// the top frame is a fixed distance from the top. A frame lies within one segment, and only the top
-// frame can be written, so all the segments beneath the top one are frozen.
+// the top frame is a fixed distance from the top. A frame lies within one segment, and the segments
+// beneath the top one are frozen: no frame in them runs, and none comes or goes.
 //
 // The watermark counts the frames at the bottom that hold no young reference, and haven't run since
 // a scan saw that. Only `scan` raises it. It's lowered when control reaches a frame beneath it, so
-// writing to a slot needs no barrier. A frame's handlers count as part of it in all of that.
+// writing to the top frame needs no barrier. Writing to another has one (sites.stet). A frame's
+// handlers count as part of it in all of that.
 //
 // The top segment may also hold *stand-ins*, for frames that are kept elsewhere (guests.stet). One
 // is a link followed by nil, which reads as a size too small for any slot.

@@ -23,7 +23,7 @@ type Step =
   | collect_if_due
 
 type Source = nil | number(Number) | existing(u8) | new_object(u8) | new_generator(u8, u8)
-type Target = slot(u8) | field(u8, u8) | global | new_handler | nowhere
+type Target = slot(u8) | frame_slot(u8, u8) | field(u8, u8) | global | new_handler | nowhere
 
 // Field 0 of each object holds its id in the model, and is never overwritten.
 type Pair { runtime: Runtime, model: Model, nursery_words: Int }
@@ -139,6 +139,15 @@ fn Pair.put(edit self, cell: Cell, target: Target) {
       if slots.is_empty() { return }
       @runtime.set_slot(Int(pick) % slots.size, value)
       slots[Int(pick) % slots.size] = cell
+    }
+    :frame_slot(pick, slot_pick) => if @model.depth() > 0 {
+      place = Int(pick) % @model.depth()
+      slots = @model.frame_at(place).slots.size
+      if slots == 0 { return }
+      @runtime.set_frame_slot(place, Int(slot_pick) % slots, value)
+      @model.set_frame_slot(place, Int(slot_pick) % slots, cell)
+      @compare_frame(place)
+      @compare_backtrace(@model.depth())
     }
     :field(pick, field_pick) => {
       id = picked(@model.objects.keys(), pick) else return
@@ -424,9 +433,15 @@ fn likely_step_with_places(edit rng: random.Rng, has_exceptions: Bool) -> Step {
   }
 
   a = u8(rng.below(256))
-  match rng.below(4) {
-    0 => :resume(a)
-    else => :read_frame(a)
+  target: Target = :frame_slot(u8(rng.below(256)), u8(rng.below(256)))
+  match rng.below(12) {
+    0..=2 => :resume(a)
+    3..=4 => :read_frame(a)
+    5..=6 => :put(:new_object(a), target)
+    7 => :put(:new_generator(a, a), target)
+    8..=9 => :put(:existing(a), target)
+    10 => :put(:number(Int(a)), target)
+    else => :put(:nil, target)
   }
 }
 

@@ -7,9 +7,11 @@ import watermarks { Runtime }
 type Mistake =
   | read_stale_ref
   | store_stale_ref
+  | store_stale_ref_in_caller
   | slot_past_frame
   | slot_of_caller
   | slot_without_frame
+  | place_without_frame
   | slot_past_first_frame
   | slot_before_first_frame
   | slot_of_first_frame
@@ -45,11 +47,16 @@ fn commit(mistake: Mistake?) {
   match chosen {
     :read_stale_ref => _ = runtime.field(stale, 0)
     :store_stale_ref => runtime.set_slot(0, :object(stale))
+    :store_stale_ref_in_caller => runtime.set_frame_slot(1, 0, :object(stale))
     :slot_past_frame => runtime.set_slot(1, :nil)
     :slot_of_caller => runtime.set_slot(-2, :nil)
     :slot_without_frame => {
       runtime.unwind(2)
       _ = runtime.slot(0)
+    }
+    :place_without_frame => {
+      runtime.unwind(2)
+      _ = runtime.frame_slot(0, 0)
     }
     :slot_past_first_frame | :slot_before_first_frame => {
       runtime.resume(generator) catch _ { return }
@@ -155,4 +162,19 @@ test "reading a place or a slot that doesn't exist panics" {
   (place, slot) = each(missing_slots)
   sim.allow_panics(1)
   expect tasks.isolated(() => runtime.frame_slot(place, slot)) fails tasks.StopReport { .. }
+}
+
+fn write_to_new_runtime(caller: Caller, place: Int, slot: Int) {
+  var runtime = with_caller(caller)
+  runtime.set_frame_slot(place, slot, :number(8))
+}
+
+test "writing a place or a slot that doesn't exist panics" {
+  caller = each(Caller.all)
+  write_to_new_runtime(caller, 1, 0)
+  (place, slot) = each(missing_slots)
+  sim.allow_panics(1)
+  expect tasks.isolated(() => write_to_new_runtime(caller, place, slot)) fails tasks.StopReport {
+    ..,
+  }
 }

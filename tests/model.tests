@@ -3,10 +3,18 @@
 
 pub type Cell = nil | number(Int) | object(Int)
 
-pub data Frame { slots: List<Cell>, handlers: List<Cell> = [], has_run: Bool = true }
+pub data Frame {
+  slots: List<Cell>,
+  handlers: List<Cell> = [],
+  // Since the frame was last checked, it has had control, or had a young reference overwritten.
+  has_run: Bool = true,
+  has_lost_young: Bool = false,
+}
 
 // For collections, watermarks and pacing, a handler counts as one more slot.
 fn Frame.cells(self) -> List<Cell> { @slots + @handlers }
+
+fn Frame.check(edit self) { (@has_run, @has_lost_young) = (false, false) }
 
 pub data Object {
   fields: List<Cell>,
@@ -64,6 +72,13 @@ pub fn Model.frame_at(self, place: Int) -> edit Frame {
   }
 
   @main[@main.size - 1 - rest]
+}
+
+pub fn Model.set_frame_slot(edit self, place: Int, slot: Int, cell: Cell) {
+  was_young = @is_young(@frame_at(place).slots[slot])
+  edit frame = @frame_at(place)
+  frame.slots[slot] = cell
+  if was_young { frame.has_lost_young = true }
 }
 
 pub fn Model.add(edit self, take object: Object) -> Int {
@@ -135,10 +150,12 @@ pub fn Model.forget_checks(edit self) {
   }
 }
 
-// The frames at the bottom that hold no young reference, and haven't run since they were checked.
+// The frames at the bottom that have neither run nor held a young reference since they were
+// checked.
 pub fn Model.skippable(self, frames: [Frame]) -> Int {
-  frames.find_where(frame => frame.has_run or frame.cells().any(cell => @is_young(cell)))
-    else frames.size
+  frames.find_where(
+    frame => frame.has_run or frame.has_lost_young or frame.cells().any(cell => @is_young(cell))
+  ) else frames.size
 }
 
 fn Model.is_young(self, cell: Cell) -> Bool { cell is :object(id) and not @object(id).is_old }
@@ -161,7 +178,7 @@ pub fn Model.collect(edit self, is_full: Bool) -> Counts {
   tenure_age = @tenure_age
   for id in survivors {
     edit object = @object(id)
-    for edit frame in object.frames { frame.has_run = false }
+    for edit frame in object.frames { frame.check() }
     object.age += 1
     if not object.is_old and (is_full or object.age == tenure_age) {
       object.is_old = true
@@ -169,7 +186,7 @@ pub fn Model.collect(edit self, is_full: Bool) -> Counts {
     }
   }
 
-  for edit frame in @main { frame.has_run = false }
+  for edit frame in @main { frame.check() }
   @run()
   @after_any = @usage()
   if is_full { @after_full = @usage() }
