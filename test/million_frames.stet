@@ -7,6 +7,8 @@ const million = 1_000_000
 fn main() {
   deep_recursion()
   deep_throw()
+  deep_write()
+  write_to_resumers()
   crowded_frame()
   nested_handlers()
   deep_generator()
@@ -42,6 +44,50 @@ fn deep_throw() {
   verify_catch(runtime.throw(), 7, 400_000)
   verify("watermark", runtime.watermark(), 599_999)
   verify_frames(runtime.collect_young(), 1, 599_999)
+}
+
+fn deep_write() {
+  var runtime = Runtime.new()
+  for _ in 0..million { runtime.push_frame(1) }
+  runtime.collect_full()
+  runtime.set_frame_slot(400_000, 0, :number(7))
+  if runtime.frame_slot(400_000, 0) != :number(7) { panic("a write has been lost") }
+  verify("watermark", runtime.watermark(), 999_999)
+  verify_frames(runtime.collect_young(), 1, 999_999)
+
+  write_box(edit runtime, 700_000)
+  verify_frames(runtime.collect_young(), 700_001, 299_999)
+  verify_frames(settle(edit runtime), 1, 999_999)
+  verify_box(runtime, 700_000)
+  runtime.unwind(400_000)
+  if runtime.slot(0) != :number(7) { panic("a frame doesn't read what was written to it") }
+}
+
+// Of a million nested generators, only those that are written to have to be scanned.
+fn write_to_resumers() {
+  var runtime = Runtime.new()
+  for _ in 0..million {
+    generator = runtime.spawn(1)
+    runtime.resume(generator)
+  }
+
+  runtime.collect_full()
+  places = [1, 400_000, million - 1]
+  for place in places { write_box(edit runtime, place) }
+  verify_frames(runtime.collect_young(), 4, million - 4)
+  verify_frames(settle(edit runtime), 1, million - 1)
+  for place in places { verify_box(runtime, place) }
+}
+
+// Gives the frame at a place a new box, which holds that place.
+fn write_box(edit runtime: Runtime, place: Int) {
+  box = runtime.allocate(1, [:number(place)])
+  runtime.set_frame_slot(place, 0, :object(box))
+}
+
+fn verify_box(runtime: Runtime, place: Int) {
+  box = object_in(runtime.frame_slot(place, 0))
+  if runtime.field(box, 0) != :number(place) { panic("a box has lost its number") }
 }
 
 // One frame of a generator has all the handlers, and the generator pauses after adding each.
