@@ -17,7 +17,7 @@ import ./heaps { Heap }
 import ./layouts { stand_in_words }
 import ./marks { Moves }
 import ./segments { SegmentPool }
-import ./stacks { Stack, no_slot_there, watermark_at }
+import ./stacks { Site, Stack, no_slot_there, watermark_at }
 import ./words { Word, nil }
 
 // An active generator is running, or is waiting for one that it resumed.

@@ -82,6 +82,8 @@ pub fn Heap.remember_field(edit self, at: Size) {
 
 // Has the next young collection scan a generator's frames, even if the generator is old.
 pub inline fn Heap.mark_dirty(edit self, generator: Word) {
+  claim @has_marked(generator, old self)
+
   header = @header(generator)
   if header.has(dirty_flag) { return }
   @word(generator, 0) = header.adding(dirty_flag).word()

@@ -17,11 +17,25 @@ pub fn StackTable.set_frame_slot(edit self, edit heap: Heap, place: Int, slot: I
   id = active_id(heap, owner)
   edit stack = if id == @running_id { @running } else { @stacks[id] }
   match stack.find(frame, @guest) {
-    :on_stack(site) => stack.set_at(site, slot, word)
+    :on_stack(site) => set_on_stack(edit stack, edit heap, owner, site, slot, word)
     :in_guest(guest) => first_frame_slot(edit heap, guest, slot) = word
   }
+}
 
-  // A young collection passes over an old generator that's waiting, unless it's dirty.
+fn set_on_stack(
+  edit stack: Stack,
+  edit heap: Heap,
+  owner: Word,
+  site: Site,
+  slot: Int,
+  word: Word,
+) {
+  proved require stack.has_site(site)
+
+  // The next collection has to find a young reference, even in a generator that's old and waiting.
+  claim if word.is_young() and owner != main_owner { heap.has_marked(owner, old heap) }
+
+  stack.set_at(site, slot, word)
   if word.is_young() and owner != main_owner { heap.mark_dirty(owner) }
 }
 
