@@ -44,14 +44,13 @@ inline fn StackTable.dismiss_guest(edit self, edit heap: Heap) {
 // A slot of the running frame, given that it isn't one of those on the stack.
 inline fn guest_slot(heap: Heap, running: Stack, guest: Word, slot: Int) -> edit Word {
   if not running.is_at_stand_in() { no_such_slot() }
-  if not (0 <= slot < heap.header(guest).packed_slots()) { no_such_slot() }
-  packed_slot(edit heap, guest, slot)
+  header = heap.header(guest)
+  if not (0 <= slot < header.packed_slots()) { no_such_slot() }
+  packed_slot(edit heap, guest, header, slot)
 }
 
 // A slot of a guest's first frame, given that it has that slot.
-inline fn packed_slot(heap: Heap, guest: Word, slot: Int) -> edit Word {
-  header = heap.header(guest)
-
+inline fn packed_slot(heap: Heap, guest: Word, header: Header, slot: Int) -> edit Word {
   // The dirty flag is a packed frame's watermark, and a write has no other barrier.
   if not header.has(dirty_flag) { panic("a frame that runs is one that will be scanned") }
   heap.word(guest, header.hidden_offset() + slot)

@@ -52,6 +52,7 @@ fn StackTable.locate(self, heap: Heap, place: Int) -> (Word, Int) {
 }
 
 fn first_frame_slot(heap: Heap, guest: Word, slot: Int) -> edit Word {
-  if not (0 <= slot < heap.header(guest).packed_slots()) { no_slot_there() }
-  packed_slot(edit heap, guest, slot)
+  header = heap.header(guest)
+  if not (0 <= slot < header.packed_slots()) { no_slot_there() }
+  packed_slot(edit heap, guest, header, slot)
 }
