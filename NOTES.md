@@ -4,6 +4,9 @@
 - Does a frame still have to be scanned (rule 3) if `set_frame_slot` overwrites its last young
   reference? We say yes, once. To raise the watermark at that point, every program's returns would
   have to record which of the frames above it have run.
+- Is the cost of a write (rule 17) meant for each call, or over a run? It holds for each call, except
+  that writing a young reference to an old generator's frame adds to the list of generators to scan,
+  which now and then has to grow. For that we say over a run, as for a cancel.
 
 ## Rules that must always hold
 1. The survivors of a collection are exactly those that scanning every frame would find.

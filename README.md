@@ -42,6 +42,7 @@ may read or overwrite some other object, or make a later collection panic or cor
 | For | Call |
 |-|-|
 | Frames | `push_frame`, `pop_frame`, `unwind`, and `slot` and `set_slot` on the running frame |
+| Any active frame | `frame_slot`, `set_frame_slot` |
 | Objects | `allocate`, `field`, `set_field`, `field_count`, `global`, `set_global` |
 | Generators | `spawn`, `resume`, `pause`, `running_generator`, `generator_state` |
 | Exceptions | `add_handler`, `remove_handler`, `throw`, `cancel`, `backtrace` |
@@ -82,6 +83,28 @@ This prints `jump to 7, 1000 frames down`.
 
 Over a run, none of them takes time for the frames beneath those that it removes or lists.
 
+## A caller's slots
+`frame_slot(place, slot)` and `set_frame_slot(place, slot, value)` reach any active frame by its
+*place* in a backtrace. The running frame is 0, its caller is 1, and so on through resumers.
+
+```stet
+import gc/watermarks { Runtime }
+
+fn main() {
+  var runtime = Runtime.new()
+  runtime.push_frame(2, [:number(10), :number(11)])
+  runtime.push_frame(0)
+  runtime.set_frame_slot(1, 1, :number(99))
+  runtime.pop_frame()
+  if runtime.slot(1) is :number(number) { Console.print("{number}") }
+}
+```
+This prints `99`.
+
+Neither call collects, counts as running that frame, or takes time for the frames beneath it.
+Writing a young object lowers that stack's watermark to the frame, so young collections scan from
+there up until the object is old. No other value moves a watermark.
+
 ## Speed
 These are from bench/main.stet and bench/load.stet, which are built as the demo is. They were taken
 on a busy shared machine, where those that wait for memory vary by up to 4x between runs.
@@ -106,7 +129,8 @@ with its pause takes 6 ns. Any other has a stack of its own, and takes about ten
 Adding a handler gives a generator a stack too, until a collection finds that it needs none.
 
 Adding a handler, pushing three frames, listing five, throwing and doing a young collection take
-0.4 µs in all, on ten frames or on a million. A failed throw takes 2 ns.
+0.4 µs in all, on ten frames or on a million. A failed throw takes 2 ns. A write and a read at
+place 3 take 15 ns together, or 40 ns through generators with stacks of their own, at any depth.
 
 ## What's proved, and what isn't
 **Proved,** of calls that don't panic:
@@ -114,7 +138,7 @@ Adding a handler, pushing three frames, listing five, throwing and doing a young
 | Rule | Where |
 |-|-|
 | The frames beneath a stack's watermark never hold a young reference. | `Stack` |
-| The running frame is always above its stack's watermark, and only a scan raises that. So a frame that's skipped hasn't run since it was checked, and no slot is written beneath the mark. | `StackTable`, `Stack`, `Stack.set` |
+| The running frame is always above its stack's watermark, and only a scan raises that. So a frame that's skipped hasn't run since it was checked, and `set_slot` never writes beneath the mark. | `StackTable`, `Stack`, `Stack.set` |
 | Scanning a stack copies exactly the young objects that any of its frames refers to, skipped or not, apart from those copied already. Each such slot then refers to the copy, and the others are unchanged. | `Stack.scan` |
 | A scan raises the watermark all the way to the lowest frame that still holds a young reference. | `Stack.scan` |
 | A scan reports a stack as dirty exactly if it still holds a young reference. | `StackTable.scan` |
@@ -127,6 +151,8 @@ Adding a handler, pushing three frames, listing five, throwing and doing a young
 | If the running stack has a handler, a throw lands at the newest, answers with its value and the number of frames above it, and uses up only that one. | `Runtime.throw` |
 | A throw leaves the whole runtime just as that many calls of `pop_frame` and the removal of one handler would, in and through generators. | proved.stet |
 | A throw or a cancel that fails changes nothing. | `Runtime.throw`, `Runtime.cancel` |
+| Within one stack, a write to any frame puts its value in just that slot, and changes no other slot and no handler. A read gives what that slot holds. | `Stack.find`, `Stack.set_at`, `Stack.get_at` |
+| Such a write lowers the watermark to its frame if the value is a young reference, and otherwise leaves it alone. A young reference also marks the stack's generator dirty, and lists it if it was old and clean. | `Stack.set_at`, `set_on_stack` |
 | Numbers and young and old references can be told apart in a slot, and come back unchanged from their encoding. | core/words.stet |
 
 In the rules about watermarks and scans, a frame's handlers count among its slots.
@@ -136,7 +162,7 @@ dirty generator and keeps it listed while it's dirty, that it copies, traces and
 rightly, or that it skips the right generators among those that are a single object. Nor do the
 proofs about calls and returns say what the slots hold.
 
-**Only tested,** against a plain model that scans every frame (tests/), and on eight programs of a
+**Only tested,** against a plain model that scans every frame (tests/), and on ten programs of a
 million frames or objects (test/):
 - A whole collection's survivors are exactly the model's, and every slot, field and handler keeps its
   value.
@@ -146,23 +172,25 @@ million frames or objects (test/):
   when there's none.
 - A cancel lands in its own generator or finishes it, and fails just where a resume does.
 - A backtrace lists the right frames, handlers and generators.
+- A place leads to the right stack and frame, or to the right generator among those that are a single
+  object. What's written there is what a backtrace lists, and what that frame reads when it next runs.
 - Paused stacks die when nothing refers to them, and the statistics are exact.
 - `collect_if_due` collects at just the points that NOTES.md gives.
 
 Other tests check that stacks and both generations give their memory back, that a loop of calls and
 pauses doesn't keep making room, and that a young collection takes no time for what's old and idle,
-nor any collection for what has been freed. They also check that exceptions take no time for what's
-beneath them, and that handlers give their memory back.
+nor any collection for what has been freed. They also check that exceptions, and reads and writes at
+a place, take no time for what's beneath them, and that handlers give their memory back.
 
 **Checked on every call,** with a panic:
-- A Ref from before the last collection, a slot or a field that's out of range, more values than
-  there's room for, popping more frames than there are, and pausing the main stack. `==` makes no
-  check, and finds a Ref from before a collection unequal to any from after it.
+- A Ref from before the last collection, a place, a slot or a field that's out of range, more values
+  than there's room for, popping more frames than there are, and pausing the main stack. `==` makes
+  no check, and finds a Ref from before a collection unequal to any from after it.
 - Adding a handler with no frame, and removing one from a frame that has none.
 - That a generator which is a single object is marked to be scanned, whenever one of its slots is
   read or written. Only a bug in the package could break that.
 - That the frame where a throw or a cancel lands has a handler. That too would be a bug here.
 
 `stet check` gives a program that imports the package no warnings about it (test/importer.sh).
-`stet add` still counts about 190 guards and twelve loops that aren't proved, in code that isn't
+`stet add` still counts about 200 guards and thirteen loops that aren't proved, in code that isn't
 inlined. Most of those guards check a heap address or a running total.
