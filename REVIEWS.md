@@ -1,0 +1,38 @@
+# Reviews
+
+## 2027-01-08, at be2b9e7
+**No bug found.** Everything below was tried from a built program that imports the package.
+
+- 12,000 random runs of about 7,000 steps agreed with the plain model. They came in bursts of one
+  kind of step, with segments from 1 word to the largest Int, tenure ages from 1 to 32, frames and
+  objects of up to 700 words, and the smallest and largest numbers.
+- Twelve runs went over a million frames deep through nested generators, with throws and writes at
+  random places. Every frame read the known answer on the way back, and nothing was left alive.
+- Sixteen kinds of work were timed on ten and on a million frames, objects, handlers or generators,
+  with three sizes of segment. Only `generator_frames` slowed by over 3x (see 4 below).
+- 32 misuses all panicked: stale Refs, missing frames, places, slots and fields, and too many values.
+- README's three examples print what it says, and the demo runs.
+- In a scratch copy, four slips left every claim proved: halving each number that's read, sending a
+  write at a place to slot 0 of a generator that's a single object, also writing slot 0 of any other
+  frame, and adding each handler twice. README.md is corrected to call those parts only tested.
+
+### For the owner to decide
+None of these breaks a stated rule, but each could hurt a user. The worst is first.
+
+1. **Should a Ref from another runtime panic?** README.md warns that it isn't checked. Allocate x
+   with the field 1 in runtime A, and y with the field 2 in B. Then `B.field(x, 0)` gives 2, `x == y`
+   is true, and `B.set_field(x, 0, :number(9))` overwrites y. With a foreign Ref in a slot, a full
+   collection reported `objects_freed: -1`. One runtime is enough, if it's rolled back: save a copy,
+   allocate x, restore the copy and allocate y. Then x reads y's field, with no panic.
+2. **Should `==` on a stale Ref panic, as every call does?** Put x in the global and collect. Then
+   `global() == :object(x)` is false, though it's the same object. README.md says so.
+3. **May one young write at a deep place bring back the scan of every frame above it?** A nested
+   function that keeps giving new objects to an outer variable does that. Under a million frames,
+   with one such write before each young collection, each scanned 1,000,000 frames. With a number
+   written, each scanned 1. Recursing with such a write at each level is quadratic in frames scanned:
+   31 million for a depth of a million, and 123 million for two. The writes themselves took about
+   6 µs each there, which was most of the time. Overwriting the object with nil before a collection
+   still costs that scan once, as the first open question in NOTES.md says.
+4. **Should `generator_frames` take time only for what it lists?** No rule says so. For a running
+   generator of one frame, it can take time for its resumer's frames: about 2 µs under a million with
+   the default options, and 3 ms if `segment_words` is large enough to hold them all.
