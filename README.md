@@ -133,47 +133,56 @@ Adding a handler, pushing three frames, listing five, throwing and doing a young
 place 3 take 15 ns together, or 40 ns through generators with stacks of their own, at any depth.
 
 ## What's proved, and what isn't
+The proofs are mostly about one stack at a time. **That a whole collection keeps the right objects is
+only tested.**
+
+Two words are used below. A generator is *dirty* if a young collection has to scan it. It's *packed*
+if it has no stack of its own, and keeps its first frame in its object, as a new one with at most 31
+slots does. For watermarks and scans, a frame's handlers count among its slots.
+
 **Proved,** of calls that don't panic:
 
 | Rule | Where |
 |-|-|
 | The frames beneath a stack's watermark never hold a young reference. | `Stack` |
-| The running frame is always above its stack's watermark, and only a scan raises that. So a frame that's skipped hasn't run since it was checked, and `set_slot` never writes beneath the mark. | `StackTable`, `Stack`, `Stack.set` |
-| Scanning a stack copies exactly the young objects that any of its frames refers to, skipped or not, apart from those copied already. Each such slot then refers to the copy, and the others are unchanged. | `Stack.scan` |
+| The running frame is always above its stack's watermark, and only a scan raises that. So a frame beneath the mark hasn't run since it was checked, and `set_slot` never writes there. | `StackTable`, `Stack`, `Stack.set` |
+| Scanning a stack keeps exactly the young objects that its frames refer to, as if none were skipped. Their slots then refer to where they've moved, and the other slots are unchanged. | `Stack.scan` |
 | A scan raises the watermark all the way to the lowest frame that still holds a young reference. | `Stack.scan` |
 | A scan reports a stack as dirty exactly if it still holds a young reference. | `StackTable.scan` |
-| Switching to a generator's stack, or running a generator on its resumer's, marks it dirty. If it was old and clean, it's listed for the next collection. | `StackTable.switch_to`, `StackTable.try_to_host` |
-| A call adds one frame and leaves `watermark()` alone, even if it starts a segment or moves its generator to a stack of its own. | `Runtime.push_frame` |
-| A return takes one frame, and lowers the watermark beneath the frame that gets control, and no further. That may be a finished generator's resumer. | `StackTable.pop` |
+| Switching to a generator's stack, or resuming one that stays packed, marks it dirty. An old one that wasn't dirty is put on the next collection's list. | `StackTable.switch_to`, `StackTable.try_to_host` |
+| A call adds one frame and leaves `watermark()` alone. | `Runtime.push_frame` |
+| A return takes one frame. The watermark goes down just far enough to be beneath the frame that gets control, which may be a finished generator's resumer. | `StackTable.pop` |
 | `unwind(n)` leaves the whole runtime just as n calls of `pop_frame` would, in and through generators. | proved.stet |
-| No handler outlives its frame, and a frame that's pushed has none. A return or an unwinding takes just the handlers of the frames that go. | `Stack`, `Stack.push`, `Stack.pop`, `Stack.unwind` |
-| Adding a handler puts it last on its stack, and removing one takes the last. The others are unchanged. | `Stack.add_handler`, `Stack.remove_handler` |
-| If the running stack has a handler, a throw lands at the newest, answers with its value and the number of frames above it, and uses up only that one. | `Runtime.throw` |
-| A throw leaves the whole runtime just as that many calls of `pop_frame` and the removal of one handler would, in and through generators. | proved.stet |
+| No handler outlives its frame, and a new frame has none. A return or an unwinding takes just the handlers of the frames that go. | `Stack`, `Stack.push`, `Stack.pop`, `Stack.unwind` |
+| A stack adds a handler as its newest, and removes its newest. The others are unchanged. | `Stack.add_handler`, `Stack.remove_handler` |
+| If the running stack has a handler, a throw lands at the newest and uses up only that one. It answers with that handler's value and the number of frames above it. | `Runtime.throw` |
+| A throw that removes n frames leaves the whole runtime just as n calls of `pop_frame` and the removal of one handler would, in and through generators. | proved.stet |
 | A throw or a cancel that fails changes nothing. | `Runtime.throw`, `Runtime.cancel` |
-| Within one stack, a write to any frame puts its value in just that slot, and changes no other slot and no handler. A read gives what that slot holds. | `Stack.find`, `Stack.set_at`, `Stack.get_at` |
-| Such a write lowers the watermark to its frame if the value is a young reference, and otherwise leaves it alone. A young reference also marks the stack's generator dirty, and lists it if it was old and clean. | `Stack.set_at`, `set_on_stack` |
-| Numbers and young and old references can be told apart in a slot, and come back unchanged from their encoding. | core/words.stet |
+| When a stack writes a slot of one of its frames, no other slot and no handler of that stack changes. Reading that slot gives what was written. | `Stack.find`, `Stack.set_at`, `Stack.get_at` |
+| If such a write stores a young reference, the watermark goes down just far enough to be beneath that frame, and the stack's generator is marked dirty. Any other value leaves the watermark alone. | `Stack.set_at`, `set_on_stack` |
+| Numbers, young references and old references are stored so that none is taken for another, and nothing of them is lost. | core/words.stet |
 
-In the rules about watermarks and scans, a frame's handlers count among its slots.
+**Those proofs leave out:**
+- **The way from your call to the stack.** That's turning your `Value` into what a slot stores and
+  back, even in a throw's answer, and passing on just what you asked of `add_handler`,
+  `remove_handler`, `frame_slot` or `set_frame_slot`.
+- **A packed generator's first frame.** The rules about scans, reads and writes don't cover it.
+- **The rest of a collection:** scanning every dirty generator, keeping it on the list while it's
+  dirty, and copying, tracing and compacting objects.
+- **What the slots hold** after a call, a return, a pause or a resume.
 
-The proofs about collections stop at a stack's edge. They don't say that a collection scans every
-dirty generator and keeps it listed while it's dirty, that it copies, traces and compacts objects
-rightly, or that it skips the right generators among those that are a single object. Nor do the
-proofs about calls and returns say what the slots hold.
-
-**Only tested,** against a plain model that scans every frame (tests/), and on ten programs of a
-million frames or objects (test/):
+**Only tested,** against a plain model that scans every frame (tests/), and on ten programs of a million
+frames or objects (test/):
 - A whole collection's survivors are exactly the model's, and every slot, field and handler keeps its
   value.
 - A generator is skipped only if it holds no young reference and hasn't run since it was checked.
 - Pausing or finishing a generator gives control to the right resumer.
-- A throw finds the nearest handler among the stacks that wait for the running one, and fails just
-  when there's none.
+- A throw finds the nearest handler among its resumers' stacks, and fails just when there's none.
 - A cancel lands in its own generator or finishes it, and fails just where a resume does.
 - A backtrace lists the right frames, handlers and generators.
-- A place leads to the right stack and frame, or to the right generator among those that are a single
-  object. What's written there is what a backtrace lists, and what that frame reads when it next runs.
+- A place leads to the right frame, packed or not, and a write there changes no other slot and no
+  handler. What's written is what you read back, what a backtrace lists, and what that frame reads
+  when it next runs.
 - Paused stacks die when nothing refers to them, and the statistics are exact.
 - `collect_if_due` collects at just the points that NOTES.md gives.
 
@@ -187,8 +196,8 @@ a place, take no time for what's beneath them, and that handlers give their memo
   than there's room for, popping more frames than there are, and pausing the main stack. `==` makes
   no check, and finds a Ref from before a collection unequal to any from after it.
 - Adding a handler with no frame, and removing one from a frame that has none.
-- That a generator which is a single object is marked to be scanned, whenever one of its slots is
-  read or written. Only a bug in the package could break that.
+- That a packed generator is dirty when a slot of its first frame is read or written. Only a bug in
+  the package could break that.
 - That the frame where a throw or a cancel lands has a handler. That too would be a bug here.
 
 `stet check` gives a program that imports the package no warnings about it (test/importer.sh).
