@@ -36,3 +36,47 @@ None of these breaks a stated rule, but each could hurt a user. The worst is fir
 4. **Should `generator_frames` take time only for what it lists?** No rule says so. For a running
    generator of one frame, it can take time for its resumer's frames: about 2 µs under a million with
    the default options, and 3 ms if `segment_words` is large enough to hold them all.
+
+## 2027-01-08, at cdf4a9e
+**No bug found.** This review looked where the one above didn't: at other builds, a second model,
+memory and larger sizes. It also used built programs that import the package.
+
+- 6,700 random runs of about 2,400 steps agreed with a new model, written in Python for this review.
+  It compared values, watermarks, statistics and when a collection is due. The runs were divided
+  among plain, development, release, `--min`, `--no-avx512`, JavaScript and Wasm builds. They also
+  copied the runtime as it ran, and used unreachable objects that `objects()` still listed.
+- 204 calls with a bad argument or in a wrong state all stopped the program, in release, JavaScript
+  and Wasm builds. They included the extreme Ints as slots and places, in packed generators too.
+- A run of 70 million frames and objects, in 6 GB, with handlers and 70,000 nested generators, read
+  the known answers back and left nothing alive. So did 16 smaller runs in tasks.
+- Eight loops that keep replacing generators had the same peak memory, to within 1 MB, after 600,000
+  rounds as after 30,000, with three sizes of segment.
+- Thirteen more kinds of work were timed at sizes of ten and a million, such as beside one huge frame,
+  above a million handlers, and after a million generators had finished. Only `forget_watermarks`
+  took over 2 µs a round (see 2 below).
+- bench/load.stet has the same answers, time and memory as before the ticket, at b304f3a.
+- In bench/main.stet, watermarks made deep recursion 6 to 7 times faster here (0.09 s against 0.5 to
+  0.7 s). README's table shows 18 times, and warns that its times vary.
+
+### For the owner to decide
+Neither of these breaks a stated rule. The four questions above are still open.
+
+1. **Should a full collection give back all the memory of a burst?** NOTES.md lists what it frees,
+   and says that the rest is kept for reuse. That could hurt a program with many runtimes. After each
+   burst below, every frame was unwound, the global was cleared and there were three full
+   collections. The runtime then had no frames and no objects, but each of forty kept this much:
+
+   | Burst | Kept |
+   |-|-:|
+   | A million frames of 3 slots, with the default options | 0.1 MB |
+   | The same, with `segment_words: 1 << 24` | 32 MB |
+   | A first frame of a million slots | 8 MB |
+   | A million new objects stored in an old one, with no collection between them | 9 MB |
+   | A million generators spawned, made old, and each resumed once, with `collect_if_due` throughout | 9 MB |
+   | The same without `collect_if_due` | 33 MB |
+
+2. **Should `forget_watermarks` take time for generators that have finished?** Spawn and resume a
+   million nested generators of 40 slots, unwind them all, and do two young collections. With one
+   frame left, `forget_watermarks` and a young collection take 12 ms each time. After ten such
+   generators they take under 0.2 µs. Rule 8 only covers collections, and those stay fast. But this
+   call is for measuring what watermarks save, so until a full collection it can overstate that.
