@@ -1,6 +1,9 @@
 # Notes
 
 ## Open questions
+- Does anyone need a Ref or a Value as the key of a Map or a Set? Stet doesn't allow that for a type
+  with its own `==`, which rule 18 takes. We say no, since a lookup with a stale Ref would miss its
+  own object. To key by identity, keep a number in one of the object's fields.
 - Does a frame still have to be scanned (rule 3) if `set_frame_slot` overwrites its last young
   reference? We say yes, once. To raise the watermark at that point, every program's returns would
   have to record which of the frames above it have run.
@@ -35,6 +38,7 @@
 16. A write changes no other slot and no handler.
 17. Reading or writing at a place takes time at most for the frames above it, and none for those
     beneath. A program that does neither pays for them in neither time nor memory.
+18. In one runtime, a comparison never tells me that an object differs from itself.
 
 ## Other rules
 - "Every frame" includes those of a dead old generator, so what it holds survives until a full
@@ -42,6 +46,9 @@
 - A frame that got control has run, even if it wrote nothing. So every collection scans the running
   frame.
 - A Ref from another runtime isn't checked, and can corrupt the heap. README.md has to warn of that.
+- Two Refs with no collection between them can be compared even once both are stale. Any Ref is just
+  unequal to nil or a number. Lists and records may be found unequal before their Refs are reached,
+  and then nothing panics.
 - The running frame may add any number of handlers, each with one value, and may remove its own
   newest. Adding one with no frame panics, and so does removing one from a frame that has none.
 - A frame's handlers go when it returns or is unwound. They stay with a paused generator, and catch

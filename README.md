@@ -35,6 +35,8 @@ This prints `scanned 1, skipped 599999`.
 A slot or a field holds `:nil`, a `:number` of 63 bits, or an `:object` with a `Ref`. **Collections
 move objects, so a Ref is only good until the next one.** Keep what you need in a slot, a field or
 the global, and read it again afterward. Nothing collects unless its name begins with `collect`.
+Comparing two Refs with a collection between them panics, even inside other values. A Ref or a
+`Value` can't be the key of a Map or a Set.
 
 **Use a Ref only with the runtime that gave it to you.** That isn't checked. In another runtime it
 may read or overwrite some other object, or make a later collection panic or corrupt the heap.
@@ -183,6 +185,7 @@ frames or objects (test/):
 - A place leads to the right frame, packed or not, and a write there changes no other slot and no
   handler. What's written is what you read back, what a backtrace lists, and what that frame reads
   when it next runs.
+- Two Refs with no collection between them are equal just if they're for the same object.
 - Paused stacks die when nothing refers to them, and the statistics are exact.
 - `collect_if_due` collects at just the points that NOTES.md gives.
 
@@ -193,8 +196,8 @@ a place, take no time for what's beneath them, and that handlers give their memo
 
 **Checked on every call,** with a panic:
 - A Ref from before the last collection, a place, a slot or a field that's out of range, more values
-  than there's room for, popping more frames than there are, and pausing the main stack. `==` makes
-  no check, and finds a Ref from before a collection unequal to any from after it.
+  than there's room for, popping more frames than there are, and pausing the main stack.
+- Comparing two Refs that have a collection between them.
 - Adding a handler with no frame, and removing one from a frame that has none.
 - That a packed generator is dirty when a slot of its first frame is read or written. Only a bug in
   the package could break that.

@@ -23,10 +23,16 @@ pub type Number = words.Number
 pub type Value = nil | number(Number) | object(Ref)
 
 // Refers to an object until the next collection. After that, passing it to the runtime panics, and
-// it equals no newer Ref. Nothing ties it to one runtime, and it can corrupt any other.
+// so does comparing it with a newer Ref. Nothing ties it to one runtime, and it can corrupt any
+// other.
 pub type Ref { word: Word, collections: Int }
 
-pub Ref is Equal
+pub Ref is Equal {
+  fn equals(self, other: Ref) -> Bool {
+    if @collections != other.collections { panic("a collection came between these two Refs") }
+    @word == other.word
+  }
+}
 
 // What one collection did, and whether it was `:young` or `:full`.
 pub type Stats = collector.Stats
