@@ -45,7 +45,8 @@
   collection.
 - A frame that got control has run, even if it wrote nothing. So every collection scans the running
   frame.
-- A Ref from another runtime isn't checked, and can corrupt the heap. README.md has to warn of that.
+- A Ref from another runtime isn't checked, and can corrupt the heap. README.md has to warn of that,
+  and that a copy is another runtime.
 - Two Refs with no collection between them can be compared even once both are stale. Any Ref is just
   unequal to nil or a number. Lists and records may be found unequal before their Refs are reached,
   and then nothing panics.

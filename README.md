@@ -41,6 +41,11 @@ Comparing two Refs with a collection between them panics, even inside other valu
 **Use a Ref only with the runtime that gave it to you.** That isn't checked. In another runtime it
 may read or overwrite some other object, or make a later collection panic or corrupt the heap.
 
+**A copy of a runtime is another runtime.** A Ref from before the copying is good in each, until that
+one collects. A Ref that's given after the copying is good only in the one that gave it. So when you
+restore a saved copy, drop every Ref that you got since saving it, or it may read and equal some
+other object.
+
 | For | Call |
 |-|-|
 | Frames | `push_frame`, `pop_frame`, `unwind`, and `slot` and `set_slot` on the running frame |

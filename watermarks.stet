@@ -24,7 +24,7 @@ pub type Value = nil | number(Number) | object(Ref)
 
 // Refers to an object until the next collection. After that, passing it to the runtime panics, and
 // so does comparing it with a newer Ref. Nothing ties it to one runtime, and it can corrupt any
-// other.
+// other. That includes a copy of its runtime that was made before the Ref was given.
 pub type Ref { word: Word, collections: Int }
 
 pub Ref is Equal {

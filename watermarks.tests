@@ -30,6 +30,14 @@ test "objects refer to each other" {
   expect runtime.objects() == [empty, pair] and runtime.field_count(pair) == 2
 }
 
+test "a Ref from before a runtime was copied leads to each one's own object" {
+  var original = Runtime.new()
+  z = original.allocate(1, [:number(1)])
+  saved = copy original
+  original.set_field(z, 0, :number(2))
+  expect original.field(z, 0) == :number(2) and saved.field(z, 0) == :number(1)
+}
+
 fn Runtime.boxed(edit self, number: Number) -> Value { :object(@allocate(1, [:number(number)])) }
 
 fn Runtime.unboxed(self, value: Value) -> Value { @field(object_in(value), 0) }
