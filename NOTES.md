@@ -39,6 +39,8 @@
 17. Reading or writing at a place takes time at most for the frames above it, and none for those
     beneath. A program that does neither pays for them in neither time nor memory.
 18. In one runtime, a comparison never tells me that an object differs from itself.
+19. After two full collections, a runtime's memory follows what's alive, and not what it once held.
+    Beyond 1 MB and one segment of the size that I chose, it's in proportion to what's alive.
 
 ## Other rules
 - "Every frame" includes those of a dead old generator, so what it holds survives until a full
@@ -81,8 +83,9 @@
   two more again. The old generation starts at one word.
 - Memory that returns or a collection have emptied is kept for reuse. A full collection frees spare
   segments beyond the size of the live stacks, old space that's over four times all that's live, and
-  the places of freed stacks if they're over three quarters of the table. It also frees the running
-  stack's room for handlers, if that's over four times what it uses. Any collection frees young
-  space that's over four times what was just in use.
+  the places of freed stacks if they're over three quarters of the table. It also trims the running
+  stack as below, but for a top segment that's no larger than `segment_words`. Any collection frees
+  young space that's over four times what was just in use. The lists that a collection keeps about a
+  space give back their room along with it.
 - When control passes to another stack, a stack gives back room that's over four times what it uses,
   for frames or for handlers.

@@ -194,6 +194,9 @@ frames or objects (test/):
 - Paused stacks die when nothing refers to them, and the statistics are exact.
 - `collect_if_due` collects at just the points that NOTES.md gives.
 
+After two full collections, a runtime keeps under 1 MB, one segment, and memory in proportion to
+what's alive. That's tested by counting its bytes after bursts of twelve kinds.
+
 Other tests check that stacks and both generations give their memory back, that a loop of calls and
 pauses doesn't keep making room, and that a young collection takes no time for what's old and idle,
 nor any collection for what has been freed. They also check that exceptions, and reads and writes at

@@ -55,8 +55,7 @@ pub fn collect(
   // The survivors move back, so that new objects always go in the same memory, which stays cached.
   heap.from_space.refill_from(edit heap.young)
   swap(edit heap.young, edit heap.from_space)
-  heap.young.trim(young_words)
-  heap.from_space.trim(young_words)
+  if heap.trim_young(young_words) { stacks.young_owners.shrink_to_fit() }
   stats.objects_promoted = heap.tenured.objects - old_before
 
   if kind is :full {

@@ -35,7 +35,7 @@ pub fn compact(
   stacks.running_owner = moves.apply(stacks.running_owner)
   stacks.follow(moves)
   heap.tenured.top = moves.compact(edit heap.tenured.words)
-  heap.tenured.trim(heap.tenured.top + stacks.total_words())
+  heap.trim_old(heap.tenured.top + stacks.total_words())
   stacks.trim(edit heap)
   stats.frames_scanned = stacks.total_frames()
 }

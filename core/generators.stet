@@ -30,6 +30,9 @@ const resumer_word = 1
 const main_owner = Word.of_number(0)
 pub const main_id = 0
 
+// A stack of more words than this fills a good part of the pages that it's in.
+const small_stack_words = 1024
+
 pub type StackTable {
   // The running stack is kept here, where calls and returns reach it directly. Its place in
   // `stacks` holds an empty one meanwhile.
@@ -346,7 +349,7 @@ pub fn StackTable.trim(edit self, edit heap: Heap) {
   require @young_owners.is_empty()
 
   // The other stacks were trimmed when they lost control, but this one may never do so.
-  @running.trim_handlers()
+  @running.trim_to_segment(edit @pool)
   if @stacks.size <= 4 * (@stacks.size - @vacant_ids.size) { return }
   var kept: List<Stack> = [replace(edit @stacks[main_id], Stack.new())]
   for at in @old_owners.iter() {
@@ -354,7 +357,12 @@ pub fn StackTable.trim(edit self, edit heap: Heap) {
     id = stack_id(heap, owner) else continue
     heap.hidden(owner)[stack_word] = Word.of_number(kept.size)
     if owner == @running_owner { @running_id = kept.size }
-    kept.push(replace(edit @stacks[id], Stack.new()))
+
+    // A small stack would hold on to a whole page of the memory that it shared with those that have
+    // gone. Copies that are made together share a few.
+    edit stack = @stacks[id]
+    is_small = stack.unfrozen_words() + stack.frozen_words() <= small_stack_words
+    kept.push(if is_small { copy stack } else { replace(edit stack, Stack.new()) })
   }
 
   @stacks = kept

@@ -106,6 +106,26 @@ pub inline fn Heap.hidden(self, generator: Word) -> edit [Word] {
   @words(generator.is_young())[at + header.hidden_offset()..at + header.size_in_words()]
 }
 
+// Trims the young spaces, and says if it did. A list doesn't tell how much room it has, but one of
+// a space's addresses never outgrows that space. So each gives back its room when its space does.
+pub fn Heap.trim_young(edit self, expected_words: Int) -> Bool {
+  @from_space.trim(expected_words)
+  if not @young.trim(expected_words) { return false }
+  @young_generator_copies = []
+  @old_generator_copies = []
+  true
+}
+
+// The same for the old space, in a full collection, which leaves nothing remembered.
+pub fn Heap.trim_old(edit self, expected_words: Int) {
+  require @remembered_fields.is_empty(), @remembered_generators.is_empty()
+
+  if not @tenured.trim(expected_words) { return }
+  @remembered_fields = []
+  @remembered_set = BitSet()
+  @remembered_generators = []
+}
+
 // Lists every object, whether or not anything refers to it.
 pub fn Heap.objects(self) -> List<Word> {
   addresses(@tenured, 1).map(at => Word.old_at(at))

@@ -56,4 +56,5 @@ pub fn SegmentPool.spare_segments(self) -> Size { @spare.size }
 // Frees the spare segments that are beyond this many words.
 pub fn SegmentPool.release(edit self, kept_words: Size) {
   @spare.truncate(kept_words / @segment_words)
+  @spare.shrink_to_fit()
 }

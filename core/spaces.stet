@@ -58,10 +58,11 @@ pub fn Space.refill_from(edit self, edit other: Space) {
   (other.top, other.objects) = (0, 0)
 }
 
-// Gives memory back, if there's far more room than these words need.
-pub fn Space.trim(edit self, expected_words: Int) {
+// Gives memory back, if there's far more room than these words need, and says if it did.
+pub fn Space.trim(edit self, expected_words: Int) -> ignorable Bool {
   kept = max(@top, expected_words) + growth_words
-  if @words.size / 4 <= kept { return }
+  if @words.size / 4 <= kept { return false }
   @words.truncate(kept)
   @words.shrink_to_fit()
+  true
 }

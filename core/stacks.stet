@@ -148,13 +148,12 @@ inline fn Stack.lower_watermark(edit self, limit: Size) {
 // that has just grown is half empty, so trimming at a half would copy it again and again.
 pub inline fn Stack.trim(edit self, edit pool: SegmentPool) {
   if @words.size > 4 * @top + min_trim_words { @trim_words(edit pool) }
+  @trim_lists()
+}
 
-  if @most_frozen > 4 * @frozen.size {
-    @frozen.shrink_to_fit()
-    @most_frozen = @frozen.size
-  }
-
-  @handlers.trim()
+// Like `trim`, but keeps a segment of the usual size, which a running stack may soon fill again.
+pub fn Stack.trim_to_segment(edit self, edit pool: SegmentPool) {
+  if @words.size > pool.segment_words { @trim(edit pool) } else { @trim_lists() }
 }
 
 fn Stack.trim_words(edit self, edit pool: SegmentPool) {
@@ -164,7 +163,14 @@ fn Stack.trim_words(edit self, edit pool: SegmentPool) {
   if pool.spare_segments() == 0 { pool.give_back(segment) }
 }
 
-pub fn Stack.trim_handlers(edit self) { @handlers.trim() }
+inline fn Stack.trim_lists(edit self) {
+  if @most_frozen > 4 * @frozen.size {
+    @frozen.shrink_to_fit()
+    @most_frozen = @frozen.size
+  }
+
+  @handlers.trim()
+}
 
 pub inline fn Stack.has_slot(self, slot: Int) -> Bool {
   0 <= slot < @top - 1 and Int(@words[@top - 1]) > Int(Word.of_number(slot + 1))
