@@ -199,6 +199,27 @@ test "an idle generator is skipped, and one that was resumed costs its top frame
   expect runtime.unboxed(runtime.slot(0)) == :number(-1)
 }
 
+test "forgetting the watermarks reaches every generator that hasn't finished, each time" {
+  var runtime = Runtime.new()
+  runtime.push_frame(1)
+  generators = List.filled_by(1000, _ => Value.object(runtime.spawn(40)))
+  runtime.set_global(:object(runtime.allocate(1000, generators)))
+  runtime.collect_full()
+  for index in 0..1000 {
+    if index % 5 >= 2 { continue }
+    runtime.resume(object_in(runtime.field(object_in(runtime.global()), index)))
+    runtime.pop_frame()
+  }
+
+  for _ in 0..2 {
+    runtime.forget_watermarks()
+    expect scanned_and_skipped(runtime.collect_young()) == (601, 0)
+    expect scanned_and_skipped(runtime.collect_young()) == (1, 600)
+  }
+
+  expect runtime.collect_full().objects_kept == 1001
+}
+
 test "a paused stack that only refers to itself dies unscanned, with all that it holds" {
   var runtime = Runtime.new()
   generator = runtime.deep_generator(10)
