@@ -1,13 +1,35 @@
 // Checks that finished generators don't cost `forget_watermarks` time again on every call.
 
-import watermarks { Runtime }
+import watermarks { Options, Runtime }
 
 const million = 1_000_000
+const burst_size = 100_000
+
+// Visiting a burst once takes hundreds of times as long as a batch of calls should, so this leaves
+// room for a busy machine.
+const allowed_ratio = 20
+
+// Generators of 3 slots are packed, and those of 40 have stacks. One that's abandoned is freed
+// without having finished.
+type Ending = returns | is_cancelled | is_abandoned
+type Age = young | old_when_it_ends | old_afterward
+type Interlude = nothing | young_collection | full_collection
+
+data History { slots: Size, ending: Ending, age: Age, interlude: Interlude }
 
 data TooSlow { is_paced: Bool, time: Duration }
+data SlowerAfter { history: History, small: Duration, large: Duration }
 
 fn main() {
   for is_paced in [false, true] { after_nested_generators(is_paced) }
+
+  for slots in [3, 40] {
+    for ending in Ending.all {
+      for age in Age.all {
+        for interlude in Interlude.all { compare(History { slots, ending, age, interlude }) }
+      }
+    }
+  }
 }
 
 fn after_nested_generators(is_paced: Bool) {
@@ -38,4 +60,64 @@ fn scan_one_frame(edit runtime: Runtime) {
   runtime.forget_watermarks()
   stats = runtime.collect_young()
   if (stats.frames_scanned, stats.frames_skipped) != (1, 0) { panic("there's one frame to scan") }
+}
+
+fn compare(history: History) {
+  small = best_time(after(history, 10), history.interlude)
+  large = best_time(after(history, burst_size), history.interlude)
+
+  // A batch may take less than one tick of the clock.
+  if large > max(small, 1us) * allowed_ratio { fail SlowerAfter { history, small, large } }
+}
+
+// A table keeps the generators that finish. The last one never does, and lies beyond the others.
+fn after(history: History, size: Size) -> Runtime {
+  var runtime = Runtime.new(Options { tenure_age: 32 })
+  generators = runtime.allocate(size + 1)
+  runtime.set_global(:object(generators))
+  for index in 0..=size {
+    generator = runtime.spawn(history.slots)
+    runtime.set_field(generators, index, :object(generator))
+  }
+
+  if history.age is :old_when_it_ends { runtime.collect_full() }
+  runtime.forget_watermarks()
+  for index in 0..size { end_generator(edit runtime, index, history.ending) }
+  if history.age is :old_afterward { runtime.collect_full() }
+
+  if history.ending is :is_abandoned {
+    if history.age is :young { runtime.collect_young() } else { runtime.collect_full() }
+  }
+
+  runtime
+}
+
+fn end_generator(edit runtime: Runtime, index: Int, ending: Ending) {
+  :object(generators) = runtime.global() else panic("the global is the table")
+  :object(generator) = runtime.field(generators, index) else panic("the table has generators")
+  match ending {
+    :returns => {
+      runtime.resume(generator)
+      runtime.pop_frame()
+    }
+    :is_cancelled => _ = runtime.cancel(generator)
+    :is_abandoned => runtime.set_field(generators, index, :nil)
+  }
+}
+
+// Times batches of a hundred calls, but not the collections between the batches.
+fn best_time(take runtime: Runtime, interlude: Interlude) -> Duration {
+  var best = forever
+  for _ in 0..10 {
+    start = Clock.monotonic()
+    for _ in 0..100 { runtime.forget_watermarks() }
+    best = min(best, Clock.monotonic() - start)
+    match interlude {
+      :nothing => {}
+      :young_collection => runtime.collect_young()
+      :full_collection => runtime.collect_full()
+    }
+  }
+
+  best
 }
