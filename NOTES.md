@@ -41,6 +41,7 @@
 18. In one runtime, a comparison never tells me that an object differs from itself.
 19. After two full collections, a runtime's memory follows what's alive, and not what it once held.
     Beyond 1 MB and one segment of the size that I chose, it's in proportion to what's alive.
+20. Finished generators may cost `forget_watermarks` time once, but not again on every call.
 
 ## Other rules
 - "Every frame" includes those of a dead old generator, so what it holds survives until a full
@@ -73,6 +74,8 @@
   No other write moves a watermark.
 - A generator finishes when its last frame is popped. Its stack is freed then, and isn't counted in
   any collection's `stacks_freed`. Its object keeps room for up to 31 slots until it dies.
+- `forget_watermarks` looks at a finished generator at most once while it's young, and once when
+  it's old.
 - Unwinding past a generator's last frame finishes it, and goes on in whoever resumed it.
 - Resuming a generator that's active or finished, or a plain object, fails and changes nothing.
 - An object becomes old after `tenure_age` young collections, or in any full one.

@@ -328,7 +328,8 @@ pub inline fn Runtime.collect_if_due(edit self) -> ignorable Stats? {
 }
 
 // Makes the next collection scan every frame, as a collector without watermarks would. The same
-// objects survive, so this is only for measuring what the watermarks save.
+// objects survive, so this is only for measuring what the watermarks save. A finished generator
+// doesn't cost it time again on every call.
 pub fn Runtime.forget_watermarks(edit self) { @stacks.forget_watermarks(edit @heap) }
 
 fn Runtime.check_and_collect(edit self) -> Stats? {

@@ -73,6 +73,7 @@ pub fn collect(
 // now.
 fn sweep_generators(heap: Heap, edit stacks: StackTable, edit stats: Stats) {
   var owners = stacks.young_owners.take(), kept = 0
+  stacks.roster.follow_young(owners, heap.from_space.words)
   for index in 0..owners.size {
     at = owners[index].address()
     moved = heap.from_space.words[at]

@@ -8,7 +8,7 @@
 // active. So the stacks that wait for the running one are reached through the heap, and a young
 // collection needn't visit the old ones.
 
-part exceptions, guests, places, proofs/table_unwinding
+part exceptions, forgetting, guests, places, proofs/table_unwinding
 
 import bitset { BitSet }
 import ./handlers { Handlers }
@@ -58,6 +58,8 @@ pub type StackTable {
   pub old_owners: BitSet = BitSet(),
   // The sum of the old ones' `packing_words`, which pacing leaves out.
   pub old_packing_words: Int = 0,
+  // Which of the owners `forget_watermarks` still has to visit.
+  pub roster: Roster = Roster {},
 }
   // The frame that has control is never one that a collection would skip.
   claim @running.may_run()
@@ -331,16 +333,10 @@ pub fn StackTable.mark_running(self, edit heap: Heap) {
   if @is_off_main_stack() { heap.mark_dirty(@running_owner) }
 }
 
-pub fn StackTable.forget_watermarks(edit self, edit heap: Heap) {
-  @running.forget_watermark()
-  for edit stack in @stacks { stack.forget_watermark() }
-  for owner in @young_owners { heap.mark_dirty(owner) }
-  for at in @old_owners.iter() { heap.mark_dirty(Word.old_at(at)) }
-}
-
 pub fn StackTable.follow(edit self, moves: Moves) {
   @running.follow(moves)
   for edit stack in @stacks { stack.follow(moves) }
+  @roster.follow_old(moves)
 }
 
 // Closes up the vacant places if under a quarter of the table is in use, since a full collection

@@ -70,9 +70,12 @@ pub inline fn Moves.apply(self, word: Word) -> Word {
   if word.is_old() { @moved(word.address()) } else { word }
 }
 
-inline fn Moves.moved(self, at: Int) -> Word {
+inline fn Moves.moved(self, at: Int) -> Word { Word.old_at(@kept_beneath(at)) }
+
+// How many marked words lie beneath an address.
+pub inline fn Moves.kept_beneath(self, at: Int) -> Int {
   block = @blocks[at >> 6]
-  Word.old_at(block.live_beneath + (block.live & low_bits(at & 63)).count_ones())
+  block.live_beneath + (block.live & low_bits(at & 63)).count_ones()
 }
 
 pub simd fn Moves.apply_to_all(self, edit words: [Word]) {

@@ -379,6 +379,25 @@ test "long runs agree on when a collection is due" {
   }
 }
 
+// Forgetting keeps notes from one call to the next, which every collection has to keep true.
+test "long runs that often forget the watermarks agree" {
+  set_time_limit(120s)
+  seed = each(0..60)
+  var rng = random.new(4000 + seed)
+  var pair =
+    Pair.new(Options { segment_words: [1, 5, 16, 4096][seed % 4], tenure_age: [1, 2, 8][seed % 3] })
+  for _ in 0..1000 {
+    a = u8(rng.below(256))
+    pair.step(match rng.below(20) {
+      0..=1 => :forget_watermarks
+      2..=3 => :put(:new_generator(a, a), :field(u8(rng.below(256)), a))
+      4 => :cancel(a)
+      5 => if a < 64 { :collect_full } else { :collect_young }
+      else => likely_step(edit rng)
+    })
+  }
+}
+
 // One step in four is about exceptions. Handlers are rare in some runs, and crowded in others.
 fn likely_step_with_exceptions(edit rng: random.Rng, handler_odds: Int) -> Step {
   if rng.below(4) > 0 { return likely_step(edit rng) }
