@@ -42,6 +42,8 @@
 19. After two full collections, a runtime's memory follows what's alive, and not what it once held.
     Beyond 1 MB and one segment of the size that I chose, it's in proportion to what's alive.
 20. Finished generators may cost `forget_watermarks` time once, but not again on every call.
+21. Listing a generator's frames takes time at most for what it lists and for the frames above
+    those, and none for those beneath.
 
 ## Other rules
 - "Every frame" includes those of a dead old generator, so what it holds survives until a full

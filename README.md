@@ -199,9 +199,9 @@ what's alive. That's tested by counting its bytes after bursts of twelve kinds.
 
 Other tests check that stacks and both generations give their memory back, that a loop of calls and
 pauses doesn't keep making room, and that a young collection takes no time for what's old and idle,
-nor any collection for what has been freed. They also check that exceptions, and reads and writes at
-a place, take no time for what's beneath them, that handlers give their memory back, and that
-finished generators don't slow `forget_watermarks` on every call.
+nor any collection for what has been freed. They also check that exceptions, reads and writes at a
+place, and listings of a generator take no time for what's beneath them, that handlers give their
+memory back, and that finished generators don't slow `forget_watermarks` on every call.
 
 **Checked on every call,** with a panic:
 - A Ref from before the last collection, a place, a slot or a field that's out of range, more values

@@ -305,7 +305,8 @@ pub fn Runtime.generator_state(self, object: Ref) -> GeneratorState? {
   if @heap.header(word).has(generator_flag) { generators.state(@heap, word) } else { none }
 }
 
-// Like `main_frames`, for a generator. One that has finished has no frames.
+// Like `main_frames`, for a generator. One that has finished has no frames. It takes no time for
+// the frames of whoever resumed it.
 pub fn Runtime.generator_frames(self, generator: Ref) -> List<List<Value>> {
   require @generator_state(generator) is not none
 

@@ -118,10 +118,10 @@ fn StackTable.grow_for_guest(edit self, needed: Size) -> Bool {
 
 // Copies the slots of a guest's frames above its first.
 fn StackTable.guest_calls(self, generator: Word) -> List<List<Word>> {
-  var guest = @guest
-  for layer in @running.layers() {
+  var guest = @guest, end = @running.top
+  while @running.layer_beneath(end) is some(layer) {
     if guest == generator { return @running.frames_of(layer) }
-    guest = layer.link
+    (guest, end) = (layer.link, layer.floor())
   }
 
   panic("a guest has a stand-in")

@@ -279,20 +279,21 @@ pub fn Stack.split_at_stand_in(edit self, first: [Word]) -> Stack {
 // A stand-in's link, and where the frames are between it and the next one up.
 pub type Layer { pub link: Word, start: Size, end: Size }
 
-// Lists the stand-ins from the top down.
-pub fn Stack.layers(self) -> List<Layer> {
-  var layers = List<Layer>(), start = @top, end = @top
+// Where the frames beneath the stand-in end.
+pub fn Layer.floor(self) -> Int { @start - stand_in_words }
+
+// Finds the nearest stand-in beneath the end of a frame, with no look at what's beneath that.
+pub fn Stack.layer_beneath(self, end: Size) -> Layer? {
+  var start = end
   while start > 0 {
     if @words[start - 1] == nil {
-      layers.push(Layer { link: @words[start - stand_in_words], start, end })
-      start -= stand_in_words
-      end = start
-    } else {
-      start = frame_start(@words, start)
+      return Layer { link: @words[start - stand_in_words], start, end }
     }
+
+    start = frame_start(@words, start)
   }
 
-  layers
+  none
 }
 
 pub fn Stack.frames_of(self, layer: Layer) -> List<List<Word>> {
@@ -301,7 +302,8 @@ pub fn Stack.frames_of(self, layer: Layer) -> List<List<Word>> {
 
 // Copies the slots of every frame beneath the stand-ins, outermost first.
 pub fn Stack.frames(self) -> List<List<Word>> {
-  end = if @layers().last() is some(layer) { layer.start - stand_in_words } else { @top }
+  var end = @top
+  while @layer_beneath(end) is some(layer) { end = layer.floor() }
   @frozen.flat_map(segment => frames_in(segment.words[..segment.top])) + frames_in(@words[..end])
 }
 
