@@ -2,14 +2,8 @@
 
 ## Open questions
 - Does anyone need a Ref or a Value as the key of a Map or a Set? Stet doesn't allow that for a type
-  with its own `==`, which rule 18 takes. We say no, since a lookup with a stale Ref would miss its
+  with its own `==`, which rule 18 needs. We say no, since a lookup with a stale Ref would miss its
   own object. To key by identity, keep a number in one of the object's fields.
-- Does a frame still have to be scanned (rule 3) if `set_frame_slot` overwrites its last young
-  reference? We say yes, once. To raise the watermark at that point, every program's returns would
-  have to record which of the frames above it have run.
-- Is the cost of a write (rule 17) meant for each call, or over a run? It holds for each call, except
-  that writing a young reference to an old generator's frame adds to the list of generators to scan,
-  which now and then has to grow. For that we say over a run, as for a cancel.
 
 ## Rules that must always hold
 1. The survivors of a collection are exactly those that scanning every frame would find.
@@ -36,8 +30,8 @@
 15. What I write at a place is what I read back there, what a backtrace lists, and what that frame
     reads when it next runs.
 16. A write changes no other slot and no handler.
-17. Reading or writing at a place takes time at most for the frames above it, and none for those
-    beneath. A program that does neither pays for them in neither time nor memory.
+17. Over a run, reading or writing at a place takes time at most for the frames above it, and none
+    for those beneath. A program that does neither pays for them in neither time nor memory.
 18. In one runtime, a comparison never tells me that an object differs from itself.
 19. After two full collections, a runtime's memory follows what's alive, and not what it once held.
     Beyond 1 MB and one segment of the size that I chose, it's in proportion to what's alive.
@@ -73,7 +67,8 @@
   frames have none. A place or a slot that doesn't exist panics, and so does a stale Ref.
 - Reading or writing at a place doesn't count as running that frame, and never collects.
 - Writing a young reference at a place lowers its stack's watermark to that frame, if it was higher.
-  No other write moves a watermark.
+  No other write moves a watermark. So every frame above it is scanned until that object is old.
+- A frame whose last young reference is overwritten at a place is scanned once more.
 - A generator finishes when its last frame is popped. Its stack is freed then, and isn't counted in
   any collection's `stacks_freed`. Its object keeps room for up to 31 slots until it dies.
 - `forget_watermarks` looks at a finished generator at most once while it's young, and once when
@@ -89,8 +84,8 @@
 - Memory that returns or a collection have emptied is kept for reuse. A full collection frees spare
   segments beyond the size of the live stacks, old space that's over four times all that's live, and
   the places of freed stacks if they're over three quarters of the table. It also trims the running
-  stack as below, but for a top segment that's no larger than `segment_words`. Any collection frees
-  young space that's over four times what was just in use. The lists that a collection keeps about a
-  space give back their room along with it.
+  stack as below, but leaves it one segment of up to `segment_words`. Any collection frees young
+  space that's over four times what was just in use. The lists that a collection keeps about a space
+  give back their room along with it.
 - When control passes to another stack, a stack gives back room that's over four times what it uses,
   for frames or for handlers.

@@ -194,8 +194,8 @@ frames or objects (test/):
 - Paused stacks die when nothing refers to them, and the statistics are exact.
 - `collect_if_due` collects at just the points that NOTES.md gives.
 
-After two full collections, a runtime keeps under 1 MB, one segment, and memory in proportion to
-what's alive. That's tested by counting its bytes after bursts of twelve kinds.
+After two full collections, what a runtime keeps beyond 1 MB and one segment is in proportion to
+what's alive. That's only tested, by counting its bytes after bursts of twelve kinds.
 
 Other tests check that stacks and both generations give their memory back, that a loop of calls and
 pauses doesn't keep making room, and that a young collection takes no time for what's old and idle,
@@ -213,5 +213,5 @@ memory back, and that finished generators don't slow `forget_watermarks` on ever
 - That the frame where a throw or a cancel lands has a handler. That too would be a bug here.
 
 `stet check` gives a program that imports the package no warnings about it (test/importer.sh).
-`stet add` still counts about 200 guards and thirteen loops that aren't proved, in code that isn't
+`stet add` still counts about 210 guards and fifteen loops that aren't proved, in code that isn't
 inlined. Most of those guards check a heap address or a running total.

@@ -1,4 +1,5 @@
 # Reviews
+The owner has since answered the questions in both reviews of 2027-01-08. NOTES.md has the rules.
 
 ## 2027-01-08, at be2b9e7
 **No bug found.** Everything below was tried from a built program that imports the package.
