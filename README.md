@@ -36,7 +36,10 @@ A slot or a field holds `:nil`, a `:number` of 63 bits, or an `:object` with a `
 move objects, so a Ref is only good until the next one.** Keep what you need in a slot, a field or
 the global, and read it again afterward. Nothing collects unless its name begins with `collect`.
 Comparing two Refs with a collection between them panics, even inside other values. A Ref or a
-`Value` can't be the key of a Map or a Set.
+`Value` can't be the key of a Map or a Set. To key by identity, give each object a number of its own
+in one of its fields, and use that number as the key.
+
+An object becomes old when it has survived `tenure_age` young collections, or any full one.
 
 **Use a Ref only with the runtime that gave it to you.** That isn't checked. In another runtime it
 may read or overwrite some other object, or make a later collection panic or corrupt the heap.
