@@ -1,3 +1,6 @@
+import ./test/support/values { object_in }
+import ./tests/helpers { scanned_and_skipped }
+
 test "a frame starts with its arguments, and a return uncovers its caller" {
   var runtime = Runtime.new()
   runtime.push_frame(2, [:number(7)])
@@ -42,11 +45,6 @@ fn Runtime.boxed(edit self, number: Number) -> Value { :object(@allocate(1, [:nu
 
 fn Runtime.unboxed(self, value: Value) -> Value { @field(object_in(value), 0) }
 
-fn object_in(value: Value) -> Ref {
-  :object(object) = value else panic("expected an object")
-  object
-}
-
 // Pushes frames whose one slot holds a new box, with 0 in the first, 1 in the next, and so on.
 fn Runtime.descend(edit self, frames: Size) {
   for number in 0..frames {
@@ -54,8 +52,6 @@ fn Runtime.descend(edit self, frames: Size) {
     @push_frame(1, [box])
   }
 }
-
-fn scanned_and_skipped(stats: Stats) -> (Int, Int) { (stats.frames_scanned, stats.frames_skipped) }
 
 test "frames are scanned until their objects are old, and then only the running one is" {
   tenure_age = each(1, 2, 32)
@@ -278,6 +274,11 @@ test "generators that resume each other keep their frames apart, wherever a segm
   expect runtime.depth() == 1 and runtime.generator_frames(outer) == [[:number(1)]]
 }
 
+// No call shows this, so the tests in tests/ ask here.
+pub fn is_packed_and_paused(runtime: Runtime, generator: Ref) -> Bool {
+  runtime.heap.header(generator.word).is_packed_and_paused()
+}
+
 test "a generator that pauses where it started stays packed, however deep its resumer is" {
   var runtime = Runtime.new(Options { segment_words: 16 })
   runtime.descend(each(0..20))
@@ -286,7 +287,7 @@ test "a generator that pauses where it started stays packed, however deep its re
   runtime.descend(5)
   runtime.unwind(5)
   runtime.pause()
-  expect runtime.heap.header(generator.word).is_packed_and_paused()
+  expect is_packed_and_paused(runtime, generator)
 }
 
 test "unwinding goes on through generators into their resumers" {
@@ -436,49 +437,4 @@ test "generators keep their stacks when a full collection closes up the table" {
   runtime.pause()
   runtime.resume(object_in(runtime.slot(0)))
   expect runtime.slot(0) == :number(0)
-}
-
-test "a handler keeps its object until it's removed, or its frame goes" {
-  var runtime = Runtime.new(Options { segment_words: each(1, 4096) })
-  runtime.push_frame(0)
-  runtime.push_frame(1)
-  box = runtime.boxed(42)
-  runtime.add_handler(box)
-  runtime.push_frame(0)
-  for _ in 0..3 { expect runtime.collect_young().objects_kept == 1 }
-  expect runtime.collect_full().objects_kept == 1 and runtime.main_frames() == [[], [:nil], []]
-
-  match each(0..3) {
-    0 => runtime.unwind(2)
-    1 => for _ in 0..2 { runtime.pop_frame() }
-    else => {
-      runtime.pop_frame()
-      runtime.remove_handler()
-    }
-  }
-
-  runtime.push_frame(1)
-  expect runtime.collect_full().objects_freed == 1
-}
-
-test "handlers make a collection due, as slots do" {
-  var runtime = Runtime.new(Options { nursery_words: 100 })
-  runtime.push_frame(0)
-  for words in 2..=300 {
-    runtime.add_handler(:nil)
-    expect (runtime.collect_if_due() is not none) == (words % 100 == 0)
-  }
-}
-
-test "a generator is packed again once its first frame has no handler" {
-  var runtime = Runtime.new()
-  generator = runtime.spawn(2)
-  runtime.set_global(:object(generator))
-  for has_handler in [true, false] {
-    runtime.resume(object_in(runtime.global()))
-    if has_handler { runtime.add_handler(:nil) } else { runtime.remove_handler() }
-    runtime.pause()
-    runtime.collect_young()
-    expect runtime.heap.header(runtime.global_word).is_packed_and_paused() == not has_handler
-  }
 }

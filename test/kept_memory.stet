@@ -5,6 +5,7 @@ import random
 import runtime as host
 import tasks
 import watermarks { Options, Ref, Runtime, Value }
+import ./support/values { number_in, object_in }
 
 const million = 1_000_000
 const allowed_bytes = 1_000_000
@@ -269,14 +270,4 @@ fn sum_below(size: Size, value_at: fn(Int) -> Value) -> Int {
   var sum = 0
   for index in 0..size { sum += number_in(value_at(index)) }
   sum
-}
-
-fn object_in(value: Value) -> Ref {
-  :object(object) = value else panic("expected an object")
-  object
-}
-
-fn number_in(value: Value) -> Int {
-  :number(number) = value else panic("expected a number")
-  number
 }

@@ -1,6 +1,7 @@
 // Checks the statistics and the survivors at the size that SPEC.md speaks of.
 
-import watermarks { Catch, Ref, Runtime, Stats, Value }
+import watermarks { Catch, Runtime, Stats }
+import ./support/values { object_in }
 
 const million = 1_000_000
 
@@ -214,11 +215,6 @@ fn long_list() {
     if runtime.field(object_in(rest), 0) != :number(number) { panic("a cell has lost its number") }
     rest = runtime.field(object_in(rest), 1)
   }
-}
-
-fn object_in(value: Value) -> Ref {
-  :object(object) = value else panic("an object has been lost")
-  object
 }
 
 fn descend(edit runtime: Runtime) {

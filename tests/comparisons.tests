@@ -3,6 +3,7 @@
 import sim
 import tasks
 import watermarks { Catch, Options, Ref, Runtime, TracedFrame, Value }
+import /test/support/values { object_in }
 
 // Returns none if the comparison panics.
 fn answer_of(compare: fn() -> Bool) -> Bool? {
@@ -98,11 +99,6 @@ fn fetch(edit runtime: Runtime, id: Int, route: Route) -> Ref {
       running
     }
   }
-}
-
-fn object_in(value: Value) -> Ref {
-  :object(object) = value else panic("expected an object")
-  object
 }
 
 fn are_equal(left: Ref, right: Ref, wrapper: Wrapper) -> Bool {

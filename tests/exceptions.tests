@@ -1,17 +1,12 @@
-// Examples of exceptions, with the default options. agreement.tests tries them against the model.
+// Examples of handlers and exceptions. agreement.tests tries them against the model.
 
-import watermarks { Catch, NoHandler, Number, Ref, Runtime, Stats, TracedFrame, Value }
+import watermarks { Catch, NoHandler, Number, Options, Runtime, TracedFrame }
+import ./helpers { nest_generators, scanned_and_skipped }
+import /test/support/values { object_in }
 
 fn caught(handler: Number, frames_removed: Int) -> Catch {
   Catch { handler: :number(handler), frames_removed }
 }
-
-fn object_in(value: Value) -> Ref {
-  :object(object) = value else panic("expected an object")
-  object
-}
-
-fn scanned_and_skipped(stats: Stats) -> (Int, Int) { (stats.frames_scanned, stats.frames_skipped) }
 
 test "throws use up a frame's handlers, newest first, and then fail" {
   var runtime = Runtime.new()
@@ -54,9 +49,9 @@ test "a handler's object holds the watermark down until it's old, and dies once 
   expect runtime.collect_full().objects_freed == 1
 }
 
-// The main frame has handler 1, and a paused generator in the global has handler 9. Returns the two
-// active generators, outermost first.
-fn nest_generators(edit runtime: Runtime) -> (Ref, Ref) {
+// The main frame has the slot 10 and handler 1, and a paused generator in the global has handler 9.
+fn with_two_handlers() -> Runtime {
+  var runtime = Runtime.new()
   runtime.push_frame(1, [:number(10)])
   runtime.add_handler(:number(1))
   paused = runtime.spawn(0)
@@ -64,17 +59,11 @@ fn nest_generators(edit runtime: Runtime) -> (Ref, Ref) {
   runtime.resume(paused)
   runtime.add_handler(:number(9))
   runtime.pause()
-
-  outer = runtime.spawn(1, [:number(20)])
-  runtime.resume(outer)
-  runtime.push_frame(1, [:number(21)])
-  inner = runtime.spawn(1, [:number(30)])
-  runtime.resume(inner)
-  (outer, inner)
+  runtime
 }
 
 test "a backtrace lists callers and then resumers, up to its count" {
-  var runtime = Runtime.new()
+  var runtime = with_two_handlers()
   (outer, inner) = nest_generators(edit runtime)
   frames = [
     TracedFrame { slots: [:number(30)], handlers: [], generator: inner },
@@ -88,7 +77,7 @@ test "a backtrace lists callers and then resumers, up to its count" {
 }
 
 test "a throw finishes the generators that it passes through, and ignores a paused one" {
-  var runtime = Runtime.new()
+  var runtime = with_two_handlers()
   (outer, inner) = nest_generators(edit runtime)
   expect runtime.throw() == caught(1, 3)
   expect [outer, inner].all(generator => runtime.generator_state(generator) == :finished)
@@ -148,4 +137,49 @@ test "cancelling a generator that has never run leaves its canceller's handler a
   generator = runtime.spawn(each(0, 31, 32))
   expect runtime.cancel(generator) == :finished and runtime.generator_state(generator) == :finished
   expect runtime.throw() == caught(1, 0)
+}
+
+test "a handler keeps its object until it's removed, or its frame goes" {
+  var runtime = Runtime.new(Options { segment_words: each(1, 4096) })
+  runtime.push_frame(0)
+  runtime.push_frame(1)
+  box = runtime.allocate(1, [:number(42)])
+  runtime.add_handler(:object(box))
+  runtime.push_frame(0)
+  for _ in 0..3 { expect runtime.collect_young().objects_kept == 1 }
+  expect runtime.collect_full().objects_kept == 1 and runtime.main_frames() == [[], [:nil], []]
+
+  match each(0..3) {
+    0 => runtime.unwind(2)
+    1 => for _ in 0..2 { runtime.pop_frame() }
+    else => {
+      runtime.pop_frame()
+      runtime.remove_handler()
+    }
+  }
+
+  runtime.push_frame(1)
+  expect runtime.collect_full().objects_freed == 1
+}
+
+test "handlers make a collection due, as slots do" {
+  var runtime = Runtime.new(Options { nursery_words: 100 })
+  runtime.push_frame(0)
+  for words in 2..=300 {
+    runtime.add_handler(:nil)
+    expect (runtime.collect_if_due() is not none) == (words % 100 == 0)
+  }
+}
+
+test "a generator is packed again once its first frame has no handler" {
+  var runtime = Runtime.new()
+  generator = runtime.spawn(2)
+  runtime.set_global(:object(generator))
+  for has_handler in [true, false] {
+    runtime.resume(object_in(runtime.global()))
+    if has_handler { runtime.add_handler(:nil) } else { runtime.remove_handler() }
+    runtime.pause()
+    runtime.collect_young()
+    expect watermarks.is_packed_and_paused(runtime, object_in(runtime.global())) == not has_handler
+  }
 }

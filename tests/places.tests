@@ -1,7 +1,8 @@
 // Examples of reaching a caller's slots, with the default options. agreement.tests tries the same
 // calls against the model.
 
-import watermarks { Catch, Number, Ref, Runtime, Stats, Value }
+import watermarks { Catch, Number, Runtime, Value }
+import ./helpers { nest_generators, scanned_and_skipped }
 
 fn numbers(values: [Number]) -> List<Value> { values.map(value => Value.number(value)) }
 
@@ -17,15 +18,10 @@ fn three_frames() -> Runtime {
   runtime
 }
 
-// Returns the two active generators, outermost first.
-fn nest_generators(edit runtime: Runtime) -> (Ref, Ref) {
+fn one_frame() -> Runtime {
+  var runtime = Runtime.new()
   runtime.push_frame(1, numbers([10]))
-  outer = runtime.spawn(1, numbers([20]))
-  runtime.resume(outer)
-  runtime.push_frame(1, numbers([21]))
-  inner = runtime.spawn(1, numbers([30]))
-  runtime.resume(inner)
-  (outer, inner)
+  runtime
 }
 
 test "places count from the running frame down, and slots as their frame does" {
@@ -35,7 +31,7 @@ test "places count from the running frame down, and slots as their frame does" {
 }
 
 test "places go on through resumers, and leave out a paused generator" {
-  var runtime = Runtime.new()
+  var runtime = one_frame()
   _ = nest_generators(edit runtime)
 
   // This gives each generator a stack of its own.
@@ -54,7 +50,7 @@ test "a caller reads what was written to it, when it next runs" {
 }
 
 test "writing to resumers leaves control where it is" {
-  var runtime = Runtime.new()
+  var runtime = one_frame()
   (outer, inner) = nest_generators(edit runtime)
   runtime.set_frame_slot(2, 0, :number(5))
   runtime.set_frame_slot(3, 0, :number(6))
@@ -85,8 +81,6 @@ fn has_box(runtime: Runtime, place: Int) -> Bool {
   runtime.frame_slot(place, 0) is :object(box) and runtime.field(box, 0) == :number(42)
 }
 
-fn scanned_and_skipped(stats: Stats) -> (Int, Int) { (stats.frames_scanned, stats.frames_skipped) }
-
 test "a caller's slot keeps an object alive, until it's overwritten" {
   var runtime = Runtime.new()
   for _ in 0..2 { runtime.push_frame(1) }
@@ -97,7 +91,7 @@ test "a caller's slot keeps an object alive, until it's overwritten" {
 }
 
 test "a young object in a frame that was skipped has its stack scanned from there, until it's old" {
-  var runtime = Runtime.new()
+  var runtime = one_frame()
   _ = nest_generators(edit runtime)
   runtime.collect_full()
 
