@@ -1,13 +1,10 @@
 // Checks that finished generators don't cost `forget_watermarks` time again on every call.
 
 import watermarks { Options, Runtime }
+import ./support/timing { TooSlow, best_time, time_rounds, verify_no_slower }
 
 const million = 1_000_000
 const burst_size = 100_000
-
-// Visiting a burst once takes hundreds of times as long as a batch of calls should, so this leaves
-// room for a busy machine.
-const allowed_ratio = 20
 
 // Generators of 3 slots are packed, and those of 40 have stacks. One that's abandoned is freed
 // without having finished.
@@ -16,9 +13,6 @@ type Age = young | old_when_it_ends | old_afterward
 type Interlude = nothing | young_collection | full_collection
 
 data History { slots: Size, ending: Ending, age: Age, interlude: Interlude }
-
-data TooSlow { is_paced: Bool, time: Duration }
-data SlowerAfter { history: History, small: Duration, large: Duration }
 
 fn main() {
   for is_paced in [false, true] { after_nested_generators(is_paced) }
@@ -45,15 +39,11 @@ fn after_nested_generators(is_paced: Bool) {
   for _ in 0..2 { runtime.collect_young() }
   scan_one_frame(edit runtime)
 
-  // The quickest batch is the one that was least disturbed.
-  var time = forever
-  for _ in 0..3 {
-    start = Clock.monotonic()
-    for _ in 0..100 { scan_one_frame(edit runtime) }
-    time = min(time, Clock.monotonic() - start)
+  time = best_time(3, () => time_rounds(100, _ => scan_one_frame(edit runtime)))
+  allowed = 10ms
+  if time >= allowed {
+    fail TooSlow { what: "nested generators, paced: {is_paced}", time, allowed }
   }
-
-  if time >= 10ms { fail TooSlow { is_paced, time } }
 }
 
 fn scan_one_frame(edit runtime: Runtime) {
@@ -63,11 +53,11 @@ fn scan_one_frame(edit runtime: Runtime) {
 }
 
 fn compare(history: History) {
-  small = best_time(after(history, 10), history.interlude)
-  large = best_time(after(history, burst_size), history.interlude)
+  small = time_forgetting(after(history, 10), history.interlude)
+  large = time_forgetting(after(history, burst_size), history.interlude)
 
   // A batch may take less than one tick of the clock.
-  if large > max(small, 1us) * allowed_ratio { fail SlowerAfter { history, small, large } }
+  verify_no_slower("{history}", max(small, 1us), large)
 }
 
 // A table keeps the generators that finish. The last one never does, and lies beyond the others.
@@ -106,18 +96,15 @@ fn end_generator(edit runtime: Runtime, index: Int, ending: Ending) {
 }
 
 // Times batches of a hundred calls, but not the collections between the batches.
-fn best_time(take runtime: Runtime, interlude: Interlude) -> Duration {
-  var best = forever
-  for _ in 0..10 {
-    start = Clock.monotonic()
-    for _ in 0..100 { runtime.forget_watermarks() }
-    best = min(best, Clock.monotonic() - start)
+fn time_forgetting(take runtime: Runtime, interlude: Interlude) -> Duration {
+  best_time(10, () => {
+    time = time_rounds(100, _ => runtime.forget_watermarks())
     match interlude {
       :nothing => {}
       :young_collection => runtime.collect_young()
       :full_collection => runtime.collect_full()
     }
-  }
 
-  best
+    time
+  })
 }

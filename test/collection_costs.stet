@@ -2,17 +2,12 @@
 // for what's old and idle, and none may pay for what has been freed.
 
 import watermarks { Runtime }
+import ./support/timing { best_time, time_rounds, verify_no_slower }
 
 const burst_size = 300_000
 
-// Visiting a burst takes thousands of times as long as a collection should, so this leaves room
-// for a busy machine.
-const allowed_ratio = 20
-
 type Burst = frames | objects | packed_generators | deep_generators | nested_generators
 type Collection = young | young_without_watermarks | full
-
-data TooSlow { burst: Burst, collection: Collection, small: Duration, large: Duration }
 
 fn main() {
   for burst in Burst.all {
@@ -57,25 +52,14 @@ fn free_burst(edit runtime: Runtime) {
 }
 
 fn compare(burst: Burst, collection: Collection, edit small: Runtime, edit large: Runtime) {
-  small_time = best_time(edit small, collection)
-  large_time = best_time(edit large, collection)
-  if large_time > small_time * allowed_ratio {
-    fail TooSlow { burst, collection, small: small_time, large: large_time }
-  }
+  small_time = time_collections(edit small, collection)
+  large_time = time_collections(edit large, collection)
+  verify_no_slower("{collection} after {burst}", small_time, large_time)
 }
 
-// Times batches of a hundred collections. The quickest is the one that was least disturbed.
-fn best_time(edit runtime: Runtime, collection: Collection) -> Duration {
-  var best = forever
-  for _ in 0..20 {
-    start = Clock.monotonic()
-    for _ in 0..100 {
-      if collection is :young_without_watermarks { runtime.forget_watermarks() }
-      if collection is :full { runtime.collect_full() } else { runtime.collect_young() }
-    }
-
-    best = min(best, Clock.monotonic() - start)
-  }
-
-  best
+fn time_collections(edit runtime: Runtime, collection: Collection) -> Duration {
+  best_time(20, () => time_rounds(100, _ => {
+    if collection is :young_without_watermarks { runtime.forget_watermarks() }
+    if collection is :full { runtime.collect_full() } else { runtime.collect_young() }
+  }))
 }

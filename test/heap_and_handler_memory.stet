@@ -1,4 +1,5 @@
-// Checks that a collection really gives memory back, which the sizes of lists don't show.
+// Checks that a single full collection really gives back the memory of both generations and of
+// handlers, which the sizes of lists don't show.
 
 import tasks
 import watermarks { Runtime }
