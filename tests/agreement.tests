@@ -1,11 +1,11 @@
 // Runs the same steps on the package and on the plain model, and compares all that can be seen.
+// long_runs.tests does that with thousands of steps.
 
-import random
 import watermarks { Catch, GeneratorState, NoHandler, Number, Options, Ref, Runtime, Stats, Value }
 import ./model { Cell, Counts, Frame, Model, Object }
 
 // Each u8 is a pick among whatever there is to choose from at that point.
-type Step =
+pub type Step =
   | push(u8, u8)
   | pop
   | unwind(u8)
@@ -22,13 +22,13 @@ type Step =
   | collect_full
   | collect_if_due
 
-type Source = nil | number(Number) | existing(u8) | new_object(u8) | new_generator(u8, u8)
-type Target = slot(u8) | frame_slot(u8, u8) | field(u8, u8) | global | new_handler | nowhere
+pub type Source = nil | number(Number) | existing(u8) | new_object(u8) | new_generator(u8, u8)
+pub type Target = slot(u8) | frame_slot(u8, u8) | field(u8, u8) | global | new_handler | nowhere
 
 // Field 0 of each object holds its id in the model, and is never overwritten.
-type Pair { runtime: Runtime, model: Model, nursery_words: Int }
+pub type Pair { runtime: Runtime, model: Model, nursery_words: Int }
 
-fn Pair.new(options: Options) -> Pair {
+pub fn Pair.new(options: Options) -> Pair {
   Pair {
     runtime: Runtime.new(options),
     model: Model { tenure_age: options.tenure_age },
@@ -41,7 +41,7 @@ fn size_from(pick: u8, usual: Int) -> Size {
   if pick >= 240 { 1 + 5 * (Int(pick) - 240) } else { Int(pick) % usual }
 }
 
-fn Pair.step(edit self, step: Step) {
+pub fn Pair.step(edit self, step: Step) {
   match step {
     :push(size, pick) => {
       slots = @mixed_cells(size_from(size, 4), pick)
@@ -202,7 +202,7 @@ fn Pair.cancel(edit self, pick: u8) {
   expect @runtime.generator_state(generator) == @state(id)
 }
 
-fn Pair.compare_contents(self) {
+pub fn Pair.compare_contents(self) {
   expect @runtime.objects().map(object => @id(object)).sorted() == @model.objects.keys()
   expect @cell(@runtime.global()) == @model.global
   expect @cells(@runtime.main_frames()) == @model.main.map(frame => frame.slots)
@@ -323,161 +323,4 @@ test "any steps agree with scanning every frame" (
   pair.compare_contents()
   pair.step(:collect_young)
   pair.step(:collect_full)
-}
-
-// Generated lists are short and even-handed. These steps lean toward deep stacks and old
-// generators.
-fn likely_step(edit rng: random.Rng) -> Step {
-  a = u8(rng.below(256))
-  b = u8(rng.below(256))
-  target: Target = match rng.below(10) {
-    0..=5 => :slot(b)
-    6..=8 => :field(b, a)
-    else => :global
-  }
-
-  match rng.below(100) {
-    0..=23 => :push(a, b)
-    24..=33 => :pop
-    34..=36 => :unwind(if a < 16 { b } else { b % 6 })
-    37..=52 => :put(:new_object(a), target)
-    53..=58 => :put(:new_generator(a, b), target)
-    59..=63 => :put(:existing(a), target)
-    64..=66 => :put(:number((Int(a) - 128) * (1 << rng.below(56))), target)
-    67..=76 => :resume(a)
-    77..=84 => :pause
-    85..=97 => :collect_young
-    98 => :forget_watermarks
-    else => :collect_full
-  }
-}
-
-test "long runs agree with scanning every frame" {
-  set_time_limit(120s)
-  seed = each(0..120)
-  var rng = random.new(seed)
-  var pair =
-    Pair.new(Options { segment_words: [1, 5, 16, 4096][seed % 4], tenure_age: 1 + seed % 3 })
-  for _ in 0..2000 { pair.step(likely_step(edit rng)) }
-}
-
-// Here collections are rarer, so generators are resumed, nested and finished between two of them.
-test "long runs agree on when a collection is due" {
-  set_time_limit(120s)
-  seed = each(0..60)
-  var rng = random.new(1000 + seed)
-  var pair = Pair.new(Options {
-    segment_words: [1, 5, 16, 4096][seed % 4],
-    tenure_age: 1 + seed % 3,
-    nursery_words: [1, 10, 40, 150, 600][seed % 5],
-  })
-
-  for _ in 0..2000 {
-    step = likely_step(edit rng)
-    if step is :collect_young { pair.compare_contents() } else { pair.step(step) }
-    pair.step(:collect_if_due)
-  }
-}
-
-// Forgetting keeps notes from one call to the next, which every collection has to keep true.
-test "long runs that often forget the watermarks agree" {
-  set_time_limit(120s)
-  seed = each(0..60)
-  var rng = random.new(4000 + seed)
-  var pair =
-    Pair.new(Options { segment_words: [1, 5, 16, 4096][seed % 4], tenure_age: [1, 2, 8][seed % 3] })
-  for _ in 0..1000 {
-    a = u8(rng.below(256))
-    pair.step(match rng.below(20) {
-      0..=1 => :forget_watermarks
-      2..=3 => :put(:new_generator(a, a), :field(u8(rng.below(256)), a))
-      4 => :cancel(a)
-      5 => if a < 64 { :collect_full } else { :collect_young }
-      else => likely_step(edit rng)
-    })
-  }
-}
-
-// One step in four is about exceptions. Handlers are rare in some runs, and crowded in others.
-fn likely_step_with_exceptions(edit rng: random.Rng, handler_odds: Int) -> Step {
-  if rng.below(4) > 0 { return likely_step(edit rng) }
-  a = u8(rng.below(256))
-  if rng.below(10) < handler_odds {
-    source: Source = match rng.below(6) {
-      0..=2 => :new_object(a)
-      3 => :new_generator(a, a)
-      4 => :existing(a)
-      else => :number(Int(a))
-    }
-
-    return :put(source, :new_handler)
-  }
-
-  match rng.below(10) {
-    0..=1 => :remove_handler
-    2..=4 => :throw
-    5 => :cancel(a)
-    6 => :resume(a)
-    7 => :pause
-    else => :backtrace(a)
-  }
-}
-
-test "long runs with exceptions agree" {
-  set_time_limit(120s)
-  seed = each(0..120)
-  var rng = random.new(2000 + seed)
-  var pair = Pair.new(Options {
-    segment_words: [1, 5, 16, 4096][seed % 4],
-    tenure_age: 1 + seed % 3,
-    nursery_words: [1, 10, 40, 150, 600][seed % 5],
-  })
-
-  is_paced = seed >= 60
-  for _ in 0..1500 {
-    step = likely_step_with_exceptions(edit rng, 2 + seed % 7)
-    if is_paced and step is :collect_young { pair.compare_contents() } else { pair.step(step) }
-    if is_paced { pair.step(:collect_if_due) }
-  }
-}
-
-// One step in four is about places. Half the runs have no handlers, which would evict their guests.
-fn likely_step_with_places(edit rng: random.Rng, has_exceptions: Bool) -> Step {
-  if rng.below(4) > 0 {
-    return if has_exceptions {
-      likely_step_with_exceptions(edit rng, 4)
-    } else {
-      likely_step(edit rng)
-    }
-  }
-
-  a = u8(rng.below(256))
-  target: Target = :frame_slot(u8(rng.below(256)), u8(rng.below(256)))
-  match rng.below(12) {
-    0..=2 => :resume(a)
-    3..=4 => :read_frame(a)
-    5..=6 => :put(:new_object(a), target)
-    7 => :put(:new_generator(a, a), target)
-    8..=9 => :put(:existing(a), target)
-    10 => :put(:number(Int(a)), target)
-    else => :put(:nil, target)
-  }
-}
-
-test "long runs with callers' slots agree" {
-  set_time_limit(120s)
-  seed = each(0..120)
-  var rng = random.new(3000 + seed)
-  var pair = Pair.new(Options {
-    segment_words: [1, 5, 16, 4096][seed % 4],
-    tenure_age: 1 + seed % 3,
-    nursery_words: [1, 10, 40, 150, 600][seed % 5],
-  })
-
-  is_paced = seed >= 60
-  for _ in 0..1500 {
-    step = likely_step_with_places(edit rng, seed % 8 >= 4)
-    if is_paced and step is :collect_young { pair.compare_contents() } else { pair.step(step) }
-    if is_paced { pair.step(:collect_if_due) }
-  }
 }
