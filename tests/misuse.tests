@@ -1,8 +1,9 @@
 // A caller's mistake has to stop the call, since going on would read or write another object.
 
+import runtime as host
 import sim
 import tasks
-import watermarks { Runtime }
+import watermarks { Runtime, Value }
 
 type Mistake =
   | read_stale_ref
@@ -177,4 +178,20 @@ test "writing a place or a slot that doesn't exist panics" {
   expect tasks.isolated(() => write_to_new_runtime(caller, place, slot)) fails tasks.StopReport {
     ..,
   }
+}
+
+fn panic_message(read_slot: fn() -> Value) -> Text? {
+  sim.allow_panics(1)
+  _ = tasks.isolated(() => read_slot()) catch tasks.StopReport(_) {
+    return host.last_stop()?.message
+  }
+
+  none
+}
+
+test "the panic for a missing slot says how its frame was named, packed or not" {
+  var runtime = with_caller(each(Caller.all))
+  runtime.pop_frame()
+  expect panic_message(() => runtime.slot(1)) == "the running frame has no such slot"
+  expect panic_message(() => runtime.frame_slot(0, 1)) == "the frame at that place has no such slot"
 }
