@@ -14,6 +14,7 @@ import ./core/generators { StackTable }
 import ./core/headers { Header, generator_flag }
 import ./core/heaps { Heap }
 import ./core/pacing { Pacer, Usage }
+import ./core/rosters { Roster }
 import ./core/words { Word }
 
 // A signed number of 63 bits.
@@ -89,6 +90,7 @@ pub type Runtime {
   options: Options,
   heap: Heap,
   stacks: StackTable,
+  roster: Roster,
   pacer: Pacer,
   global_word: Word = words.nil,
   // How many collections there have been.
@@ -101,6 +103,7 @@ pub fn Runtime.new(options: Options = Options {}) -> Runtime {
     options,
     heap: Heap {},
     stacks: StackTable.new(options.segment_words),
+    roster: Roster.new(),
     pacer: Pacer.new(options.nursery_words),
   }
 }
@@ -271,6 +274,7 @@ pub fn Runtime.spawn(edit self, slots: Size, arguments: [Value] = [], fields: Si
 
   generator =
     @stacks.spawn(edit @heap, fields, slots, slot => word_at(arguments, slot, @collections))
+  @roster.add(generator)
   @pacer.leave_out(@heap.header(generator).packing_words())
   @ref_to(generator)
 }
@@ -331,7 +335,7 @@ pub inline fn Runtime.collect_if_due(edit self) -> ignorable Stats? {
 // Makes the next collection scan every frame, as a collector without watermarks would. The same
 // objects survive, so this is only for measuring what the watermarks save. A finished generator
 // doesn't cost it time again on every call.
-pub fn Runtime.forget_watermarks(edit self) { @stacks.forget_watermarks(edit @heap) }
+pub fn Runtime.forget_watermarks(edit self) { @stacks.forget_watermarks(edit @heap, edit @roster) }
 
 fn Runtime.check_and_collect(edit self) -> Stats? {
   if @pacer.is_due(@heap.young.top, @stacks.total_words()) {
@@ -344,7 +348,14 @@ fn Runtime.check_and_collect(edit self) -> Stats? {
 
 fn Runtime.collect(edit self, kind: Kind) -> Stats {
   @collections += 1
-  stats = collector.collect(edit @heap, edit @stacks, edit @global_word, kind, @options.tenure_age)
+  stats = collector.collect(
+    edit @heap,
+    edit @stacks,
+    edit @roster,
+    edit @global_word,
+    kind,
+    @options.tenure_age,
+  )
   @pacer.record(kind, @usage())
   @stacks.pool.quiet_until = 0
   if kind is :full { @stacks.pool.release(@stacks.total_words()) }
@@ -354,7 +365,7 @@ fn Runtime.collect(edit self, kind: Kind) -> Stats {
 fn Runtime.usage(self) -> Usage {
   Usage {
     young_space: @heap.young.top,
-    old_space: @heap.tenured.top - @stacks.old_packing_words,
+    old_space: @heap.tenured.top - @roster.old_packing_words,
     stacks: @stacks.total_words(),
   }
 }

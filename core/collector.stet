@@ -6,6 +6,7 @@ import ./copier
 import ./headers { max_age }
 import ./heaps { Heap }
 import ./generators { StackTable }
+import ./rosters { Roster }
 import ./words { Word }
 
 pub type Kind = young | full
@@ -37,6 +38,7 @@ pub fn count_death(edit stats: Stats, frames: Int) {
 pub fn collect(
   edit heap: Heap,
   edit stacks: StackTable,
+  edit roster: Roster,
   edit global: Word,
   kind: Kind,
   tenure_age: TenureAge,
@@ -50,16 +52,19 @@ pub fn collect(
   oldest = if kind is :full { 0 } else { tenure_age - 1 }
   swap(edit heap.young, edit heap.from_space)
   stats.frames_scanned = copier.copy_survivors(edit heap, edit stacks, edit global, oldest)
-  sweep_generators(heap, edit stacks, edit stats)
+  roster.sweep_young(
+    heap,
+    at => count_death(edit stats, stacks.free_frames(heap.from_space.words, at)),
+  )
 
   // The survivors move back, so that new objects always go in the same memory, which stays cached.
   heap.from_space.refill_from(edit heap.young)
   swap(edit heap.young, edit heap.from_space)
-  if heap.trim_young(young_words) { stacks.young_owners.shrink_to_fit() }
+  if heap.trim_young(young_words) { roster.trim_young() }
   stats.objects_promoted = heap.tenured.objects - old_before
 
   if kind is :full {
-    compactor.compact(edit heap, edit stacks, edit global, promoted_from, edit stats)
+    compactor.compact(edit heap, edit stacks, edit roster, edit global, promoted_from, edit stats)
   }
 
   stacks.mark_running(edit heap)
@@ -67,27 +72,4 @@ pub fn collect(
   stats.objects_kept = heap.object_count()
   stats.objects_freed = objects_before - stats.objects_kept
   stats
-}
-
-// Frees the frames of the young generators that weren't copied, and lists the rest where they are
-// now.
-fn sweep_generators(heap: Heap, edit stacks: StackTable, edit stats: Stats) {
-  var owners = stacks.young_owners.take(), kept = 0
-  stacks.roster.follow_young(owners, heap.from_space.words)
-  for index in 0..owners.size {
-    at = owners[index].address()
-    moved = heap.from_space.words[at]
-    if moved.is_young() {
-      owners[kept] = moved
-      kept += 1
-    } else if moved.is_old() {
-      stacks.old_owners.add(moved.address())
-      stacks.old_packing_words += heap.header(moved).packing_words()
-    } else {
-      count_death(edit stats, stacks.free_frames(heap.from_space.words, at))
-    }
-  }
-
-  owners.truncate(kept)
-  stacks.young_owners = owners
 }

@@ -1,12 +1,12 @@
 // The second half of a full collection, which starts once every object is old. It marks what the
 // roots lead to and slides that down in place, so it needs no second copy of the heap.
 
-import bitset { BitSet }
 import ./collector { Stats, count_death }
 import ./generators { StackTable }
 import ./headers { Header, generator_flag }
 import ./heaps { Heap }
 import ./marks { Marks, Moves }
+import ./rosters { Roster }
 import ./words { Word, block_words, mask_of, prefetch_ahead }
 
 // A large object or a deep stack is marked from in batches of about this many objects, which keeps
@@ -20,6 +20,7 @@ const prefetch_distance = 16
 pub fn compact(
   edit heap: Heap,
   edit stacks: StackTable,
+  edit roster: Roster,
   edit global: Word,
   promoted_from: Size,
   edit stats: Stats,
@@ -30,27 +31,18 @@ pub fn compact(
   stats.objects_promoted = marker.promoted
 
   moves = (take marker.marks).into_moves()
-  sweep_generators(heap, edit stacks, moves, edit stats)
+  roster.sweep_old(
+    heap,
+    moves,
+    at => count_death(edit stats, stacks.free_frames(heap.tenured.words, at)),
+  )
   global = moves.apply(global)
   stacks.running_owner = moves.apply(stacks.running_owner)
   stacks.follow(moves)
   heap.tenured.top = moves.compact(edit heap.tenured.words)
   heap.trim_old(heap.tenured.top + stacks.total_words())
-  stacks.trim(edit heap)
+  stacks.trim(edit heap, roster)
   stats.frames_scanned = stacks.total_frames()
-}
-
-// Frees the frames of the generators that weren't marked, and lists the rest where they're going.
-simd fn sweep_generators(heap: Heap, edit stacks: StackTable, moves: Moves, edit stats: Stats) {
-  owners = replace(edit stacks.old_owners, BitSet())
-  for at in owners.iter() {
-    if moves.keeps(at) {
-      stacks.old_owners.add(moves.apply(Word.old_at(at)).address())
-    } else {
-      stacks.old_packing_words -= heap.header(Word.old_at(at)).packing_words()
-      count_death(edit stats, stacks.free_frames(heap.tenured.words, at))
-    }
-  }
 }
 
 data Span { start: Size, end: Size }

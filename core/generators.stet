@@ -10,12 +10,12 @@
 
 part exceptions, forgetting, guests, places, proofs/table_unwinding
 
-import bitset { BitSet }
 import ./handlers { Handlers }
 import ./headers { Header, dirty_flag, guest_flag, max_packed_slots, packed_flag }
 import ./heaps { Heap }
 import ./layouts { stand_in_words }
 import ./marks { Moves }
+import ./rosters { Roster }
 import ./segments { SegmentPool }
 import ./stacks { Site, Stack, no_slot_there, watermark_at }
 import ./words { Word, nil }
@@ -52,14 +52,6 @@ pub type StackTable {
   guests: Int = 0,
   // The generator that owns the running stack, or `main_owner`. It's a root.
   pub running_owner: Word = main_owner,
-  // The young generators, and the addresses of the old ones. These aren't roots: a collection looks
-  // through them afterward, to free the frames of those that died.
-  pub young_owners: List<Word> = [],
-  pub old_owners: BitSet = BitSet(),
-  // The sum of the old ones' `packing_words`, which pacing leaves out.
-  pub old_packing_words: Int = 0,
-  // Which of the owners `forget_watermarks` still has to visit.
-  pub roster: Roster = Roster {},
 }
   // The frame that has control is never one that a collection would skip.
   claim @running.may_run()
@@ -122,7 +114,6 @@ pub inline fn StackTable.spawn(
   generator =
     heap.allocate(header, index => if index < fields { nil } else { slot_at(index - fields) })
   @count_packed(header, 1)
-  @young_owners.push(generator)
   generator
 }
 
@@ -136,7 +127,6 @@ fn StackTable.spawn_with_stack(
 
   generator = heap.allocate(Header.for_generator(fields, 0), _ => nil)
   @adopt(edit heap, generator, stack)
-  @young_owners.push(generator)
   generator
 }
 
@@ -336,21 +326,17 @@ pub fn StackTable.mark_running(self, edit heap: Heap) {
 pub fn StackTable.follow(edit self, moves: Moves) {
   @running.follow(moves)
   for edit stack in @stacks { stack.follow(moves) }
-  @roster.follow_old(moves)
 }
 
 // Closes up the vacant places if under a quarter of the table is in use, since a full collection
 // visits every place. That gives the stacks new ids.
-pub fn StackTable.trim(edit self, edit heap: Heap) {
-  require @young_owners.is_empty()
-
+pub fn StackTable.trim(edit self, edit heap: Heap, roster: Roster) {
   // The other stacks were trimmed when they lost control, but this one may never do so.
   @running.trim_to_segment(edit @pool)
   if @stacks.size <= 4 * (@stacks.size - @vacant_ids.size) { return }
   var kept: List<Stack> = [replace(edit @stacks[main_id], Stack.new())]
-  for at in @old_owners.iter() {
-    owner = Word.old_at(at)
-    id = stack_id(heap, owner) else continue
+  roster.each_old(owner => {
+    id = stack_id(heap, owner) else return
     heap.hidden(owner)[stack_word] = Word.of_number(kept.size)
     if owner == @running_owner { @running_id = kept.size }
 
@@ -359,7 +345,7 @@ pub fn StackTable.trim(edit self, edit heap: Heap) {
     edit stack = @stacks[id]
     is_small = stack.unfrozen_words() + stack.frozen_words() <= small_stack_words
     kept.push(if is_small { copy stack } else { replace(edit stack, Stack.new()) })
-  }
+  })
 
   @stacks = kept
   @vacant_ids = []
