@@ -5,7 +5,7 @@ import ./compactor
 import ./copier
 import ./headers { max_age }
 import ./heaps { Heap }
-import ./generators { StackTable }
+import ./stack_table { StackTable }
 import ./rosters { Roster }
 import ./words { Word }
 

@@ -1,7 +1,7 @@
 // Handlers and backtraces, across all the active stacks: the running one, and those that wait for
 // it.
 
-part of generators
+part of stack_table
 
 // A packed frame has no room for a handler, so guests move to stacks of their own first.
 pub fn StackTable.add_handler(edit self, edit heap: Heap, value: Word) {

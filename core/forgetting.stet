@@ -1,6 +1,6 @@
 // Forgets the watermarks of the main stack, and of all the generators that haven't finished.
 
-part of generators
+part of stack_table
 
 pub fn StackTable.forget_watermarks(edit self, edit heap: Heap, edit roster: Roster) {
   @running.forget_watermark()

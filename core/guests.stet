@@ -8,7 +8,7 @@
 // collection, before another stack runs, and when the top segment can't grow. So neither the
 // collector nor a frozen segment ever sees a stand-in, and a guest's watermark is always 0.
 
-part of generators
+part of stack_table
 
 pub inline fn StackTable.has_guest(self) -> Bool { @guests > 0 }
 

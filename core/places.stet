@@ -1,7 +1,7 @@
 // The slots of any active frame, which is named by its *place*: the number of frames above it, in
 // its own stack and in those that its stack waits for.
 
-part of generators
+part of stack_table
 
 pub fn StackTable.frame_slot(self, heap: Heap, place: Int, slot: Int) -> Word {
   (owner, frame) = @locate(heap, place)

@@ -1,6 +1,6 @@
 // Why `StackTable.unwind` does just what `StackTable.pop_each` does.
 
-part of generators
+part of stack_table
 
 // This is `unwind`, with the loop of `Stack.pop_each` in place of `Stack.unwind`.
 fn StackTable.pop_by_stacks(edit self, edit heap: Heap, count: Size) {

@@ -1,0 +1,132 @@
+// All of a runtime's frames: those of the main stack, and of each generator that hasn't finished.
+// This file has the table and its totals, and each part has one job that's done with it.
+//
+// A generator that isn't packed has a stack of its own, and uses two of the hidden words. One is
+// its stack's id, or nil once it has finished. The other is whoever resumed it, or nil if it isn't
+// active. So the stacks that wait for the running one are reached through the heap, and a young
+// collection needn't visit the old ones.
+
+part calls, collecting, exceptions, forgetting, guests, packing, places, spawning, switching
+part proofs/table_unwinding
+
+import ./handlers { Handlers }
+import ./headers { Header, dirty_flag, guest_flag, max_packed_slots, packed_flag }
+import ./heaps { Heap }
+import ./layouts { stand_in_words }
+import ./marks { Moves }
+import ./rosters { Roster }
+import ./segments { SegmentPool }
+import ./stacks { Site, Stack, no_slot_there, watermark_at }
+import ./words { Word, nil }
+
+// An active generator is running, or is waiting for one that it resumed.
+pub type State = paused | active | finished
+
+const stack_word = 0
+const resumer_word = 1
+
+// The main stack has no object, so this stands in for one.
+const main_owner = Word.of_number(0)
+pub const main_id = 0
+
+pub type StackTable {
+  // The running stack is kept here, where calls and returns reach it directly. Its place in
+  // `stacks` holds an empty one meanwhile.
+  running: Stack,
+  pub pool: SegmentPool,
+  stacks: List<Stack>,
+  vacant_ids: List<Size> = [],
+  running_id: Size = main_id,
+  // All the frames but the running stack's, so that calls and returns needn't keep a total.
+  parked_frames: Int = 0,
+  // Of those frames, the ones in stacks that are waiting for the running one.
+  waiting_frames: Int = 0,
+  // Their handlers, so that a throw needn't visit them to learn that there are none.
+  waiting_handlers: Int = 0,
+  // The innermost guest on the running stack, or nil, and how many there are.
+  guest: Word = nil,
+  guests: Int = 0,
+  // The generator that owns the running stack, or `main_owner`. It's a root.
+  pub running_owner: Word = main_owner,
+}
+  // The frame that has control is never one that a collection would skip.
+  claim @running.may_run()
+  claim @guests == @running.stand_ins and every stack in @stacks { stack.stand_ins == 0 }
+
+pub fn StackTable.new(segment_words: Int) -> StackTable {
+  StackTable { running: Stack.new(), pool: SegmentPool.new(segment_words), stacks: [Stack.new()] }
+}
+
+pub fn StackTable.get(self, id: Size) -> read Stack {
+  if id == @running_id { @running } else { @stacks[id] }
+}
+
+spec fn StackTable.watermark_of(self, id: Int) -> Int {
+  if id == @running_id { @running.watermark } else { @stacks.get(id)?.watermark else 0 }
+}
+
+fn StackTable.is_off_main_stack(self) -> Bool { @running_id != main_id }
+
+pub inline fn StackTable.running_generator(self) -> Word? {
+  if @has_guest() { @guest } else if @is_off_main_stack() { @running_owner } else { none }
+}
+
+pub fn StackTable.running_watermark(self) -> Int {
+  if @has_guest() { 0 } else { @running.watermark }
+}
+
+pub fn StackTable.active_frames(self) -> Int { @waiting_frames + @running.depth }
+
+// The same for claims, where the sum can't overflow.
+pub spec fn StackTable.active_depth(self) -> Int { @waiting_frames + @running.depth }
+
+// This counts a guest's first frame twice, so it's only for a collection.
+pub fn StackTable.total_frames(self) -> Int { @parked_frames + @running.depth }
+
+// A guest's first frame is among the idle words, so its stand-in doesn't count.
+pub fn StackTable.total_words(self) -> Int {
+  @pool.idle_words + @running.unfrozen_words() - stand_in_words * @guests
+}
+
+// The most that the total can become before the pool hears of it.
+pub fn StackTable.possible_words(self) -> Int {
+  @pool.idle_words + @running.top_segment_size() + @running.handlers.count()
+}
+
+// Copies the slots of a generator's frames, outermost first.
+pub fn StackTable.frames(self, heap: Heap, generator: Word) -> List<List<Word>> {
+  header = heap.header(generator)
+  if header.has(packed_flag) {
+    first: List<List<Word>> = [copy packed_frame(heap, generator)]
+    return if header.has(guest_flag) { first + @guest_calls(generator) } else { first }
+  }
+
+  id = stack_id(heap, generator) else return []
+  @get(id).frames()
+}
+
+fn packed_frame(heap: Heap, generator: Word) -> [Word] {
+  heap.hidden(generator)[..heap.header(generator).packed_slots()]
+}
+
+// Returns none for a generator that's packed, or has finished.
+pub inline fn stack_id(heap: Heap, owner: Word) -> Size? {
+  if owner == main_owner { return main_id }
+  header = heap.header(owner)
+  if header.has(packed_flag) { return none }
+  id_in(heap.word(owner, header.hidden_offset() + stack_word))
+}
+
+fn id_in(word: Word) -> Size? {
+  if word == nil { none } else { word.number() }
+}
+
+pub fn state(heap: Heap, generator: Word) -> State {
+  header = heap.header(generator)
+  if header.has(packed_flag) {
+    return if header.has(guest_flag) { :active } else { :paused }
+  }
+
+  if stack_id(heap, generator) is none { return :finished }
+  if heap.word(generator, header.hidden_offset() + resumer_word) == nil { :paused } else { :active }
+}
