@@ -10,11 +10,12 @@ pub module
 part proofs/runtime_unwinding
 
 import ./core/collector
-import ./core/stack_table { StackTable }
+import ./core/generators
 import ./core/headers { Header, generator_flag }
 import ./core/heaps { Heap }
 import ./core/pacing { Pacer, Usage }
 import ./core/rosters { Roster }
+import ./core/stack_table { StackTable }
 import ./core/words { Word }
 
 // A signed number of 63 bits.
@@ -41,7 +42,7 @@ pub type Kind = collector.Kind
 
 // A generator is `:paused`, `:finished`, or `:active`, which means that it's running or is waiting
 // for one that it resumed.
-pub type GeneratorState = stack_table.State
+pub type GeneratorState = generators.State
 
 pub type ResumeError = not_a_generator | already_active | finished
 
@@ -164,7 +165,7 @@ pub fn Runtime.set_frame_slot(edit self, place: Int, slot: Int, value: Value) {
 
 // Copies the slots of the main stack's frames, outermost first. Looking doesn't count as running.
 pub fn Runtime.main_frames(self) -> List<List<Value>> {
-  @decode_frames(@stacks.get(stack_table.main_id).frames())
+  @decode_frames(@stacks.get(generators.main_id).frames())
 }
 
 // Exceptions
@@ -306,7 +307,7 @@ pub fn Runtime.running_generator(self) -> Ref? { @ref_to(try @stacks.running_gen
 // Returns none for an object that isn't a generator.
 pub fn Runtime.generator_state(self, object: Ref) -> GeneratorState? {
   word = @resolve(object)
-  if @heap.header(word).has(generator_flag) { stack_table.state(@heap, word) } else { none }
+  if @heap.header(word).has(generator_flag) { generators.state(@heap, word) } else { none }
 }
 
 // Like `main_frames`, for a generator. One that has finished has no frames. It takes no time for

@@ -36,7 +36,7 @@ pub fn StackTable.trim(edit self, edit heap: Heap, roster: Roster) {
   var kept: List<Stack> = [replace(edit @stacks[main_id], Stack.new())]
   roster.each_old(owner => {
     id = stack_id(heap, owner) else return
-    heap.hidden(owner)[stack_word] = Word.of_number(kept.size)
+    generators.set_stack_id(edit heap, owner, kept.size)
     if owner == @running_owner { @running_id = kept.size }
 
     // A small stack would hold on to a whole page of the memory that it shared with those that have

@@ -5,8 +5,8 @@ import ./compactor
 import ./copier
 import ./headers { max_age }
 import ./heaps { Heap }
-import ./stack_table { StackTable }
 import ./rosters { Roster }
+import ./stack_table { StackTable }
 import ./words { Word }
 
 pub type Kind = young | full

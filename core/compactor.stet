@@ -2,11 +2,12 @@
 // roots lead to and slides that down in place, so it needs no second copy of the heap.
 
 import ./collector { Stats, count_death }
-import ./stack_table { StackTable }
+import ./generators
 import ./headers { Header, generator_flag }
 import ./heaps { Heap }
 import ./marks { Marks, Moves }
 import ./rosters { Roster }
+import ./stack_table { StackTable }
 import ./words { Word, block_words, mask_of, prefetch_ahead }
 
 // A large object or a deep stack is marked from in batches of about this many objects, which keeps
@@ -63,7 +64,7 @@ type Marker {
 
 fn Marker.mark_all(edit self, heap: Heap, stacks: StackTable, global: Word) {
   _ = @marks.add(0)
-  @stack_ids.push(stack_table.main_id)
+  @stack_ids.push(generators.main_id)
   @mark_from([global, stacks.running_owner], heap)
   loop {
     if @spans.pop() is some(span) {
@@ -119,7 +120,7 @@ inline fn Marker.mark_wave(edit self, heap: Heap) {
       @spans.push(Span { start: at + 1, end: at + size })
     }
 
-    if header.has(generator_flag) and stack_table.stack_id(heap, Word.old_at(at)) is some(id) {
+    if header.has(generator_flag) and generators.stack_id(heap, Word.old_at(at)) is some(id) {
       @stack_ids.push(id)
     }
   }

@@ -2,10 +2,11 @@
 // `oldest` is the age from which an object is promoted.
 
 import ./evacuation { evacuate, forward }
-import ./stack_table { StackTable }
+import ./generators
 import ./headers { Header, dirty_flag, packed_flag }
 import ./heaps { Heap }
 import ./spaces { small_words }
+import ./stack_table { StackTable }
 import ./words { Word, block_words, mask_of }
 
 // How far ahead in a remembered set to ask memory for what's there.
@@ -21,7 +22,7 @@ pub fn copy_survivors(
   var young = Progress { at: 0 }, tenured = Progress { at: heap.tenured.top }
   global = forward(edit heap, global, oldest)
   stacks.running_owner = forward(edit heap, stacks.running_owner, oldest)
-  var scanned = stacks.scan(edit heap, stack_table.main_id, oldest).frames
+  var scanned = stacks.scan(edit heap, generators.main_id, oldest).frames
   forward_remembered_fields(edit heap, oldest)
   scanned += scan_remembered_generators(edit heap, edit stacks, oldest)
 
@@ -112,7 +113,7 @@ fn scan_unpacked(
   edit scanned: Int,
 ) -> Bool {
   var is_dirty = false
-  if stack_table.stack_id(heap, generator) is some(id) {
+  if generators.stack_id(heap, generator) is some(id) {
     scan = stacks.scan(edit heap, id, oldest)
     scanned += scan.frames
     is_dirty = scan.is_dirty

@@ -90,14 +90,3 @@ pub fn StackTable.backtrace(self, heap: Heap, count: Size) -> List<Trace> {
 
   traces
 }
-
-fn StackTable.stack_of(self, heap: Heap, owner: Word) -> read Stack { @get(active_id(heap, owner)) }
-
-fn active_id(heap: Heap, owner: Word) -> Size {
-  stack_id(heap, owner) else panic("an active generator that isn't a guest has a stack")
-}
-
-// The owner of the stack that waits for this one's. None does for the main stack.
-fn resumer_of(heap: Heap, owner: Word) -> Word? {
-  if owner == main_owner { none } else { heap.hidden(owner)[resumer_word] }
-}

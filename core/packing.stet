@@ -30,7 +30,7 @@ fn StackTable.drop_packed(edit self, edit heap: Heap, generator: Word) {
 // is remembered as a field.
 pub fn StackTable.try_to_pack(edit self, edit heap: Heap, generator: Word, id: Size) {
   header = heap.header(generator)
-  if @get(id).depth != 1 or state(heap, generator) is not :paused { return }
+  if @get(id).depth != 1 or generators.state(heap, generator) is not :paused { return }
   if @get(id).top != header.packed_slots() + 1 or @get(id).has_handler() { return }
 
   edit hidden = heap.hidden(generator)

@@ -14,7 +14,7 @@ pub fn StackTable.frame_slot(self, heap: Heap, place: Int, slot: Int) -> Word {
 
 pub fn StackTable.set_frame_slot(edit self, edit heap: Heap, place: Int, slot: Int, word: Word) {
   (owner, frame) = @locate(heap, place)
-  id = active_id(heap, owner)
+  id = known_stack_id(heap, owner)
   edit stack = if id == @running_id { @running } else { @stacks[id] }
   match stack.find(frame, @guest) {
     :on_stack(site) => set_on_stack(edit stack, edit heap, owner, site, slot, word)

@@ -48,7 +48,7 @@ fn StackTable.adopt(
   if id == @stacks.size { @stacks.push(stack) } else { @stacks[id] = stack }
   @pool.add_idle(@stacks[id].top)
   @parked_frames += @stacks[id].depth
-  heap.hidden(generator)[stack_word] = Word.of_number(id)
+  generators.set_stack_id(edit heap, generator, id)
   id
 }
 
@@ -60,7 +60,7 @@ pub fn StackTable.free_frames(edit self, space: [Word], at: Int) -> Int {
     return 1
   }
 
-  id = id_in(space[at + header.hidden_offset() + stack_word]) else return 0
+  id = generators.dead_stack_id(space, at) else return 0
   frames = @stacks[id].depth
   @free(id)
   frames

@@ -1,14 +1,10 @@
 // All of a runtime's frames: those of the main stack, and of each generator that hasn't finished.
 // This file has the table and its totals, and each part has one job that's done with it.
-//
-// A generator that isn't packed has a stack of its own, and uses two of the hidden words. One is
-// its stack's id, or nil once it has finished. The other is whoever resumed it, or nil if it isn't
-// active. So the stacks that wait for the running one are reached through the heap, and a young
-// collection needn't visit the old ones.
 
 part calls, collecting, exceptions, forgetting, guests, packing, places, spawning, switching
 part proofs/table_unwinding
 
+import ./generators { known_stack_id, main_id, main_owner, packed_frame, resumer_of, stack_id }
 import ./handlers { Handlers }
 import ./headers { Header, dirty_flag, guest_flag, max_packed_slots, packed_flag }
 import ./heaps { Heap }
@@ -18,16 +14,6 @@ import ./rosters { Roster }
 import ./segments { SegmentPool }
 import ./stacks { Site, Stack, no_slot_there, watermark_at }
 import ./words { Word, nil }
-
-// An active generator is running, or is waiting for one that it resumed.
-pub type State = paused | active | finished
-
-const stack_word = 0
-const resumer_word = 1
-
-// The main stack has no object, so this stands in for one.
-const main_owner = Word.of_number(0)
-pub const main_id = 0
 
 pub type StackTable {
   // The running stack is kept here, where calls and returns reach it directly. Its place in
@@ -59,6 +45,10 @@ pub fn StackTable.new(segment_words: Int) -> StackTable {
 
 pub fn StackTable.get(self, id: Size) -> read Stack {
   if id == @running_id { @running } else { @stacks[id] }
+}
+
+fn StackTable.stack_of(self, heap: Heap, owner: Word) -> read Stack {
+  @get(known_stack_id(heap, owner))
 }
 
 spec fn StackTable.watermark_of(self, id: Int) -> Int {
@@ -103,30 +93,4 @@ pub fn StackTable.frames(self, heap: Heap, generator: Word) -> List<List<Word>> 
 
   id = stack_id(heap, generator) else return []
   @get(id).frames()
-}
-
-fn packed_frame(heap: Heap, generator: Word) -> [Word] {
-  heap.hidden(generator)[..heap.header(generator).packed_slots()]
-}
-
-// Returns none for a generator that's packed, or has finished.
-pub inline fn stack_id(heap: Heap, owner: Word) -> Size? {
-  if owner == main_owner { return main_id }
-  header = heap.header(owner)
-  if header.has(packed_flag) { return none }
-  id_in(heap.word(owner, header.hidden_offset() + stack_word))
-}
-
-fn id_in(word: Word) -> Size? {
-  if word == nil { none } else { word.number() }
-}
-
-pub fn state(heap: Heap, generator: Word) -> State {
-  header = heap.header(generator)
-  if header.has(packed_flag) {
-    return if header.has(guest_flag) { :active } else { :paused }
-  }
-
-  if stack_id(heap, generator) is none { return :finished }
-  if heap.word(generator, header.hidden_offset() + resumer_word) == nil { :paused } else { :active }
 }

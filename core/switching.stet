@@ -9,7 +9,7 @@ pub fn StackTable.resume(edit self, edit heap: Heap, generator: Word) {
 
   if @has_guest() { @evict_guests(edit heap) }
   if is_packed { @unpack(edit heap, generator) }
-  id = heap.word(generator, heap.header(generator).hidden_offset() + stack_word).number()
+  id = known_stack_id(heap, generator)
   @switch_in(edit heap, generator, id)
 }
 
@@ -26,7 +26,7 @@ fn StackTable.finish_stack(edit self, edit heap: Heap) {
 
   (generator, id) = (@running_owner, @running_id)
   @switch_out(edit heap)
-  heap.hidden(generator)[stack_word] = nil
+  generators.mark_finished(edit heap, generator)
   @free(id)
 }
 
@@ -34,8 +34,7 @@ fn StackTable.finish_stack(edit self, edit heap: Heap) {
 inline fn StackTable.switch_in(edit self, edit heap: Heap, generator: Word, id: Int) {
   proved require not @has_guest()
 
-  hidden = heap.header(generator).field_count()
-  heap.store(generator, hidden + resumer_word, @running_owner)
+  generators.set_resumer(edit heap, generator, @running_owner)
   @waiting_frames += @running.depth
   @waiting_handlers += @running.handlers.count()
   @switch_to(edit heap, generator, id)
@@ -45,9 +44,8 @@ inline fn StackTable.switch_in(edit self, edit heap: Heap, generator: Word, id: 
 fn StackTable.switch_out(edit self, edit heap: Heap) {
   proved require not @has_guest()
 
-  offset = heap.header(@running_owner).hidden_offset() + resumer_word
-  resumer = replace(edit heap.word(@running_owner, offset), nil)
-  id = stack_id(heap, resumer) else panic("a resumer has a stack")
+  resumer = generators.take_resumer(edit heap, @running_owner)
+  id = known_stack_id(heap, resumer)
   @switch_to(edit heap, resumer, id)
   @waiting_frames -= @running.depth
   @waiting_handlers -= @running.handlers.count()
