@@ -165,7 +165,7 @@ pub fn Runtime.set_frame_slot(edit self, place: Int, slot: Int, value: Value) {
 
 // Copies the slots of the main stack's frames, outermost first. Looking doesn't count as running.
 pub fn Runtime.main_frames(self) -> List<List<Value>> {
-  @decode_frames(@stacks.get(generators.main_id).frames())
+  @decode_frames(@stacks.frames(@heap, generators.main_owner))
 }
 
 // Exceptions

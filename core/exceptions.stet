@@ -65,28 +65,34 @@ pub data Trace { slots: List<Word>, handlers: List<Word>, generator: Word? }
 
 // Copies up to `count` of the active frames, from the running one down.
 pub fn StackTable.backtrace(self, heap: Heap, count: Size) -> List<Trace> {
-  var traces = List<Trace>(), owner = @running_owner, guest = @guest
+  var traces = List<Trace>(), owner = @running_owner
   while traces.size < count {
-    for frame in take @stack_of(heap, owner).top_frames(count - traces.size) {
-      generator: Word? = if guest != nil {
-        guest
-      } else if owner != main_owner {
-        owner
-      } else {
-        none
-      }
+    id = known_stack_id(heap, owner)
+    stack = @get(id)
+    var site = stack.top_site(@guest_on(id)), handlers_end = stack.handlers.count()
+    while site.frame >= 0 and traces.size < count {
+      handlers_start = count_through(stack.handlers.depths()[..handlers_end], site.frame)
+      traces.push(Trace {
+        slots: if stack.is_stand_in(site) {
+          copy packed_frame(heap, site.guest)
+        } else {
+          stack.slots_at(site)
+        },
+        handlers: copy stack.handlers.values()[handlers_start..handlers_end],
+        generator: generator_at(site, owner),
+      })
 
-      match take frame {
-        :ordinary(slots, handlers) => traces.push(Trace { slots, handlers, generator })
-        :stand_in(link) => {
-          traces.push(Trace { slots: copy packed_frame(heap, guest), handlers: [], generator })
-          guest = link
-        }
-      }
+      handlers_end = handlers_start
+      stack.step_down(edit site)
     }
 
     owner = resumer_of(heap, owner) else break
   }
 
   traces
+}
+
+// The generator whose frame is at a site of this owner's stack.
+fn generator_at(site: Site, owner: Word) -> Word? {
+  if site.guest != nil { site.guest } else if owner != main_owner { owner } else { none }
 }

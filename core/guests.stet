@@ -12,6 +12,11 @@ part of stack_table
 
 pub inline fn StackTable.has_guest(self) -> Bool { @guests > 0 }
 
+// The innermost guest on a stack, or nil. Only the running stack has any.
+inline fn StackTable.guest_on(self, id: Size) -> Word {
+  if id == @running_id { @guest } else { nil }
+}
+
 // Resumes a generator as a guest, if it's packed and paused and there's room, and says if it did.
 pub inline fn StackTable.try_to_host(edit self, edit heap: Heap, generator: Word) -> Bool {
   // Its frame is about to run, so the next collection has to find it, even if it's old.
@@ -114,15 +119,4 @@ pub fn StackTable.evict_guests(edit self, edit heap: Heap) {
 // resumer happens to be at the end of one.
 fn StackTable.grow_for_guest(edit self, needed: Size) -> Bool {
   @running.grow(needed, @pool.segment_words.saturating_mul(2), edit @pool)
-}
-
-// Copies the slots of a guest's frames above its first.
-fn StackTable.guest_calls(self, generator: Word) -> List<List<Word>> {
-  var guest = @guest, end = @running.top
-  while @running.layer_beneath(end) is some(layer) {
-    if guest == generator { return @running.frames_of(layer) }
-    (guest, end) = (layer.link, layer.floor())
-  }
-
-  panic("a guest has a stand-in")
 }

@@ -5,20 +5,26 @@ part of stack_table
 
 pub fn StackTable.frame_slot(self, heap: Heap, place: Int, slot: Int) -> Word {
   (owner, frame) = @locate(heap, place)
-  stack = @stack_of(heap, owner)
-  match stack.find(frame, @guest) {
-    :on_stack(site) => stack.get_at(site, slot)
-    :in_guest(guest) => first_frame_slot(heap, guest, slot)
+  id = known_stack_id(heap, owner)
+  stack = @get(id)
+  site = stack.find(frame, @guest_on(id))
+  if stack.is_stand_in(site) {
+    first_frame_slot(heap, site.guest, slot)
+  } else {
+    stack.get_at(site, slot)
   }
 }
 
 pub fn StackTable.set_frame_slot(edit self, edit heap: Heap, place: Int, slot: Int, word: Word) {
   (owner, frame) = @locate(heap, place)
   id = known_stack_id(heap, owner)
+  innermost = @guest_on(id)
   edit stack = if id == @running_id { @running } else { @stacks[id] }
-  match stack.find(frame, @guest) {
-    :on_stack(site) => set_on_stack(edit stack, edit heap, owner, site, slot, word)
-    :in_guest(guest) => first_frame_slot(edit heap, guest, slot) = word
+  site = stack.find(frame, innermost)
+  if stack.is_stand_in(site) {
+    first_frame_slot(edit heap, site.guest, slot) = word
+  } else {
+    set_on_stack(edit stack, edit heap, owner, site, slot, word)
   }
 }
 
@@ -41,7 +47,7 @@ fn set_on_stack(
 
 // The owner of the stack that has a place's frame, and how many frames are beneath it there. It
 // only visits that stack and those above it.
-fn StackTable.locate(self, heap: Heap, place: Int) -> (Word, Int) {
+inline fn StackTable.locate(self, heap: Heap, place: Int) -> (Word, Int) {
   var owner = @running_owner, frames = @running.depth
   while frames <= place {
     owner = resumer_of(heap, owner) else panic("an active frame has a stack")

@@ -1,19 +1,55 @@
-// Reaches the slots of any frame of a stack, without running it.
+// Walks down the frames of a stack, and reaches the slots of any of them without running it.
 
 part of stacks
 
-// A frame, counted from 0 at the bottom of its stack, and where its words end in which segment.
-pub type Site { frame: Int, index: Int, end: Int }
+// Where a walk down a stack has got to.
+pub type Site {
+  // The frame, counted from 0 at the bottom. It's -1 once the walk has passed them all.
+  pub readonly frame: Int,
+  // The frame's segment, and where its words end there.
+  index: Int,
+  end: Int,
+  // The guest whose frame it is, or nil if it's the stack's own.
+  pub readonly guest: Word,
+}
 
-// A frame's slots are on the stack, or else in the guest that it stands in for.
-pub type Home = on_stack(Site) | in_guest(Word)
+// Starts a walk. `innermost` is the guest that the top stand-in is for, or nil if there's none.
+pub inline fn Stack.top_site(self, innermost: Word) -> Site {
+  Site { frame: @depth - 1, index: @frozen.size, end: @top, guest: innermost }
+}
 
-// Finds a frame from the top down, passing over whole segments without a look at the frames in
-// them. `innermost` is the guest that the top stand-in is for.
-pub fn Stack.find(self, frame: Int, innermost: Word) -> Home {
+// Goes to the frame beneath, without leaving the site's segment. Every walk that may meet a
+// stand-in takes its steps here.
+inline fn Site.step_down_in(edit self, segment: [Word]) {
+  if ends_stand_in(segment, @end) {
+    @end -= stand_in_words
+    @guest = segment[@end]
+  } else {
+    @end = frame_start(segment, @end)
+  }
+
+  @frame -= 1
+}
+
+// The same, but it goes on from the bottom of a segment to the top of the next.
+pub inline fn Stack.step_down(self, edit site: Site) {
+  site.step_down_in(@segment(site.index))
+  if site.end == 0 and site.index > 0 {
+    site.index -= 1
+    site.end = @frozen[site.index].top
+  }
+}
+
+// If so, the frame's slots are packed in the site's guest. Only the top segment has any.
+pub inline fn Stack.is_stand_in(self, site: Site) -> Bool {
+  site.index == @frozen.size and ends_stand_in(@words, site.end)
+}
+
+// Walks to a frame, passing over whole segments without a look at the frames in them.
+pub fn Stack.find(self, frame: Int, innermost: Word) -> Site {
   require 0 <= frame < @depth
-  claim if result is :on_stack(site) { site.frame == frame and @has_site(site) }
-  claim if @stand_ins == 0 { result is :on_stack(_) }
+  claim result.frame == frame and (@is_stand_in(result) or @has_site(result))
+  claim if @stand_ins == 0 { not @is_stand_in(result) }
 
   var index = @frozen.size, depth = @depth
   while frames_under(@frozen, index) > frame {
@@ -26,19 +62,37 @@ pub fn Stack.find(self, frame: Int, innermost: Word) -> Home {
 
   words = @segment(index)
   spec layout = @layout_of(index)
-  var end = words.size, guest = innermost
-  for above in 0..depth - 1 - frame {
-    invariant end == end_of(layout, layout.size - above)
+  var site = Site { frame: depth - 1, index, end: words.size, guest: innermost }
+  while site.frame > frame {
+    decreases site.frame
+    invariant frame <= site.frame < depth and site.index == index
+    invariant site.end == end_of(layout, layout.size - (depth - 1 - site.frame))
 
-    if words[end - 1] == nil {
-      end -= stand_in_words
-      guest = words[end]
-    } else {
-      end = frame_start(words, end)
-    }
+    site.step_down_in(words)
   }
 
-  if words[end - 1] == nil { :in_guest(guest) } else { :on_stack(Site { frame, index, end }) }
+  site
+}
+
+// Copies the slots of a frame that isn't a stand-in.
+pub inline fn Stack.slots_at(self, site: Site) -> List<Word> {
+  words = @segment(site.index)
+  words[frame_start(words, site.end)..site.end - 1].reversed()
+}
+
+// Copies the slots of the stack's own frames, outermost first, or else of those above one guest's
+// stand-in. It takes no look at what's beneath them.
+pub fn Stack.frames(self, innermost: Word = nil, guest: Word = nil) -> List<List<Word>> {
+  var site = @top_site(innermost), frames = List<List<Word>>()
+  while site.guest != guest { site.step_down_in(@words) }
+  while site.frame >= 0 and not @is_stand_in(site) {
+    slots = @slots_at(site)
+    @step_down(edit site)
+    frames.push(slots)
+  }
+
+  frames.reverse()
+  frames
 }
 
 pub fn Stack.get_at(self, site: Site, slot: Int) -> Word {

@@ -5,7 +5,7 @@ part calls, collecting, exceptions, forgetting, guests, packing, places, spawnin
 part proofs/table_unwinding
 
 import ./generators { known_stack_id, main_id, main_owner, packed_frame, resumer_of, stack_id }
-import ./handlers { Handlers }
+import ./handlers { Handlers, count_through }
 import ./headers { Header, dirty_flag, guest_flag, max_packed_slots, packed_flag }
 import ./heaps { Heap }
 import ./layouts { stand_in_words }
@@ -83,14 +83,12 @@ pub fn StackTable.possible_words(self) -> Int {
   @pool.idle_words + @running.top_segment_size() + @running.handlers.count()
 }
 
-// Copies the slots of a generator's frames, outermost first.
-pub fn StackTable.frames(self, heap: Heap, generator: Word) -> List<List<Word>> {
-  header = heap.header(generator)
-  if header.has(packed_flag) {
-    first: List<List<Word>> = [copy packed_frame(heap, generator)]
-    return if header.has(guest_flag) { first + @guest_calls(generator) } else { first }
-  }
-
-  id = stack_id(heap, generator) else return []
-  @get(id).frames()
+// Copies the slots of a generator's frames, or with `main_owner` of the main stack's, outermost
+// first.
+pub fn StackTable.frames(self, heap: Heap, owner: Word) -> List<List<Word>> {
+  if stack_id(heap, owner) is some(id) { return @get(id).frames(@guest_on(id)) }
+  header = heap.header(owner)
+  if not header.has(packed_flag) { return [] }
+  first: List<List<Word>> = [copy packed_frame(heap, owner)]
+  if header.has(guest_flag) { first + @running.frames(@guest, guest: owner) } else { first }
 }

@@ -15,7 +15,7 @@
 part returns, scanning, sites, proofs/stack_unwinding
 
 import ./evacuation { are_forwarded, forward_all, has_moved, keeps_copies, refers_to }
-import ./handlers { Handlers, count_through }
+import ./handlers { Handlers }
 import ./heaps { Heap }
 import ./layouts { Extent, Layout, are_clean, are_ordinary, end_of, is_laid_out, stand_in_words }
 import ./marks { Moves }
@@ -213,8 +213,11 @@ pub fn Stack.remove_handler(edit self) -> Word {
   value
 }
 
+// Whether the frame that ends at `end` is a stand-in.
+inline fn ends_stand_in(segment: [Word], end: Int) -> Bool { segment[end - 1] == nil }
+
 pub inline fn Stack.is_at_stand_in(self) -> Bool {
-  @top >= stand_in_words and @words[@top - 1] == nil
+  @top >= stand_in_words and ends_stand_in(@words, @top)
 }
 
 internal inline fn Stack.push_stand_in(edit self, link: Word) {
@@ -249,15 +252,17 @@ pub fn Stack.split_at_stand_in(edit self, first: [Word]) -> Stack {
   claim @is_at_stand_in() and @stand_ins == old @stand_ins and @watermark == old @watermark
   claim result.depth == old @depth - @depth + 1 and result.watermark == 0 and result.stand_ins == 0
 
-  var start: Int = @top, frames = 0
-  while @words[start - 1] != nil {
-    invariant 0 <= frames <= @layout.size and start == end_of(@layout, @layout.size - frames)
-    invariant are_ordinary(@layout, frames)
+  var site = @top_site(nil)
+  while not ends_stand_in(@words, site.end) {
+    spec above = @depth - 1 - site.frame
 
-    start = frame_start(@words, start)
-    frames += 1
+    invariant 0 <= above <= @layout.size and site.end == end_of(@layout, @layout.size - above)
+    invariant are_ordinary(@layout, above)
+
+    site.step_down_in(@words)
   }
 
+  (start, frames) = (site.end, @depth - 1 - site.frame)
   var words = List<Word>()
   words.reserve_exact(first.size + 1 + @top - start)
   words.grow_by(first.size + 1, nil)
@@ -274,64 +279,6 @@ pub fn Stack.split_at_stand_in(edit self, first: [Word]) -> Stack {
   @layout = proof_only(@layout[..@layout.size - frames])
   layout: Layout = proof_only([Extent { start: 0, end: first.size + 1 }] + moved)
   Stack { top: words.size, words, depth: frames + 1, layout }
-}
-
-// A stand-in's link, and where the frames are between it and the next one up.
-pub type Layer { pub link: Word, start: Size, end: Size }
-
-// Where the frames beneath the stand-in end.
-pub fn Layer.floor(self) -> Int { @start - stand_in_words }
-
-// Finds the nearest stand-in beneath the end of a frame, with no look at what's beneath that.
-pub fn Stack.layer_beneath(self, end: Size) -> Layer? {
-  var start = end
-  while start > 0 {
-    if @words[start - 1] == nil {
-      return Layer { link: @words[start - stand_in_words], start, end }
-    }
-
-    start = frame_start(@words, start)
-  }
-
-  none
-}
-
-pub fn Stack.frames_of(self, layer: Layer) -> List<List<Word>> {
-  frames_in(@words[layer.start..layer.end])
-}
-
-// Copies the slots of every frame beneath the stand-ins, outermost first.
-pub fn Stack.frames(self) -> List<List<Word>> {
-  var end = @top
-  while @layer_beneath(end) is some(layer) { end = layer.floor() }
-  @frozen.flat_map(segment => frames_in(segment.words[..segment.top])) + frames_in(@words[..end])
-}
-
-// A copy of a frame's slots and of its handlers' values, or else a stand-in's link.
-pub type FrameCopy = ordinary(List<Word>, List<Word>) | stand_in(Word)
-
-// Copies up to `count` frames from the top down, with no look at those beneath.
-pub fn Stack.top_frames(self, count: Size) -> List<FrameCopy> {
-  var copies = List<FrameCopy>(), handlers_end = @handlers.count()
-  for index in reverse 0..=@frozen.size {
-    words = @segment(index)
-    var end = words.size
-    while end > 0 {
-      if copies.size == count { return copies }
-      if words[end - 1] == nil {
-        end -= stand_in_words
-        copies.push(:stand_in(words[end]))
-      } else {
-        start = frame_start(words, end)
-        handlers_start = count_through(@handlers.depths()[..handlers_end], @depth - copies.size - 1)
-        handlers = copy @handlers.values()[handlers_start..handlers_end]
-        copies.push(:ordinary(words[start..end - 1].reversed(), handlers))
-        (end, handlers_end) = (start, handlers_start)
-      }
-    }
-  }
-
-  copies
 }
 
 fn Stack.frozen_frames(self) -> Size { frames_under(@frozen, @frozen.size) }
@@ -390,18 +337,6 @@ fn start_of_top_frames(segment: [Word], count: Int, layout: Layout) -> Int {
   }
 
   end
-}
-
-fn frames_in(segment: [Word]) -> List<List<Word>> {
-  var frames = List<List<Word>>(), end = segment.size
-  while end > 0 {
-    start = frame_start(segment, end)
-    frames.push(segment[start..end - 1].reversed())
-    end = start
-  }
-
-  frames.reverse()
-  frames
 }
 
 spec fn are_counted(frozen: [FrozenSegment]) -> Bool {
