@@ -48,20 +48,19 @@ inline fn StackTable.dismiss_guest(edit self, edit heap: Heap) {
 
 // A slot of the running frame, given that it isn't one of those on the stack.
 inline fn guest_slot(heap: Heap, running: Stack, guest: Word, slot: Int) -> edit Word {
-  if not running.is_at_stand_in() { no_such_slot() }
-  header = heap.header(guest)
-  if not (0 <= slot < header.packed_slots()) { no_such_slot() }
-  packed_slot(edit heap, guest, header, slot)
+  if not running.is_at_stand_in() { no_such_slot(:running_frame) }
+  packed_slot(edit heap, guest, slot, :running_frame)
 }
 
-// A slot of a guest's first frame, given that it has that slot.
-inline fn packed_slot(heap: Heap, guest: Word, header: Header, slot: Int) -> edit Word {
+// A slot of a guest's first frame.
+inline fn packed_slot(heap: Heap, guest: Word, slot: Int, route: Route) -> edit Word {
+  header = heap.header(guest)
+  if not (0 <= slot < header.packed_slots()) { no_such_slot(route) }
+
   // The dirty flag is a packed frame's watermark, and a write has no other barrier.
   if not header.has(dirty_flag) { panic("a frame that runs is one that will be scanned") }
   heap.word(guest, header.hidden_offset() + slot)
 }
-
-fn no_such_slot() -> never { panic("the running frame has no such slot") }
 
 // A generator that has no frames, and the stack that it's about to be given.
 type Evicted { generator: Word, stack: Stack }

@@ -9,7 +9,7 @@ pub fn StackTable.frame_slot(self, heap: Heap, place: Int, slot: Int) -> Word {
   stack = @get(id)
   site = stack.find(frame, @guest_on(id))
   if stack.is_stand_in(site) {
-    first_frame_slot(heap, site.guest, slot)
+    packed_slot(heap, site.guest, slot, :place)
   } else {
     stack.get_at(site, slot)
   }
@@ -22,7 +22,7 @@ pub fn StackTable.set_frame_slot(edit self, edit heap: Heap, place: Int, slot: I
   edit stack = if id == @running_id { @running } else { @stacks[id] }
   site = stack.find(frame, innermost)
   if stack.is_stand_in(site) {
-    first_frame_slot(edit heap, site.guest, slot) = word
+    packed_slot(edit heap, site.guest, slot, :place) = word
   } else {
     set_on_stack(edit stack, edit heap, owner, site, slot, word)
   }
@@ -55,10 +55,4 @@ inline fn StackTable.locate(self, heap: Heap, place: Int) -> (Word, Int) {
   }
 
   (owner, frames - 1 - place)
-}
-
-fn first_frame_slot(heap: Heap, guest: Word, slot: Int) -> edit Word {
-  header = heap.header(guest)
-  if not (0 <= slot < header.packed_slots()) { no_slot_there() }
-  packed_slot(edit heap, guest, header, slot)
 }

@@ -127,11 +127,19 @@ pub fn Stack.set_at(edit self, site: Site, slot: Int, word: Word) {
 // Where a slot is in its frame's segment.
 fn Stack.slot_position(self, site: Site, slot: Int) -> Int {
   slots = @segment(site.index)[site.end - 1].number() - 1
-  if not (0 <= slot < slots) { no_slot_there() }
+  if not (0 <= slot < slots) { no_such_slot(:place) }
   site.end - 2 - slot
 }
 
-pub fn no_slot_there() -> never { panic("the frame at that place has no such slot") }
+// How a call named the frame that it wanted.
+pub type Route = running_frame | place
+
+pub fn no_such_slot(route: Route) -> never {
+  match route {
+    :running_frame => panic("the running frame has no such slot")
+    :place => panic("the frame at that place has no such slot")
+  }
+}
 
 // Whether a frame has a slot, with this word in it.
 pub spec fn Stack.holds(self, frame: Int, slot: Int, word: Word) -> Bool {

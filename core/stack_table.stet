@@ -12,7 +12,7 @@ import ./layouts { stand_in_words }
 import ./marks { Moves }
 import ./rosters { Roster }
 import ./segments { SegmentPool }
-import ./stacks { Site, Stack, no_slot_there, watermark_at }
+import ./stacks { Route, Site, Stack, no_such_slot, watermark_at }
 import ./words { Word, nil }
 
 pub type StackTable {
