@@ -38,7 +38,7 @@ pub Ref is Equal {
 
 // What one collection did, and whether it was `:young` or `:full`.
 pub type Stats = collector.Stats
-pub type Kind = collector.Kind
+pub type Kind = pacing.Kind
 
 // A generator is `:paused`, `:finished`, or `:active`, which means that it's running or is waiting
 // for one that it resumed.
@@ -92,7 +92,6 @@ pub type Runtime {
   heap: Heap,
   stacks: StackTable,
   roster: Roster,
-  pacer: Pacer,
   global_word: Word = words.nil,
   // How many collections there have been.
   pub readonly collections: Int = 0,
@@ -103,9 +102,8 @@ pub fn Runtime.new(options: Options = Options {}) -> Runtime {
   Runtime {
     options,
     heap: Heap {},
-    stacks: StackTable.new(options.segment_words),
+    stacks: StackTable.new(options.segment_words, Pacer.new(options.nursery_words)),
     roster: Roster.new(),
-    pacer: Pacer.new(options.nursery_words),
   }
 }
 
@@ -276,7 +274,6 @@ pub fn Runtime.spawn(edit self, slots: Size, arguments: [Value] = [], fields: Si
   generator =
     @stacks.spawn(edit @heap, fields, slots, slot => word_at(arguments, slot, @collections))
   @roster.add(generator)
-  @pacer.leave_out(@heap.header(generator).packing_words())
   @ref_to(generator)
 }
 
@@ -330,7 +327,7 @@ pub fn Runtime.collect_full(edit self) -> ignorable Stats { @collect(:full) }
 // Collects if enough has been allocated, and chooses which kind. It's cheap when nothing is due, so
 // call it wherever you hold no Ref, such as before each call or on each pass of a loop.
 pub inline fn Runtime.collect_if_due(edit self) -> ignorable Stats? {
-  if @heap.young.top >= @stacks.pool.quiet_until { @check_and_collect() } else { none }
+  if @stacks.pacer.is_quiet(@heap.young.top) { none } else { @check_and_collect() }
 }
 
 // Makes the next collection scan every frame, as a collector without watermarks would. The same
@@ -339,11 +336,11 @@ pub inline fn Runtime.collect_if_due(edit self) -> ignorable Stats? {
 pub fn Runtime.forget_watermarks(edit self) { @stacks.forget_watermarks(edit @heap, edit @roster) }
 
 fn Runtime.check_and_collect(edit self) -> Stats? {
-  if @pacer.is_due(@heap.young.top, @stacks.total_words()) {
-    return @collect(@pacer.next_kind(@usage()))
+  if @stacks.pacer.is_due(@heap.young.top, @stacks.total_words()) {
+    return @collect(@stacks.pacer.next_kind(@usage()))
   }
 
-  @stacks.pool.quiet_until = @pacer.quiet_until(@stacks.possible_words())
+  @stacks.pacer.start_quiet(@stacks.possible_words())
   none
 }
 
@@ -357,9 +354,7 @@ fn Runtime.collect(edit self, kind: Kind) -> Stats {
     kind,
     @options.tenure_age,
   )
-  @pacer.record(kind, @usage())
-  @stacks.pool.quiet_until = 0
-  if kind is :full { @stacks.pool.release(@stacks.total_words()) }
+  @stacks.pacer.record(kind, @usage())
   stats
 }
 

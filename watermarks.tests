@@ -317,7 +317,7 @@ test "a collection is due after each nursery's worth of allocation" {
 test "once no collection is due, the check stays on its quick path until one could be" {
   var runtime = Runtime.new(Options { nursery_words: 100 })
   runtime.push_frame(9)
-  expect runtime.collect_if_due() is none and runtime.stacks.pool.quiet_until == 90
+  expect runtime.collect_if_due() is none and runtime.stacks.pacer.quiet_until == 90
 }
 
 test "abandoned stacks don't pile up, though they allocate almost no objects" {

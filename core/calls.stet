@@ -21,7 +21,7 @@ fn StackTable.make_room(edit self, edit heap: Heap, slots: Size) {
   needed = slots + 1
   if @has_guest() and @grow_for_guest(needed) { return }
   @evict_guests(edit heap)
-  @running.make_room(needed, edit @pool)
+  @running.make_room(needed, edit @pool, edit @pacer)
 }
 
 pub inline fn StackTable.slot(self, heap: Heap, slot: Int) -> Word {
@@ -61,7 +61,7 @@ fn StackTable.pop_slowly(edit self, edit heap: Heap) {
     @dismiss_guest(edit heap)
     @drop_packed(edit heap, generator)
   } else {
-    @running.pop(edit @pool)
+    @running.pop(edit @pool, edit @pacer)
     if @running.depth == 0 and @is_off_main_stack() { @finish_stack(edit heap) }
   }
 }
@@ -84,7 +84,7 @@ fn StackTable.unwind_by_stacks(edit self, edit heap: Heap, count: Size) {
 
     frames = min(count - done, @running.depth) - 1
     if frames > 0 and not @has_guest() {
-      @running.unwind(frames, edit @pool)
+      @running.unwind(frames, edit @pool, edit @pacer)
       done += frames
     }
 

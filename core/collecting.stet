@@ -27,11 +27,12 @@ pub fn StackTable.follow(edit self, moves: Moves) {
   for edit stack in @stacks { stack.follow(moves) }
 }
 
-// Closes up the vacant places if under a quarter of the table is in use, since a full collection
-// visits every place. That gives the stacks new ids.
+// Gives back room at the end of a full collection. That visits every place in the table, so this
+// closes up the vacant ones if under a quarter are in use, which gives the stacks new ids.
 pub fn StackTable.trim(edit self, edit heap: Heap, roster: Roster) {
   // The other stacks were trimmed when they lost control, but this one may never do so.
   @running.trim_to_segment(edit @pool)
+  @pool.release(@total_words())
   if @stacks.size <= 4 * (@stacks.size - @vacant_ids.size) { return }
   var kept: List<Stack> = [replace(edit @stacks[main_id], Stack.new())]
   roster.each_old(owner => {

@@ -5,11 +5,10 @@ import ./compactor
 import ./copier
 import ./headers { max_age }
 import ./heaps { Heap }
+import ./pacing { Kind }
 import ./rosters { Roster }
 import ./stack_table { StackTable }
 import ./words { Word }
-
-pub type Kind = young | full
 
 // The limit comes from the bits that a header has for an age.
 pub type TenureAge = Int where 1 <= it <= max_age + 1

@@ -7,7 +7,9 @@ part of stack_table
 pub fn StackTable.add_handler(edit self, edit heap: Heap, value: Word) {
   if @has_guest() { @evict_guests(edit heap) }
   @running.add_handler(value)
-  @pool.add_idle(0)
+
+  // A handler is kept outside the running segment, so the quiet spell didn't allow for it.
+  @pacer.end_quiet()
 }
 
 // Whether the running frame has a handler.

@@ -117,5 +117,5 @@ pub fn StackTable.evict_guests(edit self, edit heap: Heap) {
 // A segment may grow to twice the usual size for guests, so that they still have room when their
 // resumer happens to be at the end of one.
 fn StackTable.grow_for_guest(edit self, needed: Size) -> Bool {
-  @running.grow(needed, @pool.segment_words.saturating_mul(2), edit @pool)
+  @running.grow(needed, @pool.segment_words.saturating_mul(2), edit @pacer)
 }

@@ -1,7 +1,12 @@
 // Decides when a collection is due. Stacks count as well as objects, since a small generator can
 // take a deep stack with it when it dies.
+//
+// Asking has to be cheap, and calls and returns keep no total. So when no collection is due, the
+// pacer starts a *quiet spell*: it assumes that the running segment fills up, and works out how far
+// the young space can grow even so. Whatever lets the stacks grow beyond that has to end the spell,
+// by `add_idle` or `end_quiet`, or a collection would come late.
 
-import ./collector { Kind }
+pub type Kind = young | full
 
 // The words that are in use.
 pub data Usage { young_space: Int = 0, old_space: Int = 0, stacks: Int = 0 }
@@ -15,6 +20,11 @@ pub type Pacer {
   young_limit: Int,
   total_limit: Int,
   after_full: Usage = Usage {},
+  // The words of all the frames and handlers, but for the running stack's top segment and its
+  // handlers.
+  pub readonly idle_words: Int = 0,
+  // The size of the young space at which the quiet spell ends, or 0 if there's none.
+  pub readonly quiet_until: Int = 0,
 }
 
 pub fn Pacer.new(nursery_words: Int) -> Pacer {
@@ -26,9 +36,25 @@ pub fn Pacer.is_due(self, young_words: Size, stack_words: Int) -> Bool {
   young_words >= @young_limit or young_words + stack_words >= @total_limit
 }
 
-// The size that the young space has to reach for that, if the stacks stay within these words.
-pub fn Pacer.quiet_until(self, stack_words: Int) -> Int {
-  min(@young_limit, @total_limit - stack_words)
+// If so, no collection is due, and there's no need to add up the stacks' words.
+pub inline fn Pacer.is_quiet(self, young_words: Size) -> Bool { young_words < @quiet_until }
+
+// Starts a quiet spell, which holds for as long as the stacks stay within these words.
+pub fn Pacer.start_quiet(edit self, possible_words: Int) {
+  @quiet_until = min(@young_limit, @total_limit - possible_words)
+}
+
+pub inline fn Pacer.end_quiet(edit self) { @quiet_until = 0 }
+
+// Counts words that have become idle, or with a negative number, that no longer are.
+pub inline fn Pacer.add_idle(edit self, words: Int) {
+  @idle_words += words
+  @end_quiet()
+}
+
+// Whether this is `before`, once `add_idle` has counted these words.
+pub spec fn Pacer.has_added_idle(self, before: Pacer, words: Int) -> Bool {
+  self == Pacer { ..before, idle_words: before.idle_words + words, quiet_until: 0 }
 }
 
 // A full collection scans every frame, so it waits until there's twice as much as it last kept.
@@ -48,4 +74,5 @@ pub fn Pacer.record(edit self, kind: Kind, after: Usage) {
   @young_limit = @nursery_words.saturating_add(after.young_space)
   @total_limit = @young_limit.saturating_add(after.stacks)
   if kind is :full { @after_full = after }
+  @end_quiet()
 }

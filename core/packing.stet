@@ -6,7 +6,7 @@ part of stack_table
 // Adds a packed frame to the totals, or with a sign of -1 takes it out.
 inline fn StackTable.count_packed(edit self, header: Header, sign: Int) {
   @parked_frames += sign
-  @pool.add_idle(sign * (header.packed_slots() + 1))
+  @pacer.add_idle(sign * (header.packed_slots() + 1))
 }
 
 // Moves a packed frame onto a stack of its own.

@@ -31,24 +31,26 @@ pub inline fn Stack.try_to_pop(edit self) -> Bool {
   false
 }
 
-pub fn Stack.pop(edit self, edit pool: SegmentPool) {
+pub fn Stack.pop(edit self, edit pool: SegmentPool, edit pacer: Pacer) {
   require @depth > 0, not @is_at_stand_in()
   claim @depth == old @depth - 1 and @watermark == watermark_at(@depth, old @watermark)
   claim if old @layout.size == 1 and @depth > 0 {
-    @is_thawed_from(old self) and pool.has_retired(old pool, old @words, @top)
+    @is_thawed_from(old self)
+      and pool.has_retired(old pool, old @words)
+      and pacer.has_added_idle(old pacer, -@top)
   } else {
-    @is_cut_from(old self, 1) and identical(pool, old pool)
+    @is_cut_from(old self, 1) and identical(pool, old pool) and pacer == old pacer
   }
 
   @pop_in_segment(1)
-  if @top == 0 and @depth > 0 { @thaw(edit pool) }
+  if @top == 0 and @depth > 0 { @thaw(edit pool, edit pacer) }
 
   // Frames beneath the barrier have been idle for a while, and more returns are likely to follow.
   @words.prefetch(@top - prefetch_words)
 }
 
 // Pops `count` frames. Whole segments are dropped without a look at the frames in them.
-pub fn Stack.unwind(edit self, count: Size, edit pool: SegmentPool) {
+pub fn Stack.unwind(edit self, count: Size, edit pool: SegmentPool, edit pacer: Pacer) {
   require count <= @depth
   proved require @stand_ins == 0
   claim same as Stack.pop_each
@@ -70,23 +72,24 @@ pub fn Stack.unwind(edit self, count: Size, edit pool: SegmentPool) {
     invariant @handlers.are_cut_from(old @handlers, @depth)
     invariant identical(self, Stack.pop_each.after(done).self)
       and identical(pool, Stack.pop_each.after(done).pool)
+      and pacer == Stack.pop_each.after(done).pacer
     invariant watermark_at(target, @watermark) == watermark_at(target, old @watermark)
 
-    proof returns_through_segment(old self, count, old pool, self)
-    @thaw(edit pool)
+    proof returns_through_segment(old self, count, old pool, old pacer, self)
+    @thaw(edit pool, edit pacer)
   }
 
-  proof returns_within_segment(old self, count, old pool, self, @depth - target)
+  proof returns_within_segment(old self, count, old pool, old pacer, self, @depth - target)
   @pop_in_segment(@depth - target)
 }
 
 // The plain version of `unwind`, which is only for its proof.
-internal fn Stack.pop_each(edit self, count: Size, edit pool: SegmentPool) {
+internal fn Stack.pop_each(edit self, count: Size, edit pool: SegmentPool, edit pacer: Pacer) {
   require count <= @depth
   proved require @stand_ins == 0
 
   for _ in 0..count {
-    if not @try_to_pop() { @pop(edit pool) }
+    if not @try_to_pop() { @pop(edit pool, edit pacer) }
   }
 }
 
@@ -146,13 +149,15 @@ inline fn Stack.pop_in_segment(edit self, count: Int) {
 }
 
 // Discards the top segment with any frames in it, and gives control to the one beneath.
-fn Stack.thaw(edit self, edit pool: SegmentPool) {
+fn Stack.thaw(edit self, edit pool: SegmentPool, edit pacer: Pacer) {
   proved require @stand_ins == 0
-  claim @is_thawed_from(old self) and pool.has_retired(old pool, old @words, @top)
+  claim @is_thawed_from(old self)
+    and pool.has_retired(old pool, old @words)
+    and pacer.has_added_idle(old pacer, -@top)
 
   FrozenSegment { words, top, total_frames, layout } =
     @frozen.pop() else panic("a frozen frame has a segment")
-  pool.add_idle(-top)
+  pacer.add_idle(-top)
   (@top, @depth, @layout) = (top, total_frames, layout)
   @handlers.cut(@depth)
   @watermark = min(@watermark, @depth - 1)

@@ -19,6 +19,7 @@ pub inline fn StackTable.spawn(
   generator =
     heap.allocate(header, index => if index < fields { nil } else { slot_at(index - fields) })
   @count_packed(header, 1)
+  @pacer.leave_out(header.packing_words())
   generator
 }
 
@@ -46,7 +47,7 @@ fn StackTable.adopt(
 
   id = @vacant_ids.pop() else @stacks.size
   if id == @stacks.size { @stacks.push(stack) } else { @stacks[id] = stack }
-  @pool.add_idle(@stacks[id].top)
+  @pacer.add_idle(@stacks[id].top)
   @parked_frames += @stacks[id].depth
   generators.set_stack_id(edit heap, generator, id)
   id
@@ -68,7 +69,7 @@ pub fn StackTable.free_frames(edit self, space: [Word], at: Int) -> Int {
 
 // Frees a stack that isn't running.
 fn StackTable.free(edit self, id: Size) {
-  @pool.add_idle(-@stacks[id].unfrozen_words() - @stacks[id].frozen_words())
+  @pacer.add_idle(-@stacks[id].unfrozen_words() - @stacks[id].frozen_words())
   @parked_frames -= @stacks[id].depth
   @stacks[id] = Stack.new()
   @vacant_ids.push(id)

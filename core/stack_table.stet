@@ -10,6 +10,7 @@ import ./headers { Header, dirty_flag, guest_flag, max_packed_slots, packed_flag
 import ./heaps { Heap }
 import ./layouts { stand_in_words }
 import ./marks { Moves }
+import ./pacing { Pacer }
 import ./rosters { Roster }
 import ./segments { SegmentPool }
 import ./stacks { Route, Site, Stack, no_such_slot, watermark_at }
@@ -19,7 +20,9 @@ pub type StackTable {
   // The running stack is kept here, where calls and returns reach it directly. Its place in
   // `stacks` holds an empty one meanwhile.
   running: Stack,
-  pub pool: SegmentPool,
+  pub readonly pool: SegmentPool,
+  // The pacer is kept here because every change to the stacks' room has to reach it.
+  pub pacer: Pacer,
   stacks: List<Stack>,
   vacant_ids: List<Size> = [],
   running_id: Size = main_id,
@@ -39,8 +42,13 @@ pub type StackTable {
   claim @running.may_run()
   claim @guests == @running.stand_ins and every stack in @stacks { stack.stand_ins == 0 }
 
-pub fn StackTable.new(segment_words: Int) -> StackTable {
-  StackTable { running: Stack.new(), pool: SegmentPool.new(segment_words), stacks: [Stack.new()] }
+pub fn StackTable.new(segment_words: Int, pacer: Pacer) -> StackTable {
+  StackTable {
+    running: Stack.new(),
+    pool: SegmentPool.new(segment_words),
+    pacer,
+    stacks: [Stack.new()],
+  }
 }
 
 pub fn StackTable.get(self, id: Size) -> read Stack {
@@ -75,12 +83,12 @@ pub fn StackTable.total_frames(self) -> Int { @parked_frames + @running.depth }
 
 // A guest's first frame is among the idle words, so its stand-in doesn't count.
 pub fn StackTable.total_words(self) -> Int {
-  @pool.idle_words + @running.unfrozen_words() - stand_in_words * @guests
+  @pacer.idle_words + @running.unfrozen_words() - stand_in_words * @guests
 }
 
-// The most that the total can become before the pool hears of it.
+// The most that the total can become before the pacer hears of it.
 pub fn StackTable.possible_words(self) -> Int {
-  @pool.idle_words + @running.top_segment_size() + @running.handlers.count()
+  @pacer.idle_words + @running.top_segment_size() + @running.handlers.count()
 }
 
 // Copies the slots of a generator's frames, or with `main_owner` of the main stack's, outermost

@@ -1,6 +1,8 @@
 import sim
 import tasks
 
+fn new_table(segment_words: Int) -> StackTable { StackTable.new(segment_words, Pacer.new(1)) }
+
 fn StackTable.start_generator(edit self, edit heap: Heap, calls: Size) -> Word {
   generator = @spawn(edit heap, 0, 1, _ => nil)
   @resume(edit heap, generator)
@@ -9,7 +11,7 @@ fn StackTable.start_generator(edit self, edit heap: Heap, calls: Size) -> Word {
 }
 
 test "a stack gives back its empty room when its generator pauses" {
-  var table = StackTable.new(4096), heap = Heap {}
+  var table = new_table(4096), heap = Heap {}
   generator = table.start_generator(edit heap, 1000)
   table.pause(edit heap)
   id = try stack_id(heap, generator)
@@ -22,7 +24,7 @@ test "a stack gives back its empty room when its generator pauses" {
 }
 
 test "a stack gives back its empty room when it resumes another" {
-  var table = StackTable.new(4096), heap = Heap {}
+  var table = new_table(4096), heap = Heap {}
   for _ in 0..1000 { table.push(edit heap, 1, _ => nil) }
   table.unwind(edit heap, 999)
   generator = table.spawn(edit heap, 0, max_packed_slots + 1, _ => nil)
@@ -32,7 +34,7 @@ test "a stack gives back its empty room when it resumes another" {
 }
 
 test "a stack that's mostly full keeps its room, so that a switch needn't copy it" {
-  var table = StackTable.new(4096), heap = Heap {}
+  var table = new_table(4096), heap = Heap {}
   for _ in 0..1000 { table.push(edit heap, 1, _ => nil) }
   generator = table.spawn(edit heap, 0, max_packed_slots + 1, _ => nil)
   table.resume(edit heap, generator)
@@ -40,7 +42,7 @@ test "a stack that's mostly full keeps its room, so that a switch needn't copy i
 }
 
 test "a generator that yields on its way back up is only copied a few times" {
-  var table = StackTable.new(1 << 20), heap = Heap {}, copied = 0
+  var table = new_table(1 << 20), heap = Heap {}, copied = 0
   generator = table.start_generator(edit heap, 2000)
   for _ in 0..2000 {
     table.push(edit heap, 1, _ => nil)
@@ -55,7 +57,7 @@ test "a generator that yields on its way back up is only copied a few times" {
 }
 
 test "a call at the end of a segment needs no new one, just because the last call paused" {
-  var table = StackTable.new(4096), heap = Heap {}
+  var table = new_table(4096), heap = Heap {}
   generator = table.spawn(edit heap, 0, 4095, _ => nil)
   table.resume(edit heap, generator)
   table.push(edit heap, 1, _ => nil)
@@ -69,7 +71,7 @@ type Ending = returns | is_unwound | dies
 
 test "a freed stack's memory is given back, and its place in the table is used again" {
   ending = each(Ending.all)
-  var table = StackTable.new(16), heap = Heap {}
+  var table = new_table(16), heap = Heap {}
   for _ in 0..5 {
     generator = table.start_generator(edit heap, 39)
     match ending {
@@ -89,7 +91,7 @@ test "a freed stack's memory is given back, and its place in the table is used a
 }
 
 fn write_to_packed_frame(cleared_flags: Int) {
-  var table = StackTable.new(16), heap = Heap {}
+  var table = new_table(16), heap = Heap {}
   generator = table.start_generator(edit heap, 0)
   heap.word(generator, 0) = heap.header(generator).removing(cleared_flags).word()
   table.set_slot(edit heap, 0, generator)

@@ -19,6 +19,7 @@ import ./handlers { Handlers }
 import ./heaps { Heap }
 import ./layouts { Extent, Layout, are_clean, are_ordinary, end_of, is_laid_out, stand_in_words }
 import ./marks { Moves }
+import ./pacing { Pacer }
 import ./segments { SegmentPool }
 import ./words { Word, nil }
 
@@ -291,7 +292,7 @@ fn frames_under(frozen: [FrozenSegment], index: Int) -> Size {
 }
 
 // Makes room in the top segment, unless that would take it past `limit` words, and says if it did.
-pub fn Stack.grow(edit self, needed: Size, limit: Int, edit pool: SegmentPool) -> Bool {
+pub fn Stack.grow(edit self, needed: Size, limit: Int, edit pacer: Pacer) -> Bool {
   claim if result { @has_room(needed) }
 
   if @has_room(needed) { return true }
@@ -299,21 +300,23 @@ pub fn Stack.grow(edit self, needed: Size, limit: Int, edit pool: SegmentPool) -
   size = max(@top + needed, min(2 * @words.size, limit))
   @words.reserve_exact(size - @words.size)
   @words.grow_to(size, nil)
-  pool.add_idle(0)
+
+  // The quiet spell only allowed for the smaller segment.
+  pacer.end_quiet()
   true
 }
 
 // Grows the top segment, or else freezes it and starts an empty one above it. A frame that's larger
 // than a segment gets one to itself.
-pub fn Stack.make_room(edit self, needed: Size, edit pool: SegmentPool) {
+pub fn Stack.make_room(edit self, needed: Size, edit pool: SegmentPool, edit pacer: Pacer) {
   proved require @stand_ins == 0
   claim @has_room(needed) and @depth == old @depth and @watermark == old @watermark
 
   limit = if @top == 0 { max(needed, pool.segment_words) } else { pool.segment_words }
-  if @grow(needed, limit, edit pool) { return }
+  if @grow(needed, limit, edit pacer) { return }
 
   words = replace(edit @words, pool.get(needed))
-  pool.add_idle(@top)
+  pacer.add_idle(@top)
   @frozen.push(FrozenSegment { words, top: @top, total_frames: @depth, layout: @layout })
   @most_frozen = max(@most_frozen, @frozen.size)
   @top = 0

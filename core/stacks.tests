@@ -4,8 +4,8 @@ import ./spaces { Space }
 type Small = Int where 0 <= it <= 12
 type Sizes = List<Small> where it.size <= 64
 
-fn Stack.call(edit self, slots: Size, word: Word, edit pool: SegmentPool) {
-  @make_room(slots + 1, edit pool)
+fn Stack.call(edit self, slots: Size, word: Word, edit pool: SegmentPool, edit pacer: Pacer) {
+  @make_room(slots + 1, edit pool, edit pacer)
   @push(slots, _ => word)
 }
 
@@ -24,15 +24,16 @@ fn parts_of(segment: FrozenSegment) -> (List<Word>, Int, Int) {
 
 // Frame n has one slot, which holds n.
 fn numbered_stack(depth: Size, segment_words: Int) -> Stack {
-  var stack = Stack.new(), pool = SegmentPool.new(segment_words)
-  for number in 0..depth { stack.call(1, Word.of_number(number), edit pool) }
+  var stack = Stack.new(), pool = SegmentPool.new(segment_words), pacer = Pacer.new(1)
+  for number in 0..depth { stack.call(1, Word.of_number(number), edit pool, edit pacer) }
   stack
 }
 
 test "frames of any size come back as they were left" (sizes: List<Small>, segment_words: Small) {
-  var stack = Stack.new(), pool = SegmentPool.new(segment_words), expected = List<List<Word>>()
+  var stack = Stack.new(), pool = SegmentPool.new(segment_words), pacer = Pacer.new(1)
+  var expected = List<List<Word>>()
   for number, size in sizes {
-    stack.call(size, nil, edit pool)
+    stack.call(size, nil, edit pool, edit pacer)
     for slot in 0..size {
       expect stack.get(slot) == nil
       stack.set(slot, Word.of_number(number))
@@ -46,16 +47,16 @@ test "frames of any size come back as they were left" (sizes: List<Small>, segme
   for frame in reverse expected {
     expect List.filled_by(frame.size, slot => stack.get(slot)) == frame
     expect not stack.has_slot(frame.size) and not stack.has_slot(-1)
-    stack.pop(edit pool)
+    stack.pop(edit pool, edit pacer)
   }
 
   expect stack.depth == 0 and stack.frozen_words() + stack.top == 0 and not stack.has_slot(0)
 }
 
 test "a full segment is frozen, and thaws when a return reaches it" {
-  var stack = numbered_stack(7, 6), pool = SegmentPool.new(6)
+  var stack = numbered_stack(7, 6), pool = SegmentPool.new(6), pacer = Pacer.new(1)
   expect stack.frozen.map(segment => segment.top) == [6, 6]
-  stack.pop(edit pool)
+  stack.pop(edit pool, edit pacer)
   expect stack.frozen.size == 1 and stack.get(0).number() == 5
 }
 
@@ -92,15 +93,17 @@ fn numbers_scanned(edit stack: Stack) -> List<Int> {
 
 test "a scan sees only the frames that have run since the last one" {
   segment_words = each(1, 4, 6, 100)
-  var stack = numbered_stack(6, segment_words), pool = SegmentPool.new(segment_words)
+  var stack = numbered_stack(6, segment_words)
+  var pool = SegmentPool.new(segment_words)
+  var pacer = Pacer.new(1)
   expect numbers_scanned(edit stack) == [5, 4, 3, 2, 1, 0]
   expect numbers_scanned(edit stack) == []
   stack.activate()
   expect numbers_scanned(edit stack) == [5]
 
-  stack.pop(edit pool)
-  stack.pop(edit pool)
-  stack.call(1, Word.of_number(9), edit pool)
+  stack.pop(edit pool, edit pacer)
+  stack.pop(edit pool, edit pacer)
+  stack.call(1, Word.of_number(9), edit pool, edit pacer)
   expect stack.watermark == 3 and numbers_scanned(edit stack) == [9, 3]
 }
 
@@ -119,33 +122,33 @@ test "unwinding leaves the stack as single returns do" (
   fresh: Sizes,
   segment_words: Small,
 ) {
-  var stack = Stack.new(), pool = SegmentPool.new(segment_words)
+  var stack = Stack.new(), pool = SegmentPool.new(segment_words), pacer = Pacer.new(1)
   for size in scanned {
-    stack.call(size, Word.of_number(1), edit pool)
+    stack.call(size, Word.of_number(1), edit pool, edit pacer)
     for _ in 0..size % 3 { stack.add_handler(Word.of_number(size)) }
   }
 
   var heap = Heap {}
   _ = stack.collect(edit heap, 0)
   for size in fresh {
-    stack.call(size, nil, edit pool)
+    stack.call(size, nil, edit pool, edit pacer)
     if size % 4 == 1 { stack.add_handler(nil) }
   }
 
   var returned = copy stack
   for count in 0..=stack.depth {
-    if count > 0 { returned.pop(edit pool) }
+    if count > 0 { returned.pop(edit pool, edit pacer) }
     var unwound = copy stack
-    unwound.unwind(count, edit pool)
+    unwound.unwind(count, edit pool, edit pacer)
     expect unwound.is_same_as(returned)
   }
 }
 
 test "trimming gives back the room of calls that have returned, and keeps the frames" {
-  var stack = numbered_stack(300, 200), pool = SegmentPool.new(200)
+  var stack = numbered_stack(300, 200), pool = SegmentPool.new(200), pacer = Pacer.new(1)
   stack.trim(edit pool)
   expect stack.words.size == 200
-  stack.unwind(298, edit pool)
+  stack.unwind(298, edit pool, edit pacer)
   stack.trim(edit pool)
   expect stack.is_same_as(numbered_stack(2, 200))
 }
@@ -155,7 +158,7 @@ type Action = call(Small) | back(Small) | lose_control | host_guest
 type Cycle = List<Action> where it.size <= 8
 
 // Adds up the words of the frames that are pushed, and of the room that's made for them.
-type Meter { stack: Stack, pool: SegmentPool, pushed: Int = 0, made: Int = 0 }
+type Meter { stack: Stack, pool: SegmentPool, pacer: Pacer, pushed: Int = 0, made: Int = 0 }
 
 fn Meter.room(self) -> Int {
   @stack.words.size
@@ -167,13 +170,13 @@ fn Meter.act(edit self, action: Action) {
   before = @room()
   match action {
     :call(frames) => {
-      for _ in 0..frames { @stack.call(15, nil, edit @pool) }
+      for _ in 0..frames { @stack.call(15, nil, edit @pool, edit @pacer) }
       @pushed += 16 * frames
     }
-    :back(frames) => for _ in 0..min(frames, @stack.depth) { @stack.pop(edit @pool) }
+    :back(frames) => for _ in 0..min(frames, @stack.depth) { @stack.pop(edit @pool, edit @pacer) }
     :lose_control => @stack.trim(edit @pool)
     :host_guest => {
-      _ = @stack.grow(stand_in_words, 2 * @pool.segment_words, edit @pool)
+      _ = @stack.grow(stand_in_words, 2 * @pool.segment_words, edit @pacer)
       @pushed += stand_in_words
     }
   }
@@ -184,7 +187,7 @@ fn Meter.act(edit self, action: Action) {
 // Room is filled as it's made and copied as it's trimmed, so this limits the time for both.
 test "a loop makes room in proportion to what it pushes, at any depth" (cycle: Cycle) {
   // A segment holds 256 of these frames.
-  var meter = Meter { stack: Stack.new(), pool: SegmentPool.new(4096) }
+  var meter = Meter { stack: Stack.new(), pool: SegmentPool.new(4096), pacer: Pacer.new(1) }
   depth = each(0, 100, 256, 400)
   for _ in 0..depth { meter.act(:call(1)) }
   for _ in 0..50 {

@@ -60,7 +60,7 @@ inline fn StackTable.switch_to(edit self, edit heap: Heap, owner: Word, id: Int)
 
   // Collections are paced by the words in use, so empty room in dead stacks would pile up unseen.
   @running.trim(edit @pool)
-  @pool.add_idle(@running.unfrozen_words() - @stacks[id].unfrozen_words())
+  @pacer.add_idle(@running.unfrozen_words() - @stacks[id].unfrozen_words())
   @parked_frames += @running.depth - @stacks[id].depth
   swap(edit @running, edit @stacks[@running_id])
   swap(edit @running, edit @stacks[id])

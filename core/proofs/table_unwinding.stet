@@ -11,7 +11,7 @@ fn StackTable.pop_by_stacks(edit self, edit heap: Heap, count: Size) {
     frames = min(count - done, @running.depth) - 1
     if frames > 0 and not @has_guest() {
       for _ in 0..frames {
-        if not @running.try_to_pop() { @running.pop(edit @pool) }
+        if not @running.try_to_pop() { @running.pop(edit @pool, edit @pacer) }
       }
 
       done += frames
@@ -59,5 +59,5 @@ inline fn StackTable.pop_within_stack(edit self, edit _heap: Heap) {
   claim same as StackTable.pop
 
   prove not @running.is_at_stand_in()
-  if not @running.try_to_pop() { @running.pop(edit @pool) }
+  if not @running.try_to_pop() { @running.pop(edit @pool, edit @pacer) }
 }
