@@ -19,8 +19,11 @@ fn StackTable.make_room(edit self, edit heap: Heap, slots: Size) {
   claim @running_watermark() == old @running_watermark() and @active_depth() == old @active_depth()
 
   needed = slots + 1
-  if @has_guest() and @grow_for_guest(needed) { return }
-  @evict_guests(edit heap)
+  if @has_guest() {
+    if @grow_for_guest(needed) { return }
+    @evict_guests(edit heap)
+  }
+
   @running.make_room(needed, edit @pool, edit @pacer)
 }
 

@@ -3,11 +3,6 @@
 
 part of stacks
 
-// Where a watermark belongs once control is in the top frame of a stack of this depth.
-pub spec fn watermark_at(depth: Int, watermark: Int) -> Int {
-  if watermark < depth { watermark } else if depth > 0 { depth - 1 } else { 0 }
-}
-
 // Pops the top frame if it's an ordinary one and that stays above the barrier, and says if it did.
 pub inline fn Stack.try_to_pop(edit self) -> Bool {
   claim @depth == old @depth - Int(result)
@@ -107,7 +102,7 @@ spec fn Stack.is_cut_from(self, whole: Stack, count: Int) -> Bool {
     and @stand_ins == whole.stand_ins
     and @watermark
       == (if count == 0 { whole.watermark } else { watermark_at(@depth, whole.watermark) })
-    and @barrier == barrier_at(@watermark, @depth - kept, @handlers)
+    and @barrier == barrier_at(@watermark, @frozen, @handlers)
 }
 
 // Whether this is `whole` without its top segment.
@@ -122,7 +117,7 @@ spec fn Stack.is_thawed_from(self, whole: Stack) -> Bool {
     and @most_frozen == whole.most_frozen
     and @stand_ins == 0
     and @watermark == watermark_at(@depth, whole.watermark)
-    and @barrier == barrier_at(@watermark, @depth - @layout.size, @handlers)
+    and @barrier == barrier_at(@watermark, @frozen, @handlers)
 }
 
 // Pops frames that are in the top segment, which may leave that empty.
@@ -144,8 +139,8 @@ inline fn Stack.pop_in_segment(edit self, count: Int) {
   @depth -= count
   @layout = proof_only(@layout[..@layout.size - count])
   @handlers.cut(@depth)
-  @watermark = min(@watermark, max(@depth - 1, 0))
-  @barrier = barrier_at(@watermark, beneath, @handlers)
+  @watermark = beneath_top_frame(@watermark, @depth)
+  @barrier = barrier_at(@watermark, @frozen, @handlers)
 }
 
 // Discards the top segment with any frames in it, and gives control to the one beneath.
@@ -160,7 +155,7 @@ fn Stack.thaw(edit self, edit pool: SegmentPool, edit pacer: Pacer) {
   pacer.add_idle(-top)
   (@top, @depth, @layout) = (top, total_frames, layout)
   @handlers.cut(@depth)
-  @watermark = min(@watermark, @depth - 1)
-  @barrier = barrier_at(@watermark, frames_under(@frozen, @frozen.size), @handlers)
+  @watermark = beneath_top_frame(@watermark, @depth)
+  @barrier = barrier_at(@watermark, @frozen, @handlers)
   pool.give_back(replace(edit @words, words))
 }

@@ -71,8 +71,8 @@ pub fn Stack.scan(edit self, edit heap: Heap, oldest: Int) -> Int {
 
   by_slots = if lowest_young is some(position) { @frames_beneath(position) } else { @depth }
   by_handlers = @handlers.scan(edit heap, @watermark, oldest) else @depth
-  watermark = min(by_slots, by_handlers)
-  (@watermark, @barrier) = (watermark, barrier_at(watermark, @frozen_frames(), @handlers))
+  @watermark = min(by_slots, by_handlers)
+  @barrier = barrier_at(@watermark, @frozen, @handlers)
   scanned
 }
 

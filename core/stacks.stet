@@ -12,7 +12,7 @@
 // The top segment may also hold *stand-ins*, for frames that are kept elsewhere (guests.stet). One
 // is a link followed by nil, which reads as a size too small for any slot.
 
-part returns, scanning, sites, proofs/stack_unwinding
+part barriers, returns, scanning, sites, proofs/stack_unwinding
 
 import ./evacuation { are_forwarded, forward_all, has_moved, keeps_copies, refers_to }
 import ./handlers { Handlers }
@@ -45,9 +45,7 @@ pub type Stack {
   // How many of the frames are stand-ins. Only the running stack has any, so the code keeps that
   // count in the table of stacks.
   pub readonly stand_ins: ProofOnly<Int> = proof_only(0),
-  // The return barrier: a return to this depth or less takes the slow path. It's the highest of the
-  // watermark, the bottom of the top segment and the bottom of the newest handler's frame, so that
-  // one comparison watches all three.
+  // The return barrier: a return to this depth or less takes the slow path. See barriers.stet.
   barrier: Size = 0,
   pub readonly handlers: Handlers = Handlers.new(),
   frozen: List<FrozenSegment> = [],
@@ -59,7 +57,7 @@ pub type Stack {
   claim @depth == frames_under(@frozen, @frozen.size) + @layout.size
   claim @stand_ins == @layout.count(frame => frame.is_stand_in)
   claim @watermark <= @depth
-  claim @barrier == barrier_at(@watermark, frames_under(@frozen, @frozen.size), @handlers)
+  claim @barrier == barrier_at(@watermark, @frozen, @handlers)
   // Popping a stand-in needs no barrier, since the frame beneath it is above the watermark.
   claim every index, frame in @layout {
     if frame.is_stand_in { @watermark <= max(@depth - @layout.size + index - 1, 0) }
@@ -81,14 +79,6 @@ pub type Stack {
   }
   // Only a scan raises the watermark, so a frame that has run stays above it until it's checked.
   claim every pub method except [scan] { @watermark <= old @watermark }
-
-// Whether the top frame is above the watermark, if there is one.
-pub spec fn Stack.may_run(self) -> Bool { @depth == 0 or @watermark < @depth }
-
-inline fn barrier_at(watermark: Size, frozen_frames: Int, handlers: Handlers) -> Size {
-  barrier = max(watermark, frozen_frames)
-  if handlers.is_in_use() { max(barrier, handlers.reach() - 1) } else { barrier }
-}
 
 pub fn Stack.new() -> Stack { Stack {} }
 
@@ -128,21 +118,6 @@ pub inline fn Stack.push(edit self, slots: Size, slot_at: fn(Int) -> Word) {
 inline fn write_frame(edit frame: [Word], slots: Size, slot_at: fn(Int) -> Word) {
   for slot in 0..slots { frame[slots - 1 - slot] = slot_at(slot) }
   frame[slots] = Word.of_number(slots + 1)
-}
-
-// Moves the watermark beneath the top frame, so that the frame may run.
-pub fn Stack.activate(edit self) {
-  claim @depth == old @depth and @watermark == watermark_at(@depth, old @watermark)
-
-  @lower_watermark(max(@depth - 1, 0))
-}
-
-// Makes the next scan look at every frame.
-pub fn Stack.forget_watermark(edit self) { @lower_watermark(0) }
-
-inline fn Stack.lower_watermark(edit self, limit: Size) {
-  watermark = min(@watermark, limit)
-  (@watermark, @barrier) = (watermark, barrier_at(watermark, @frozen_frames(), @handlers))
 }
 
 // Gives back the room that deeper calls left behind, if under a quarter of it is in use. A segment
@@ -200,6 +175,8 @@ pub fn Stack.add_handler(edit self, value: Word) {
   claim @handlers.values() == old @handlers.values() + [value]
 
   @handlers.add(@depth, value)
+
+  // This is proved to equal `barrier_at`, which would make adding and removing one a tenth slower.
   @barrier = max(@barrier, @depth - 1)
 }
 
@@ -210,7 +187,7 @@ pub fn Stack.remove_handler(edit self) -> Word {
   claim result == (old @handlers).values()[@handlers.count()]
 
   value = @handlers.remove()
-  @barrier = barrier_at(@watermark, frames_under(@frozen, @frozen.size), @handlers)
+  @barrier = barrier_at(@watermark, @frozen, @handlers)
   value
 }
 
@@ -321,7 +298,7 @@ pub fn Stack.make_room(edit self, needed: Size, edit pool: SegmentPool, edit pac
   @most_frozen = max(@most_frozen, @frozen.size)
   @top = 0
   @layout = proof_only([])
-  @barrier = max(@watermark, @depth)
+  @barrier = barrier_at(@watermark, @frozen, @handlers)
 }
 
 // Returns the start of the frame that ends at `end`.
