@@ -97,6 +97,9 @@ pub fn StackTable.frames(self, heap: Heap, owner: Word) -> List<List<Word>> {
   if stack_id(heap, owner) is some(id) { return @get(id).frames(@guest_on(id)) }
   header = heap.header(owner)
   if not header.has(packed_flag) { return [] }
-  first: List<List<Word>> = [copy packed_frame(heap, owner)]
-  if header.has(guest_flag) { first + @running.frames(@guest, guest: owner) } else { first }
+  first = copy packed_frame(heap, owner)
+  if not header.has(guest_flag) { return [first] }
+  var frames = @running.frames(@guest, guest: owner)
+  frames.insert(0, first)
+  frames
 }
