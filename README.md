@@ -215,6 +215,7 @@ memory back, and that finished generators don't slow `forget_watermarks` on ever
   the package could break that.
 - That the frame where a throw or a cancel lands has a handler. That too would be a bug here.
 
-`stet check` gives a program that imports the package no warnings about it (test/importer.sh).
+`stet check -v` may give a program that imports the package a warning about core/spaces.stet, line
+22: "This value may not satisfy its `where` clause." (test/importer.sh)
 `stet add` still counts about 210 guards and fifteen loops that aren't proved, in code that isn't
 inlined. Most of those guards check a heap address or a running total.

@@ -1,7 +1,7 @@
 #!/bin/sh
 # A program that imports the package compiles its inline functions as its own, and is warned of each
-# loop and guard in them that isn't proved. This calls them all with unknown arguments, and expects
-# no such warning.
+# loop and guard in them that isn't proved. That depends on the program, so this checks what
+# README.md says with two of them.
 set -eu
 
 package=$PWD
@@ -11,7 +11,19 @@ cd "$program"
 stet new . tool empty > /dev/null
 stet add "$package" gc/watermarks > /dev/null
 
-cat > src/main.stet <<'END'
+# Checks the program on standard input, whose warnings about the package have to be just $1.
+expect_warnings() {
+  cat > src/main.stet
+  stet check -v > report.txt 2>&1 || { cat report.txt; exit 1; }
+
+  # The program's own calls may break a contract, so this shows that warnings are being listed.
+  grep -q '^src/main.stet:.*warning' report.txt
+  found=$(sed -n 's|^deps/[^/]*/\([^:]*\):.*warning: \([^.]*\).*|\1: \2|p' report.txt)
+  if [ "$found" != "$1" ]; then echo "warnings about the package: ${found:-none}"; exit 1; fi
+}
+
+# This one calls each inline function with unknown arguments.
+expect_warnings '' <<'END'
 import gc/watermarks { Runtime, Value }
 
 fn main() {
@@ -39,8 +51,28 @@ fn call(edit runtime: Runtime, choice: Int, size: Size, values: [Value]) {
 }
 END
 
-stet check -v > report.txt 2>&1 || { cat report.txt; exit 1; }
+# This one allocates objects of a known size in a loop.
+expect_warnings 'core/spaces.stet: unproved: This value may not satisfy its `where` clause' <<'END'
+import gc/watermarks { Runtime }
 
-# The program's own calls may break a `require`, so this shows that warnings are being listed.
-grep -q '^src/main.stet:.*warning' report.txt
-if grep '^deps/.*warning' report.txt; then exit 1; fi
+data Tally { young: Int = 0, full: Int = 0, scanned: Int = 0, skipped: Int = 0, sum: Int = 0 }
+
+fn poll(edit runtime: Runtime, edit tally: Tally) {
+  stats = runtime.collect_if_due() else return
+  tally.scanned += stats.frames_scanned
+}
+
+fn work(depth: Int, rounds: Int) -> Tally {
+  var runtime = Runtime.new(), tally = Tally {}
+  for _ in 0..rounds {
+    for level in 0..depth {
+      _ = runtime.allocate(1, [:number(level)])
+      poll(edit runtime, edit tally)
+    }
+  }
+
+  tally
+}
+
+fn main() { Console.print("{work(1000, 10).scanned}") }
+END
