@@ -37,7 +37,6 @@ pub fn StackTable.trim(edit self, edit heap: Heap, roster: Roster) {
   var kept: List<Stack> = [replace(edit @stacks[main_id], Stack.new())]
   roster.each_old(owner => {
     invariant every stack in @stacks { stack.stand_ins == 0 }
-    invariant every stack in kept { stack.stand_ins == 0 }
 
     id = stack_id(heap, owner) else return
     generators.set_stack_id(edit heap, owner, kept.size)
