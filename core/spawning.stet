@@ -3,7 +3,7 @@
 part of stack_table
 
 // Makes a paused generator with one frame, whose slots are what `slot_at` gives. That has to give
-// nil past the last of them.
+// nil past the last of them. The caller has to add it to the roster.
 pub inline fn StackTable.spawn(
   edit self,
   edit heap: Heap,
