@@ -4,7 +4,8 @@
 1. The survivors of a collection are exactly those that scanning every frame would find.
 2. A frame is skipped only if it holds no young reference and hasn't run since it was checked.
 3. A young collection skips all the frames beneath a stack's lowest one that has to be scanned, and
-   their handlers. Frames scanned and frames skipped add up to the frames of the stacks that survive.
+   their handlers. Frames scanned and frames skipped add up to the frames of the stacks that
+   survive.
 4. Unwinding or throwing past many frames at once leaves frames, generators and watermarks just as
    that many single returns would.
 5. A collection never changes what a program reads from a slot, a field or a handler.
@@ -65,7 +66,8 @@
 - Other memory that returns or a collection have emptied is kept for reuse, within these limits:
   - Any collection frees young space that's over four times what was just in use.
   - A full one frees spare segments beyond the size of the live stacks, old space that's over four
-    times all that's live, and the places of freed stacks if they're over three quarters of the table.
+    times all that's live, and the places of freed stacks if they're over three quarters of the
+    table.
   - A full one also trims the running stack as if it had lost control, but leaves it one segment of
     up to `segment_words`.
   - The lists that a collection keeps about a space give back their room along with it.
